@@ -1,0 +1,84 @@
+// Gifts, and what sponsors have promised for them.
+import time { Date }
+import unicode
+import ./money { Amount, Dollars }
+
+// Reports print names as they are, so a name can't be invisible or break a line.
+pub type Name = Text where is_name(it), "can't be blank, or hold a control character"
+
+fn is_name(text: Str) -> Bool {
+  not unicode.trim(text).is_empty() and not text.char_list().any(char => char.is_unsafe_to_print())
+}
+
+pub data Gift {
+  id: Name,
+  donor: Name,
+  date: Date,
+  project: Name,
+  amount: Amount,
+  // False for money that no public donor gave, such as an employer's match for a gift from its
+  // staff. It funds its project, but is never matched and counts towards no target.
+  is_public: Bool = true,
+}
+
+// The public gifts that a pledge or an appeal is about. Both dates are included.
+pub data Scope { projects: Projects, opens: Date? = none, closes: Date? = none }
+  where is_in_order(opens, closes), "closes before it opens"
+
+pub type Projects = List<Name> where it.size > 0, "needs at least one project"
+
+fn is_in_order(opens: Date?, closes: Date?) -> Bool {
+  (some(first), some(last)) = (opens, closes) else return true
+  first <= last
+}
+
+pub fn Scope.covers(self, gift: Gift) -> Bool {
+  claim if result { gift.is_public and @projects.has(gift.project) }
+
+  if @opens is some(first) and gift.date < first { return false }
+  if @closes is some(last) and gift.date > last { return false }
+  gift.is_public and @projects.has(gift.project)
+}
+
+// A promise to add `pays` dollars for every `for_every` dollars of a gift, up to `per_gift`.
+pub data Pledge { covers: Scope, pays: Ratio = 1, for_every: Ratio = 1, per_gift: Amount? = none }
+
+pub type Ratio = Int where it >= 1, "must be at least 1"
+
+// A promise to pay a project once an appeal reaches its target.
+pub data Bonus { appeal: Name, project: Name, amount: Amount }
+
+// The cap covers all that the sponsor pays, in matching and in bonuses.
+pub data Sponsor { name: Name, cap: Amount, pledges: List<Pledge> = [], bonuses: List<Bonus> = [] }
+
+// Returns what the cap leaves for matching, or none if the bonuses alone are beyond it.
+pub fn Sponsor.matching_limit(self) -> Amount? {
+  spec set_aside = @bonuses.sum(bonus => bonus.amount.units)
+  claim (result is none) == (set_aside > @cap.units)
+  claim if result is some(limit) { limit.units + set_aside == @cap.units }
+
+  var left = @cap
+  for bonus in @bonuses {
+    if bonus.amount > left { return none }
+    left -= bonus.amount
+  }
+
+  left
+}
+
+// Returns the matching that a gift would get if it were the only one. The first pledge that covers
+// the gift applies, and a part of a cent is dropped.
+pub fn Sponsor.offer(self, gift: Gift) -> Amount {
+  claim if not gift.is_public { result == 0 }
+  claim if not @pledges.any(pledge => pledge.covers.covers(gift)) { result == 0 }
+
+  pledge = @pledges.first_where(pledge => pledge.covers.covers(gift)) else return 0
+  pledge.matching_for(gift.amount, min(@cap, pledge.per_gift else @cap))
+}
+
+fn Pledge.matching_for(self, given: Amount, most: Amount) -> Amount {
+  claim result.units == min(most.units, given.units * @pays / @for_every)
+
+  // A product that's too large to hold is certainly above `most`.
+  min(most, given.mul_div(@pays, @for_every, :down) else most)
+}
