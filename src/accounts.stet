@@ -1,0 +1,81 @@
+// Each project's money, by where it came from, and what the project has spent.
+import ./money { Amount, Dollars }
+import ./terms { Name }
+
+pub type Source =
+  | gift(id: Name, donor: Name)
+  | matching(sponsor: Name, gift: Name)
+  | bonus(sponsor: Name, appeal: Name)
+
+// Money from one source that a project gained, or lost if the amount is negative.
+pub data Movement { project: Name, source: Source, amount: Dollars }
+
+pub data Holding { source: Source, amount: Amount }
+
+pub type Account {
+  pub readonly funds: Amount = 0,
+  pub readonly spent: Amount = 0,
+  // A source that has fallen to nothing stays here, which keeps the rest in order.
+  sources: Map<Source, Amount> = Map(),
+}
+  // Every cent has a source.
+  claim @funds == @sources.values().sum()
+
+pub fn Account.held_from(self, source: Source) -> Amount { @sources.get(source) else 0 }
+
+// Lists the project's funds by source, in the order that the sources first paid.
+pub fn Account.holdings(self) -> List<Holding> {
+  claim result.sum(holding => holding.amount) == @funds
+
+  @sources.entry_list()
+    .filter(entry => entry.value > 0)
+    .map(entry => Holding { source: entry.key, amount: entry.value })
+}
+
+// Nothing here moves money from one account to another.
+pub type Accounts { pub readonly by_project: Map<Name, Account> }
+
+pub fn Accounts.new(projects: [Name]) -> Accounts {
+  Accounts { by_project: Map.of(projects, project => (project, Account {})) }
+}
+
+pub fn Accounts.has(self, project: Name) -> Bool { @by_project.has(project) }
+
+// Sets how much a project holds from one source, and returns the difference, if there is one.
+pub fn Accounts.hold(edit self, project: Name, source: Source, amount: Amount) -> Movement? {
+  require @has(project)
+  spec before = (old @by_project)[project]
+  spec gain = amount - before.held_from(source)
+  claim @by_project[project].held_from(source) == amount
+  claim @by_project[project].funds == before.funds + gain
+  claim @by_project[project].spent == before.spent
+  claim if result is some(moved) {
+    moved.project == project and moved.source == source and moved.amount == gain
+  } else {
+    gain == 0
+  }
+
+  claim every other: Name {
+    other == project or identical(@by_project.get(other), (old @by_project).get(other))
+  }
+
+  edit account = @by_project[project]
+  difference = amount - account.held_from(source)
+  if difference == 0 { return none }
+  account.sources[source] = amount
+  account.funds += difference
+  Movement { project, source, amount: difference }
+}
+
+// Spending has already happened, so it's recorded even if the project can't afford it.
+pub fn Accounts.spend(edit self, project: Name, amount: Amount) {
+  require @has(project)
+  spec before = (old @by_project)[project]
+  claim @by_project[project].spent == before.spent + amount
+  claim @by_project[project].funds == before.funds
+  claim every other: Name {
+    other == project or identical(@by_project.get(other), (old @by_project).get(other))
+  }
+
+  @by_project[project].spent += amount
+}
