@@ -82,3 +82,6 @@ fn Pledge.matching_for(self, given: Amount, most: Amount) -> Amount {
   // A product that's too large to hold is certainly above `most`.
   min(most, given.mul_div(@pays, @for_every, :down) else most)
 }
+
+// All that's agreed before the first gift.
+pub data Terms { projects: List<Name>, sponsors: List<Sponsor> = [] }

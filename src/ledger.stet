@@ -1,0 +1,131 @@
+// The library's main type. A Ledger starts from the terms, and takes entries in order of date. An
+// entry that it refuses changes nothing.
+import time { Date }
+import unicode
+import ./accounts { Accounts, Holding }
+import ./matching { Backer, Matching }
+import ./money { Amount }
+import ./position { Position, ProjectPosition, SponsorPosition }
+import ./refusal { Refusal }
+import ./terms { Gift, Name, Terms }
+
+pub data Spending { date: Date, project: Name, amount: Amount }
+
+pub type Ledger {
+  matching: Matching,
+  accounts: Accounts,
+  gift_positions: Map<Name, Size> = Map(),
+  sponsor_keys: Set<Text>,
+  latest_date: Date? = none,
+  // All the caps, gifts and spending together. While this fits in an Amount, so does every total.
+  turnover: Amount,
+}
+
+pub fn Ledger.new(terms: Terms) -> Ledger {
+  check_terms(terms)
+  var backers = List<Backer>(), turnover: Amount = 0
+  for sponsor in terms.sponsors {
+    backers.push(Backer.of(sponsor) else fail Refusal.bonuses_beyond_cap(sponsor.name))
+    turnover = checked_total(turnover, sponsor.cap)
+  }
+
+  Ledger {
+    matching: Matching.new(backers),
+    accounts: Accounts.new(terms.projects),
+    sponsor_keys: Set.of(terms.sponsors.map(sponsor => unicode.name_key(sponsor.name))),
+    turnover,
+  }
+}
+
+fn check_terms(terms: Terms) {
+  check_distinct(terms.projects)
+  check_distinct(terms.sponsors.map(sponsor => sponsor.name))
+  for sponsor in terms.sponsors {
+    for pledge in sponsor.pledges { check_projects(terms, pledge.covers.projects) }
+  }
+}
+
+// Names that differ only in case or in spaces at their ends would look like one in a report.
+fn check_distinct(names: [Name]) {
+  var keys = Set<Text>()
+  for name in names {
+    if not keys.add(unicode.name_key(name)) { fail Refusal.repeated_name(name) }
+  }
+}
+
+fn check_projects(terms: Terms, projects: [Name]) {
+  for project in projects {
+    if not terms.projects.has(project) { fail Refusal.unknown_project(project) }
+  }
+}
+
+fn checked_total(total: Amount, amount: Amount) -> Amount {
+  total.checked_add(amount) else fail Refusal.too_large
+}
+
+fn Ledger.check_date(self, date: Date) {
+  if @latest_date is some(latest) and date < latest { fail Refusal.out_of_order(date, latest) }
+}
+
+fn Ledger.check_project(self, project: Name) {
+  if not @accounts.has(project) { fail Refusal.unknown_project(project) }
+}
+
+// Records a gift, and matches it as far as each sponsor's cap allows.
+pub fn Ledger.give(edit self, gift: Gift) {
+  claim if fails { identical(self, old self) }
+
+  @check_date(gift.date)
+  @check_project(gift.project)
+  if @gift_positions.has(gift.id) { fail Refusal.repeated_gift(gift.id) }
+
+  // A sponsor's payment that was entered as a gift would be counted twice, and then be matched.
+  if gift.is_public and @sponsor_keys.has(unicode.name_key(gift.donor)) {
+    fail Refusal.gift_from_sponsor(gift.donor)
+  }
+
+  @turnover = checked_total(@turnover, gift.amount)
+  @latest_date = gift.date
+  position = @matching.gifts.size
+  @gift_positions[gift.id] = position
+  @matching.add(gift)
+
+  _ = @accounts.hold(gift.project, :gift(gift.id, gift.donor), gift.amount)
+  for backer in @matching.backers {
+    _ = @accounts.hold(
+      gift.project,
+      :matching(backer.sponsor.name, gift.id),
+      backer.granted(position),
+    )
+  }
+}
+
+pub fn Ledger.spend(edit self, spending: Spending) {
+  claim if fails { identical(self, old self) }
+
+  @check_date(spending.date)
+  @check_project(spending.project)
+  @turnover = checked_total(@turnover, spending.amount)
+  @latest_date = spending.date
+  @accounts.spend(spending.project, spending.amount)
+}
+
+pub fn Ledger.position(self) -> Position {
+  Position {
+    projects: @accounts.by_project.map((name, account) => ProjectPosition {
+      name,
+      funds: account.funds,
+      spent: account.spent,
+    }),
+    sponsors: @matching.backers.map(backer => SponsorPosition {
+      name: backer.sponsor.name,
+      cap: backer.sponsor.cap,
+      matching: backer.pool.used,
+    }),
+  }
+}
+
+// Lists a project's funds by source, or returns none if there's no such project.
+pub fn Ledger.holdings(self, project: Name) -> List<Holding>? {
+  (try @accounts.by_project.get(project)).holdings()
+}

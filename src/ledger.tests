@@ -1,0 +1,91 @@
+import ./samples { gift, march, sponsor }
+import ./terms { Bonus, Sponsor }
+
+fn bank() -> Sponsor { sponsor("Kea Bank", 1000, ["wetlands"]) }
+
+fn terms_of(sponsors: List<Sponsor>) -> Terms {
+  Terms { projects: ["wetlands", "seabirds"], sponsors }
+}
+
+fn ledger_of(terms: Terms, gifts: [Gift]) -> Ledger {
+  var ledger = Ledger.new(terms)
+  for gift in gifts { ledger.give(gift) }
+  ledger
+}
+
+fn Ledger.funds(self) -> List<Amount> { @position().projects.map(project => project.funds) }
+
+test "gifts are matched up to the cap, and each amount names its source" {
+  gifts = [
+    gift("G1", 1, "wetlands", 700),
+    gift("G2", 1, "seabirds", 50),
+    gift("G3", 2, "wetlands", 400),
+  ]
+  ledger = ledger_of(terms_of([bank()]), gifts)
+  expect ledger.funds() == [2100, 50]
+  expect ledger.position().sponsors[0].matching == 1000
+  expect (ledger.holdings("wetlands") else []) == [
+    Holding { source: :gift("G1", "Aroha"), amount: 700 },
+    Holding { source: :matching("Kea Bank", "G1"), amount: 700 },
+    Holding { source: :gift("G3", "Aroha"), amount: 400 },
+    Holding { source: :matching("Kea Bank", "G3"), amount: 300 },
+  ]
+  expect ledger.holdings("kauri") is none
+}
+
+test "a project is overspent however much another has" {
+  var ledger =
+    ledger_of(terms_of([]), [gift("G1", 1, "wetlands", 10), gift("G2", 1, "seabirds", 900)])
+  ledger.spend(Spending { date: march(2), project: "wetlands", amount: 10.01 })
+  expect ledger.position().projects.map(project => (project.shortfall(), project.unspent()))
+    == [(0.01, 0), (0, 900)]
+}
+
+test "a sponsor's money can't pass for a public gift" {
+  var ledger = Ledger.new(terms_of([bank(), sponsor("Tūī Trust", 1000, ["wetlands"])]))
+  donor: Name = each("Kea Bank", " kea bank", "TU\u{304}I\u{304} TRUST")
+  cheque = Gift { ..gift("G1", 1, "wetlands", 100), donor }
+  expect ledger.give(cheque) fails :gift_from_sponsor(_)
+
+  ledger.give(Gift { ..cheque, is_public: false })
+  expect ledger.funds() == [100, 0]
+}
+
+test "mistaken terms are refused" {
+  expect Ledger.new(Terms { projects: ["kauri", "Kauri"] }) fails :repeated_name("Kauri")
+  expect Ledger.new(terms_of([bank(), bank()])) fails :repeated_name("Kea Bank")
+  expect Ledger.new(terms_of([sponsor("Kea Bank", 1, ["kauri"])])) fails :unknown_project("kauri")
+}
+
+test "mistaken entries are refused" {
+  var ledger = ledger_of(terms_of([bank()]), [gift("G1", 2, "wetlands", 10)])
+  expect ledger.give(gift("G1", 2, "seabirds", 10)) fails :repeated_gift("G1")
+  expect ledger.give(gift("G2", 2, "kauri", 10)) fails :unknown_project("kauri")
+  expect ledger.give(gift("G2", 1, "wetlands", 10)) fails :out_of_order(_, _)
+  expect ledger.spend(Spending {
+    date: march(2),
+    project: "kauri",
+    amount: 1,
+  }) fails :unknown_project("kauri")
+
+  expect ledger.spend(Spending {
+    date: march(1),
+    project: "wetlands",
+    amount: 1,
+  }) fails :out_of_order(_, _)
+}
+
+test "amounts that can't be added up are refused" {
+  most = Amount.units(Int.max_value())
+  huge = sponsor("Moa Foods", most, ["wetlands"])
+  expect Ledger.new(terms_of([bank(), huge])) fails :too_large
+
+  var ledger = ledger_of(terms_of([bank()]), [gift("G1", 1, "wetlands", most - 1000)])
+  expect ledger.funds() == [most, 0]
+  expect ledger.give(gift("G2", 1, "wetlands", 0.01)) fails :too_large
+  expect ledger.spend(Spending {
+    date: march(1),
+    project: "wetlands",
+    amount: 0.01,
+  }) fails :too_large
+}

@@ -1,0 +1,27 @@
+// The reasons that a ledger refuses its terms or an entry.
+import time { Date }
+import ./terms { Name }
+
+pub type Refusal =
+  | repeated_name(Name)
+  | unknown_project(Name)
+  | bonuses_beyond_cap(sponsor: Name)
+  | repeated_gift(id: Name)
+  | gift_from_sponsor(Name)
+  | out_of_order(date: Date, latest: Date)
+  | too_large
+
+Refusal is Shown {
+  fn text(self) -> Text {
+    match self {
+      :repeated_name(name) => "{name} is listed twice"
+      :unknown_project(name) => "there's no project named {name}"
+      :bonuses_beyond_cap(sponsor) => "the bonuses of {sponsor} add up to more than its cap"
+      :repeated_gift(id) => "another gift has the id {id}"
+      :gift_from_sponsor(name) => "{name} is a sponsor, whose matching and bonuses are already "
+        + "counted. If this is a separate gift, set is_public to false"
+      :out_of_order(date, latest) => "{date} is before the latest entry, on {latest}"
+      :too_large => "the amounts add up to more than can be counted"
+    }
+  }
+}
