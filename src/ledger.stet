@@ -2,18 +2,19 @@
 // entry that it refuses changes nothing.
 import time { Date }
 import unicode
-import ./accounts { Accounts, Holding }
+import ./accounts { Holding }
+import ./funds { Funds }
 import ./matching { Backer, Matching }
 import ./money { Amount }
-import ./position { Position, ProjectPosition, SponsorPosition }
+import ./position { AppealPosition, Position, ProjectPosition, SponsorPosition }
 import ./refusal { Refusal }
-import ./terms { Gift, Name, Terms }
+import ./terms { Gift, Name, Sponsor, Terms }
 
 pub data Spending { date: Date, project: Name, amount: Amount }
 
 pub type Ledger {
   matching: Matching,
-  accounts: Accounts,
+  funds: Funds,
   gift_positions: Map<Name, Size> = Map(),
   sponsor_keys: Set<Text>,
   latest_date: Date? = none,
@@ -29,9 +30,11 @@ pub fn Ledger.new(terms: Terms) -> Ledger {
     turnover = checked_total(turnover, sponsor.cap)
   }
 
+  var funds = Funds.new(terms)
+  _ = funds.retest_targets(backers)  // A target of nothing is already reached.
   Ledger {
     matching: Matching.new(backers),
-    accounts: Accounts.new(terms.projects),
+    funds,
     sponsor_keys: Set.of(terms.sponsors.map(sponsor => unicode.name_key(sponsor.name))),
     turnover,
   }
@@ -40,8 +43,26 @@ pub fn Ledger.new(terms: Terms) -> Ledger {
 fn check_terms(terms: Terms) {
   check_distinct(terms.projects)
   check_distinct(terms.sponsors.map(sponsor => sponsor.name))
+  check_distinct(terms.appeals.map(appeal => appeal.name))
+  for appeal in terms.appeals { check_projects(terms, appeal.covers.projects) }
   for sponsor in terms.sponsors {
     for pledge in sponsor.pledges { check_projects(terms, pledge.covers.projects) }
+    check_bonuses(terms, sponsor)
+  }
+}
+
+fn check_bonuses(terms: Terms, sponsor: Sponsor) {
+  var seen = Set<(Name, Name)>()
+  for bonus in sponsor.bonuses {
+    check_projects(terms, [bonus.project])
+    if not terms.appeals.any(appeal => appeal.name == bonus.appeal) {
+      fail Refusal.unknown_appeal(bonus.appeal)
+    }
+
+    // The two would share one source in the project's account.
+    if not seen.add((bonus.appeal, bonus.project)) {
+      fail Refusal.repeated_bonus(sponsor.name, bonus.appeal)
+    }
   }
 }
 
@@ -68,10 +89,10 @@ fn Ledger.check_date(self, date: Date) {
 }
 
 fn Ledger.check_project(self, project: Name) {
-  if not @accounts.has(project) { fail Refusal.unknown_project(project) }
+  if not @funds.accounts.has(project) { fail Refusal.unknown_project(project) }
 }
 
-// Records a gift, and matches it as far as each sponsor's cap allows.
+// Records a gift, matches it as far as each sponsor's cap allows, and pays any bonus it earns.
 pub fn Ledger.give(edit self, gift: Gift) {
   claim if fails { identical(self, old self) }
 
@@ -90,14 +111,12 @@ pub fn Ledger.give(edit self, gift: Gift) {
   @gift_positions[gift.id] = position
   @matching.add(gift)
 
-  _ = @accounts.hold(gift.project, :gift(gift.id, gift.donor), gift.amount)
+  _ = @funds.hold(gift, :gift(gift.id, gift.donor), gift.amount)
   for backer in @matching.backers {
-    _ = @accounts.hold(
-      gift.project,
-      :matching(backer.sponsor.name, gift.id),
-      backer.granted(position),
-    )
+    _ = @funds.hold(gift, :matching(backer.sponsor.name, gift.id), backer.granted(position))
   }
+
+  _ = @funds.retest_targets(@matching.backers)
 }
 
 pub fn Ledger.spend(edit self, spending: Spending) {
@@ -107,25 +126,36 @@ pub fn Ledger.spend(edit self, spending: Spending) {
   @check_project(spending.project)
   @turnover = checked_total(@turnover, spending.amount)
   @latest_date = spending.date
-  @accounts.spend(spending.project, spending.amount)
+  @funds.accounts.spend(spending.project, spending.amount)
 }
 
 pub fn Ledger.position(self) -> Position {
-  Position {
-    projects: @accounts.by_project.map((name, account) => ProjectPosition {
-      name,
-      funds: account.funds,
-      spent: account.spent,
-    }),
-    sponsors: @matching.backers.map(backer => SponsorPosition {
-      name: backer.sponsor.name,
-      cap: backer.sponsor.cap,
-      matching: backer.pool.used,
-    }),
+  // No sponsor pays beyond its cap.
+  claim every sponsor in result.sponsors { sponsor.matching + sponsor.bonuses <= sponsor.cap }
+
+  projects = @funds.accounts.by_project.map((name, account) => {
+    ProjectPosition { name, funds: account.funds, spent: account.spent }
+  })
+
+  appeals = @funds.tallies.map((name, tally) => {
+    AppealPosition { name, target: tally.appeal.target, raised: tally.raised }
+  })
+
+  Position { projects, sponsors: @matching.backers.map(backer => @position_of(backer)), appeals }
+}
+
+fn Ledger.position_of(self, backer: Backer) -> SponsorPosition {
+  claim result.cap == backer.sponsor.cap and result.matching + result.bonuses <= result.cap
+
+  SponsorPosition {
+    name: backer.sponsor.name,
+    cap: backer.sponsor.cap,
+    matching: backer.pool.used,
+    bonuses: @funds.bonuses_due(backer.sponsor),
   }
 }
 
 // Lists a project's funds by source, or returns none if there's no such project.
 pub fn Ledger.holdings(self, project: Name) -> List<Holding>? {
-  (try @accounts.by_project.get(project)).holdings()
+  (try @funds.accounts.by_project.get(project)).holdings()
 }

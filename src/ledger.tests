@@ -1,5 +1,5 @@
 import ./samples { gift, march, sponsor }
-import ./terms { Bonus, Sponsor }
+import ./terms { Appeal, Bonus, Scope }
 
 fn bank() -> Sponsor { sponsor("Kea Bank", 1000, ["wetlands"]) }
 
@@ -88,4 +88,58 @@ test "amounts that can't be added up are refused" {
     project: "wetlands",
     amount: 0.01,
   }) fails :too_large
+}
+
+fn autumn(target: Amount) -> Appeal {
+  Appeal { name: "Autumn", covers: Scope { projects: ["wetlands"] }, target }
+}
+
+fn bonus(amount: Amount) -> Bonus { Bonus { appeal: "Autumn", project: "wetlands", amount } }
+
+// The bank has $700 for matching, and a bonus of $300.
+fn challenge(appeal: Appeal) -> Terms {
+  Terms { ..terms_of([Sponsor { ..bank(), bonuses: [bonus(300)] }]), appeals: [appeal] }
+}
+
+test "a bonus is paid when the gifts reach the target, and not a cent before" {
+  gifts = [gift("G1", 1, "wetlands", 799.99), gift("G2", 1, "seabirds", 50)]
+  var ledger = ledger_of(challenge(autumn(800)), gifts)
+  ledger.give(Gift { ..gift("G3", 1, "wetlands", 20), is_public: false })
+  expect ledger.position().sponsors[0].due() == 700
+
+  ledger.give(gift("G4", 2, "wetlands", 0.01))
+  expect ledger.position().sponsors[0].due() == 1000
+  expect (ledger.holdings("wetlands") else []).last()
+    == Holding { source: :bonus("Kea Bank", "Autumn"), amount: 300 }
+}
+
+test "matching counts towards a target if the appeal says so, and a bonus never does" {
+  appeal = Appeal { ..autumn(800), counts_matching: true }
+  ledger = ledger_of(challenge(appeal), [gift("G1", 1, "wetlands", 400)])
+  expect ledger.position().appeals[0].raised == 800
+  expect ledger.funds() == [1100, 0]
+}
+
+test "a target of nothing is reached from the start" {
+  expect Ledger.new(challenge(autumn(0))).funds() == [300, 0]
+}
+
+fn with_bonuses(bonuses: List<Bonus>) -> Ledger {
+  Ledger.new(Terms { ..terms_of([Sponsor { ..bank(), bonuses }]), appeals: [autumn(1)] })
+}
+
+test "mistaken bonuses are refused" {
+  expect with_bonuses([bonus(1000.01)]) fails :bonuses_beyond_cap("Kea Bank")
+  expect with_bonuses([bonus(1), bonus(2)]) fails :repeated_bonus("Kea Bank", "Autumn")
+  expect with_bonuses([Bonus { ..bonus(1), appeal: "Spring" }]) fails :unknown_appeal("Spring")
+  expect with_bonuses([Bonus { ..bonus(1), project: "kauri" }]) fails :unknown_project("kauri")
+}
+
+test "mistaken appeals are refused" {
+  expect Ledger.new(Terms { ..terms_of([]), appeals: [autumn(1), autumn(2)] }) fails :repeated_name(
+    "Autumn"
+  )
+  expect Ledger.new(Terms { projects: ["kauri"], appeals: [autumn(1)] }) fails :unknown_project(
+    "wetlands"
+  )
 }

@@ -1,9 +1,13 @@
-// Where the projects and the sponsors stand at one moment.
+// Where the projects, sponsors and appeals stand at one moment.
 import ./money { Amount }
 import ./terms { Name }
 
 // Each list is in the order that the ledger's terms give.
-pub data Position { projects: List<ProjectPosition>, sponsors: List<SponsorPosition> }
+pub data Position {
+  projects: List<ProjectPosition>,
+  sponsors: List<SponsorPosition>,
+  appeals: List<AppealPosition>,
+}
 
 pub data ProjectPosition { name: Name, funds: Amount, spent: Amount }
 
@@ -17,4 +21,11 @@ pub fn ProjectPosition.shortfall(self) -> Amount {
   max(@spent - @funds, 0)
 }
 
-pub data SponsorPosition { name: Name, cap: Amount, matching: Amount }
+pub data SponsorPosition { name: Name, cap: Amount, matching: Amount, bonuses: Amount }
+
+// Returns all that the sponsor pays.
+pub fn SponsorPosition.due(self) -> Amount { @matching + @bonuses }
+
+pub data AppealPosition { name: Name, target: Amount, raised: Amount }
+
+pub fn AppealPosition.is_reached(self) -> Bool { @raised >= @target }

@@ -5,6 +5,8 @@ import ./terms { Name }
 pub type Refusal =
   | repeated_name(Name)
   | unknown_project(Name)
+  | unknown_appeal(Name)
+  | repeated_bonus(sponsor: Name, appeal: Name)
   | bonuses_beyond_cap(sponsor: Name)
   | repeated_gift(id: Name)
   | gift_from_sponsor(Name)
@@ -16,6 +18,9 @@ Refusal is Shown {
     match self {
       :repeated_name(name) => "{name} is listed twice"
       :unknown_project(name) => "there's no project named {name}"
+      :unknown_appeal(name) => "there's no appeal named {name}"
+      :repeated_bonus(sponsor, appeal) =>
+        "{sponsor} has two bonuses for {appeal} that go to one project"
       :bonuses_beyond_cap(sponsor) => "the bonuses of {sponsor} add up to more than its cap"
       :repeated_gift(id) => "another gift has the id {id}"
       :gift_from_sponsor(name) => "{name} is a sponsor, whose matching and bonuses are already "

@@ -45,6 +45,9 @@ pub data Pledge { covers: Scope, pays: Ratio = 1, for_every: Ratio = 1, per_gift
 
 pub type Ratio = Int where it >= 1, "must be at least 1"
 
+// An appeal raises the gifts that it covers, and their matching too if `counts_matching` is true.
+pub data Appeal { name: Name, covers: Scope, target: Amount, counts_matching: Bool = false }
+
 // A promise to pay a project once an appeal reaches its target.
 pub data Bonus { appeal: Name, project: Name, amount: Amount }
 
@@ -84,4 +87,4 @@ fn Pledge.matching_for(self, given: Amount, most: Amount) -> Amount {
 }
 
 // All that's agreed before the first gift.
-pub data Terms { projects: List<Name>, sponsors: List<Sponsor> = [] }
+pub data Terms { projects: List<Name>, sponsors: List<Sponsor> = [], appeals: List<Appeal> = [] }

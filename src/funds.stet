@@ -1,0 +1,63 @@
+// The projects' accounts, with what each appeal has raised and the bonuses that depend on it.
+import ./accounts { Accounts, Movement, Source }
+import ./matching { Backer }
+import ./money { Amount }
+import ./terms { Appeal, Bonus, Gift, Name, Sponsor, Terms }
+
+pub data Tally { appeal: Appeal, raised: Amount = 0 }
+
+pub type Funds { pub accounts: Accounts, pub readonly tallies: Map<Name, Tally> }
+
+pub fn Funds.new(terms: Terms) -> Funds {
+  Funds {
+    accounts: Accounts.new(terms.projects),
+    tallies: Map.of(terms.appeals, appeal => (appeal.name, Tally { appeal })),
+  }
+}
+
+// Sets how much a gift's project holds of the gift itself, or of one sponsor's match for it.
+pub fn Funds.hold(edit self, gift: Gift, source: Source, amount: Amount) -> Movement? {
+  movement = try @accounts.hold(gift.project, source, amount)
+  for _, edit tally in @tallies {
+    if counts_towards(tally.appeal, gift, source) { tally.raised += movement.amount }
+  }
+
+  movement
+}
+
+// A bonus never counts, so it can't keep itself or another bonus above a target.
+fn counts_towards(appeal: Appeal, gift: Gift, source: Source) -> Bool {
+  match source {
+    :gift(_, _) => appeal.covers.covers(gift)
+    :matching(_, _) => appeal.counts_matching and appeal.covers.covers(gift)
+    :bonus(_, _) => false
+  }
+}
+
+fn Funds.due(self, bonus: Bonus) -> Amount {
+  tally = @tallies.get(bonus.appeal) else panic("a ledger checks that each bonus has an appeal")
+  if tally.raised >= tally.appeal.target { bonus.amount } else { 0 }
+}
+
+pub fn Funds.bonuses_due(self, sponsor: Sponsor) -> Amount {
+  claim result.units <= sponsor.bonuses.sum(bonus => bonus.amount.units)
+
+  var total: Amount = 0
+  for bonus in sponsor.bonuses { total += @due(bonus) }
+  total
+}
+
+// Pays each bonus whose appeal has reached its target, and takes back each of the others.
+pub fn Funds.retest_targets(edit self, backers: [Backer]) -> List<Movement> {
+  var movements = List<Movement>()
+  for backer in backers {
+    for bonus in backer.sponsor.bonuses {
+      source = Source.bonus(backer.sponsor.name, bonus.appeal)
+      if @accounts.hold(bonus.project, source, @due(bonus)) is some(movement) {
+        movements.push(movement)
+      }
+    }
+  }
+
+  movements
+}
