@@ -16,13 +16,27 @@ pub fn Funds.new(terms: Terms) -> Funds {
 }
 
 // Sets how much a gift's project holds of the gift itself, or of one sponsor's match for it.
-pub fn Funds.hold(edit self, gift: Gift, source: Source, amount: Amount) -> Movement? {
-  movement = try @accounts.hold(gift.project, source, amount)
+// Returns the movement, if there is one.
+pub fn Funds.hold(edit self, gift: Gift, source: Source, amount: Amount) -> List<Movement> {
+  movement = @accounts.hold(gift.project, source, amount) else return []
   for _, edit tally in @tallies {
     if counts_towards(tally.appeal, gift, source) { tally.raised += movement.amount }
   }
 
-  movement
+  [movement]
+}
+
+// Does the same for a gift that has changed. If it was redirected, its old project keeps nothing.
+pub fn Funds.move(
+  edit self,
+  original: Gift,
+  changed: Gift,
+  source: Source,
+  amount: Amount,
+) -> List<Movement> {
+  if original.project == changed.project { return @hold(changed, source, amount) }
+  withdrawn = @hold(original, source, 0)
+  withdrawn + @hold(changed, source, amount)
 }
 
 // A bonus never counts, so it can't keep itself or another bonus above a target.

@@ -2,7 +2,9 @@
 // entry that it refuses changes nothing.
 import time { Date }
 import unicode
-import ./accounts { Holding }
+import ./accounts { Holding, Movement }
+import ./change { Change, Outcome }
+import ./effects { Effects }
 import ./funds { Funds }
 import ./matching { Backer, Matching }
 import ./money { Amount }
@@ -127,6 +129,46 @@ pub fn Ledger.spend(edit self, spending: Spending) {
   @turnover = checked_total(@turnover, spending.amount)
   @latest_date = spending.date
   @funds.accounts.spend(spending.project, spending.amount)
+}
+
+// Reduces or redirects a gift. This releases the matching that the gift is no longer offered,
+// passes that on to the earliest gifts that lack it, and retests the targets.
+pub fn Ledger.change(edit self, change: Change) -> Outcome {
+  claim if fails { identical(self, old self) }
+
+  @check_date(change.date)
+  position = @gift_positions.get(change.gift) else fail Refusal.unknown_gift(change.gift)
+  original = @matching.gifts[position]
+  changed = change.applied_to(original)
+  @check_project(changed.project)
+
+  before = @position()
+  @latest_date = change.date
+  movements = @follow(position, original, changed)
+  effects = Effects.between(before, @position())
+  Outcome { date: change.date, original, changed, movements, effects }
+}
+
+// Returns the movements in the order that one leads to the next: the gift's own, each sponsor's
+// matching, and then the bonuses.
+fn Ledger.follow(edit self, position: Size, original: Gift, changed: Gift) -> List<Movement> {
+  grants = @matching.replace(position, changed)
+  var movements = @funds.move(original, changed, :gift(changed.id, changed.donor), changed.amount)
+  for index, backer in @matching.backers {
+    sponsor = backer.sponsor.name
+    movements += @funds.move(
+      original,
+      changed,
+      :matching(sponsor, changed.id),
+      backer.granted(position),
+    )
+    for grant in grants[index] {
+      other = @matching.gifts[grant.position]
+      movements += @funds.hold(other, :matching(sponsor, other.id), backer.granted(grant.position))
+    }
+  }
+
+  movements + @funds.retest_targets(@matching.backers)
 }
 
 pub fn Ledger.position(self) -> Position {

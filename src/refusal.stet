@@ -1,5 +1,6 @@
 // The reasons that a ledger refuses its terms or an entry.
 import time { Date }
+import ./money { Amount }
 import ./terms { Name }
 
 pub type Refusal =
@@ -10,6 +11,10 @@ pub type Refusal =
   | bonuses_beyond_cap(sponsor: Name)
   | repeated_gift(id: Name)
   | gift_from_sponsor(Name)
+  | unknown_gift(id: Name)
+  | nothing_left(id: Name)
+  | not_a_reduction(id: Name, amount: Amount)
+  | nothing_changed(id: Name)
   | out_of_order(date: Date, latest: Date)
   | too_large
 
@@ -25,6 +30,10 @@ Refusal is Shown {
       :repeated_gift(id) => "another gift has the id {id}"
       :gift_from_sponsor(name) => "{name} is a sponsor, whose matching and bonuses are already "
         + "counted. If this is a separate gift, set is_public to false"
+      :unknown_gift(id) => "no gift with the id {id} had been made by then"
+      :nothing_left(id) => "there's nothing left of gift {id}"
+      :not_a_reduction(id, amount) => "gift {id} is only ${amount}. Enter any more as a new gift"
+      :nothing_changed(id) => "this would leave gift {id} as it is"
       :out_of_order(date, latest) => "{date} is before the latest entry, on {latest}"
       :too_large => "the amounts add up to more than can be counted"
     }
