@@ -1,0 +1,261 @@
+// Compares the ledger with a slow model, which hands out matching a cent at a time and adds up
+// every total afresh. The amounts are a few cents, so that caps and targets are often met exactly.
+import ./accounts { Source }
+import ./change { Change, Outcome }
+import ./ledger { Ledger, Spending }
+import ./money { Amount }
+import ./samples { march }
+import ./terms { Appeal, Bonus, Gift, Name, Pledge, Scope, Sponsor, Terms }
+
+type Cents = Int where 0 <= it <= 12
+type Total = Int where 0 <= it <= 30
+type Small = Int where 1 <= it <= 3
+type Day = Int where 1 <= it <= 4
+type Place = wetlands | seabirds | kauri
+
+// A pledge or an appeal covers every project but `without`, on the days from `opens` to `closes`.
+data Reach { without: Place?, opens: Small, closes: Day? }
+data Offer { reach: Reach, pays: Small, for_every: Small, per_gift: Cents? }
+data Patron { limit: Total, offers: (Offer, Offer?), bonus: Cents, bonus_to: Place }
+data Drive { reach: Reach, target: Total, counts_matching: Bool }
+
+// Each patron's bonus is for the drive at the same position.
+data World { patrons: [Patron; 2], drives: [Drive; 2] }
+
+data Donation { day: Day, place: Place, cents: Cents, is_public: Bool }
+
+type Step =
+  | reduce(which: u8, by: Cents)
+  | redirect(which: u8, to: Place, by: Small?)
+  | give(Place, Cents)
+  | give_privately(Place, Cents)
+  | spend(Place, Total)
+  | next_day
+
+data Model {
+  world: World,
+  day: Day = 1,
+  gifts: List<Donation> = [],
+  // For each patron, the cents of matching that each gift has.
+  matched: [List<Int>; 2] = [[], []],
+  spent: List<(Place, Int)> = [],
+}
+
+fn Reach.last_day(self) -> Int? { max(try @closes, @opens) }
+
+fn Reach.includes(self, gift: Donation) -> Bool {
+  gift.is_public and @without != gift.place and @opens <= gift.day <= (@last_day() else 31)
+}
+
+fn Patron.all_offers(self) -> List<Offer> {
+  if @offers.1 is some(second) { [@offers.0, second] } else { [@offers.0] }
+}
+
+fn Patron.would_pay(self, gift: Donation) -> Int {
+  offer = @all_offers().filter(offer => offer.reach.includes(gift)).first() else return 0
+  cents = gift.cents * offer.pays / offer.for_every
+  if offer.per_gift is some(most) and cents > most { most } else { cents }
+}
+
+fn Model.rematch(edit self) {
+  for p, patron in @world.patrons {
+    edit matched = @matched[p]
+    matched.grow_to(@gifts.size, 0)
+    for i, gift in @gifts { matched[i] = min(matched[i], patron.would_pay(gift)) }
+    for i, gift in @gifts {
+      while matched[i] < patron.would_pay(gift) and matched.sum() < patron.limit { matched[i] += 1 }
+    }
+  }
+}
+
+fn Model.raised(self, drive: Drive) -> Int {
+  var raised = 0
+  for i, gift in @gifts {
+    if not drive.reach.includes(gift) { continue }
+    raised += gift.cents
+    if drive.counts_matching { raised += @matched[0][i] + @matched[1][i] }
+  }
+
+  raised
+}
+
+fn Model.bonus(self, p: Size) -> Int {
+  drive = @world.drives[p]
+  if @raised(drive) >= drive.target { @world.patrons[p].bonus } else { 0 }
+}
+
+fn Model.paid(self, p: Size) -> Int { @matched[p].sum() + @bonus(p) }
+
+fn Model.sources(self, place: Place) -> Map<Source, Int> {
+  var sources = Map<Source, Int>()
+  for p, patron in @world.patrons {
+    if patron.bonus_to == place { sources[:bonus("S{p}", "A{p}")] = @bonus(p) }
+  }
+
+  for i, gift in @gifts {
+    if gift.place != place { continue }
+    sources[:gift("G{i}", "D{i}")] = gift.cents
+    for p in 0..2 { sources[:matching("S{p}", "G{i}")] = @matched[p][i] }
+  }
+
+  sources.retain((_, cents) => cents > 0)
+  sources
+}
+
+fn Model.funds(self, place: Place) -> Int { @sources(place).values().sum() }
+
+fn Model.shortfall(self, place: Place) -> Int {
+  max(0, @spent.filter(entry => entry.0 == place).sum(entry => entry.1) - @funds(place))
+}
+
+fn Reach.scope(self) -> Scope {
+  projects: List<Name> = Place.all.filter(place => @without != place).map(place => place.project())
+  Scope { projects, opens: march(@opens), closes: @last_day().map(day => march(day)) }
+}
+
+fn Place.project(self) -> Name { @name }
+
+fn World.terms(self) -> Terms {
+  var terms = Terms { projects: Place.all.map(place => place.project()) }
+  for p, patron in @patrons {
+    pledges = patron.all_offers().map(offer => Pledge {
+      covers: offer.reach.scope(),
+      pays: offer.pays,
+      for_every: offer.for_every,
+      per_gift: offer.per_gift.map(cents => Amount.units(cents)),
+    })
+
+    bonus = Bonus {
+      appeal: "A{p}",
+      project: patron.bonus_to.project(),
+      amount: Amount.units(patron.bonus),
+    }
+
+    cap = Amount.units(patron.limit + patron.bonus)
+    terms.sponsors.push(Sponsor { name: "S{p}", cap, pledges, bonuses: [bonus] })
+    drive = @drives[p]
+    terms.appeals.push(Appeal {
+      name: "A{p}",
+      covers: drive.reach.scope(),
+      target: Amount.units(drive.target),
+      counts_matching: drive.counts_matching,
+    })
+  }
+
+  terms
+}
+
+fn give(edit ledger: Ledger, edit model: Model, place: Place, cents: Cents, is_public: Bool) {
+  i = model.gifts.size
+  amount = Amount.units(cents)
+  ledger.give(Gift {
+    id: "G{i}",
+    donor: "D{i}",
+    date: march(model.day),
+    project: place.project(),
+    amount,
+    is_public,
+  })
+
+  model.gifts.push(Donation { day: model.day, place, cents, is_public })
+  model.rematch()
+}
+
+fn change(edit ledger: Ledger, edit model: Model, which: u8, to: Place?, by: Int) {
+  i = Int(which) % model.gifts.size
+  was = copy model.gifts[i]
+  now = Donation { ..was, place: to else was.place, cents: max(0, was.cents - by) }
+  entry = Change {
+    date: march(model.day),
+    gift: "G{i}",
+    reduce_to: if by > 0 { Amount.units(now.cents) } else { none },
+    redirect_to: to.map(place => place.project()),
+  }
+
+  if was.cents == 0 or now == was {
+    expect ledger.change(entry) fails :nothing_left(_) | :nothing_changed(_)
+    return
+  }
+
+  before = copy model
+  model.gifts[i] = now
+  model.rematch()
+  expect_outcome(ledger.change(entry), before, model)
+}
+
+fn expect_outcome(outcome: Outcome, before: Model, after: Model) {
+  for i, place in Place.all {
+    effect = outcome.effects.projects[i]
+    expect effect.gain.units == after.funds(place) - before.funds(place)
+    expect effect.shortfall_before.units == before.shortfall(place)
+    expect effect.shortfall.units == after.shortfall(place)
+
+    var sources = before.sources(place)
+    for movement in outcome.movements {
+      if movement.project == place.name {
+        sources.get_or_insert(movement.source, 0) += movement.amount.units
+      }
+    }
+
+    sources.retain((_, cents) => cents != 0)
+    expect sources == after.sources(place)
+  }
+
+  for p in 0..2 {
+    expect outcome.effects.sponsors[p].refund.units == max(0, before.paid(p) - after.paid(p))
+    expect outcome.effects.sponsors[p].extra.units == max(0, after.paid(p) - before.paid(p))
+    drive = after.world.drives[p]
+    expect outcome.effects.appeals[p].was_reached == (before.raised(drive) >= drive.target)
+    expect outcome.effects.appeals[p].is_reached == (after.raised(drive) >= drive.target)
+  }
+}
+
+fn expect_same(ledger: Ledger, model: Model) {
+  position = ledger.position()
+  for i, place in Place.all {
+    holdings = ledger.holdings(place.project()) else panic("every place is a project")
+    expect Map.of(holdings, holding => (holding.source, holding.amount.units))
+      == model.sources(place)
+    expect position.projects[i].funds.units == model.funds(place)
+    expect position.projects[i].shortfall().units == model.shortfall(place)
+  }
+
+  for p in 0..2 {
+    expect position.sponsors[p].due().units == model.paid(p)
+    expect position.sponsors[p].bonuses.units == model.bonus(p)
+    expect position.appeals[p].raised.units == model.raised(model.world.drives[p])
+  }
+}
+
+test "the ledger agrees with the model after every step" (
+  world: World,
+  first_gifts: [(Place, Cents); 4],
+  steps: List<Step>,
+) {
+  var ledger = Ledger.new(world.terms()), model = Model { world }
+  for i, (place, cents) in first_gifts {
+    model.day = 1 + i / 2
+    give(edit ledger, edit model, place, cents, true)
+  }
+
+  for step in steps {
+    match step {
+      :reduce(which, by) => change(edit ledger, edit model, which, none, by)
+      :redirect(which, to, by) => change(edit ledger, edit model, which, to, by else 0)
+      :give(place, cents) => give(edit ledger, edit model, place, cents, true)
+      :give_privately(place, cents) => give(edit ledger, edit model, place, cents, false)
+      :spend(place, cents) => {
+        ledger.spend(Spending {
+          date: march(model.day),
+          project: place.project(),
+          amount: Amount.units(cents),
+        })
+
+        model.spent.push((place, cents))
+      }
+      :next_day => model.day = min(model.day + 1, 4)
+    }
+
+    expect_same(ledger, model)
+  }
+}
