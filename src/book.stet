@@ -1,0 +1,93 @@
+// All that the treasurer has entered, in any order, and how to run it through a ledger.
+import format
+import json { Json }
+import time { Date }
+import ./change { Change, Outcome }
+import ./effects { Effects }
+import ./ledger { Ledger, Spending }
+import ./refusal { Refusal }
+import ./terms { Gift, Terms }
+
+pub data Book {
+  terms: format.Flat<Terms>,
+  gifts: List<Gift> = [],
+  spending: List<Spending> = [],
+  changes: List<Change> = [],
+}
+
+pub Book is Json
+
+// An unknown field is refused, since skipping a misspelled one would silently change who gets paid.
+pub fn Book.from_json(source: [u8]) -> Book { json.decode_strict<Book>(source) }
+
+pub type Entry = gift(Gift) | spending(Spending) | change(Change)
+
+fn Entry.date(self) -> Date {
+  match self {
+    :gift(gift) => gift.date
+    :spending(spending) => spending.date
+    :change(change) => change.date
+  }
+}
+
+// The first entry that the ledger refused, or none if it refused the terms.
+pub data Mistake { entry: Entry?, refusal: Refusal }
+
+Mistake is Shown {
+  fn text(self) -> Text {
+    entry = @entry else return "{@refusal}"
+    subject = match entry {
+      :gift(gift) => "gift {gift.id}"
+      :spending(spending) => "spending of ${spending.amount}"
+      :change(change) => "the change to {change.gift}"
+    }
+
+    "{subject} on {entry.date()}: {@refusal}"
+  }
+}
+
+pub data Replay {
+  // The ledger after the last entry.
+  ledger: Ledger,
+  // What each change did on its own date, earliest first.
+  outcomes: List<Outcome>,
+  // How the book ends, compared with the same book without its changes. Unlike the outcomes, this
+  // counts released matching that a gift took up after the change's date.
+  overall: Effects,
+}
+
+pub fn Book.replay(self) -> Replay {
+  entries = @entries_by_date()
+  (ledger, outcomes) = run(@terms.value, entries)
+  (unchanged, _) = run(@terms.value, entries.filter(entry => entry is not :change(_)))
+  overall = Effects.between(unchanged.position(), ledger.position())
+  Replay { ledger, outcomes, overall }
+}
+
+// The sort is stable, so a day's gifts come first, then its spending and then its changes, each in
+// the order that the book lists them.
+fn Book.entries_by_date(self) -> List<Entry> {
+  var entries = @gifts.map(gift => Entry.gift(gift))
+  entries += @spending.map(spending => Entry.spending(spending))
+  entries += @changes.map(change => Entry.change(change))
+  entries.sort_by(entry => entry.date())
+  entries
+}
+
+fn run(terms: Terms, entries: [Entry]) -> (Ledger, List<Outcome>) {
+  var ledger = Ledger.new(terms) catch refusal { fail Mistake { entry: none, refusal } }
+  var outcomes = List<Outcome>()
+  for entry in entries {
+    {
+      match entry {
+        :gift(gift) => ledger.give(gift)
+        :spending(spending) => ledger.spend(spending)
+        :change(change) => outcomes.push(ledger.change(change))
+      }
+    } catch refusal {
+      fail Mistake { entry, refusal }
+    }
+  }
+
+  (ledger, outcomes)
+}

@@ -1,0 +1,72 @@
+import ./accounts { Source }
+import ./samples { gift, march, sponsor }
+
+fn book_of(gifts: List<Gift>, changes: List<Change>) -> Book {
+  terms = Terms { projects: ["wetlands"], sponsors: [sponsor("Kea Bank", 100, ["wetlands"])] }
+  Book { terms: format.Flat(terms), gifts, changes }
+}
+
+fn Replay.matched_gifts(self) -> List<Text> {
+  (@ledger.holdings("wetlands") else []).filter_map(holding => {
+    if holding.source is :matching(_, id) { Text(id) } else { none }
+  })
+}
+
+test "the earliest gift is the one with the earliest date, and then the one listed first" {
+  gifts = [
+    gift("late", 5, "wetlands", 100),
+    gift("Z", 2, "wetlands", 100),
+    gift("A", 2, "wetlands", 100),
+  ]
+  expect book_of(gifts, []).replay().matched_gifts() == ["Z"]
+
+  refund = Change { date: march(5), gift: "Z", reduce_to: 0 }
+  expect book_of(gifts, [refund]).replay().matched_gifts() == ["A"]
+}
+
+test "a change sees the gifts and spending of its own day" {
+  var book =
+    book_of([gift("G1", 1, "wetlands", 50)], [Change { date: march(1), gift: "G1", reduce_to: 10 }])
+  book.spending.push(Spending { date: march(1), project: "wetlands", amount: 90 })
+  expect book.replay().outcomes[0].effects.projects[0].shortfall == 70
+}
+
+test "the overall refund leaves out matching that a later gift took up" {
+  gifts = [gift("G1", 1, "wetlands", 100), gift("G2", 9, "wetlands", 70)]
+  replay = book_of(gifts, [Change { date: march(5), gift: "G1", reduce_to: 0 }]).replay()
+  expect replay.outcomes[0].effects.sponsors[0].refund == 100
+  expect replay.overall.sponsors[0].refund == 30
+  expect replay.overall.projects[0].gain == -130
+}
+
+test "a change can't come before its gift" {
+  book =
+    book_of([gift("G1", 2, "wetlands", 50)], [Change { date: march(1), gift: "G1", reduce_to: 0 }])
+  expect book.replay() fails Mistake { entry: some(:change(_)), refusal: :unknown_gift("G1") }
+}
+
+const small_book = `{"projects":["wetlands"],"sponsors":[{"name":"Kea Bank","cap":100,"pledges":[{"covers":{"projects":["wetlands"]}}]}],"gifts":[{"id":"G1","donor":"Aroha","date":"2027-03-01","project":"wetlands","amount":19.99}]}`
+
+test "a book is read from JSON" {
+  expect Book.from_json(small_book) == book_of([gift("G1", 1, "wetlands", 19.99)], [])
+}
+
+table Slip          | right: Str      | wrong: Str {
+  misspelled_list   | `"gifts"`       | `"gift"`
+  misspelled_terms  | `"sponsors"`    | `"sponsor"`
+  misspelled_option | `"covers"`      | `"per_gfit":5,"covers"`
+  part_of_a_cent    | "19.99"         | "19.999"
+  negative          | "19.99"         | "-19.99"
+  huge              | "19.99"         | "1e30"
+  no_such_day       | "03-01"         | "02-30"
+  blank_name        | "Aroha"         | " "
+  escape_in_name    | "Aroha"         | `\u001b[2J`
+  zero_ratio        | `"covers"`      | `"for_every":0,"covers"`
+  covers_nothing    | `["wetlands"]}` | "[]}"
+  dates_reversed    | `["wetlands"]}` | `["wetlands"],"opens":"2027-03-02","closes":"2027-03-01"}`
+}
+
+test "JSON with a slip in it is refused" {
+  slip = each(Slip.all)
+  expect Book.from_json(small_book.replace(slip.right, slip.wrong)) fails json.Error { .. }
+}
