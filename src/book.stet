@@ -5,6 +5,7 @@ import time { Date }
 import ./change { Change, Outcome }
 import ./effects { Effects }
 import ./ledger { Ledger, Spending }
+import ./money { show }
 import ./refusal { Refusal }
 import ./terms { Gift, Terms }
 
@@ -38,7 +39,7 @@ Mistake is Shown {
     entry = @entry else return "{@refusal}"
     subject = match entry {
       :gift(gift) => "gift {gift.id}"
-      :spending(spending) => "spending of ${spending.amount}"
+      :spending(spending) => "spending of {show(spending.amount)}"
       :change(change) => "the change to {change.gift}"
     }
 

@@ -1,4 +1,3 @@
-import ./accounts { Source }
 import ./samples { gift, march, sponsor }
 
 fn book_of(gifts: List<Gift>, changes: List<Change>) -> Book {

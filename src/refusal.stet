@@ -1,6 +1,6 @@
 // The reasons that a ledger refuses its terms or an entry.
 import time { Date }
-import ./money { Amount }
+import ./money { Amount, show }
 import ./terms { Name }
 
 pub type Refusal =
@@ -32,7 +32,8 @@ Refusal is Shown {
         + "counted. If this is a separate gift, set is_public to false"
       :unknown_gift(id) => "no gift with the id {id} had been made by then"
       :nothing_left(id) => "there's nothing left of gift {id}"
-      :not_a_reduction(id, amount) => "gift {id} is only ${amount}. Enter any more as a new gift"
+      :not_a_reduction(id, amount) =>
+        "gift {id} is only {show(amount)}. Enter any more as a new gift"
       :nothing_changed(id) => "this would leave gift {id} as it is"
       :out_of_order(date, latest) => "{date} is before the latest entry, on {latest}"
       :too_large => "the amounts add up to more than can be counted"

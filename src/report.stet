@@ -1,0 +1,146 @@
+// Writes a replayed book for the treasurer to read.
+import unicode
+import ./accounts { Movement, Source }
+import ./book { Replay }
+import ./change { Outcome }
+import ./effects { AppealEffect, Effects, ProjectEffect }
+import ./ledger { Ledger }
+import ./money { show }
+import ./position { Position }
+
+// Reports each change, what they come to together, and where everything now stands.
+pub fn changes(replay: Replay) -> Text {
+  var sections = replay.outcomes.map(outcome => describe_outcome(outcome))
+  if not replay.outcomes.is_empty() {
+    sections.push("Overall, compared with no changes\n" + describe_effects(replay.overall))
+  }
+
+  (sections + position_tables(replay.ledger.position())).join("\n")
+}
+
+// Lists every project's funds by source.
+pub fn sources(ledger: Ledger) -> Text {
+  sections = ledger.position().projects.map(project => {
+    holdings = ledger.holdings(project.name) else panic("a position lists the ledger's projects")
+    rows = holdings.map(holding => row([show(holding.amount), describe_source(holding.source)]))
+    "{project.name} has received {show(project.funds)}\n"
+      + indented(unicode.format_table(rows, [:right]))
+  })
+
+  sections.join("\n")
+}
+
+fn row(take cells: List<Text>) -> List<Text> { cells }
+
+fn indented(text: Str) -> Text { text.lines().map(line => "  {line}\n").join("") }
+
+fn describe_outcome(outcome: Outcome) -> Text {
+  rows = outcome.movements.map(movement => movement_row(movement))
+  "{outcome.date}: {headline(outcome)}\n"
+    + indented(indented(unicode.format_table(rows, [:left, :right])))
+    + describe_effects(outcome.effects)
+}
+
+fn headline(outcome: Outcome) -> Text {
+  Outcome { original, changed, .. } = outcome
+  amounts = "from {show(original.amount)} to {show(changed.amount)}"
+  projects = "from {original.project} to {changed.project}"
+  if original.project == changed.project {
+    "{original.donor} reduces gift {original.id} {amounts}"
+  } else if original.amount == changed.amount {
+    "{original.donor} redirects gift {original.id} {projects}"
+  } else {
+    "{original.donor} reduces gift {original.id} {amounts}, and redirects it {projects}"
+  }
+}
+
+fn movement_row(movement: Movement) -> List<Text> {
+  sign = if movement.amount > 0 { "+" } else { "" }
+  [movement.project, "{sign}{show(movement.amount)}", describe_source(movement.source)]
+}
+
+fn describe_source(source: Source) -> Text {
+  match source {
+    :gift(id, donor) => "gift {id} from {donor}"
+    :matching(sponsor, gift) => "match for {gift} from {sponsor}"
+    :bonus(sponsor, appeal) => "bonus for {appeal} from {sponsor}"
+  }
+}
+
+fn describe_effects(effects: Effects) -> Text {
+  var lines = effects.appeals.filter_map(appeal => describe_appeal(appeal))
+  lines += effects.projects.filter_map(project => describe_project(project))
+  for sponsor in effects.sponsors {
+    if sponsor.refund > 0 {
+      lines.push("Refund {show(sponsor.refund)} to {sponsor.name}")
+    }
+
+    if sponsor.extra > 0 {
+      lines.push("Collect {show(sponsor.extra)} more from {sponsor.name}")
+    }
+  }
+
+  if lines.is_empty() {
+    lines.push("No project gains or loses, and no sponsor's total changes")
+  }
+
+  indented(lines.join("\n"))
+}
+
+fn describe_appeal(appeal: AppealEffect) -> Text? {
+  if appeal.was_reached == appeal.is_reached { return none }
+  verb = if appeal.is_reached { "reaches" } else { "falls below" }
+  "{appeal.name} {verb} its target of {show(appeal.target)}, with {show(appeal.raised)}"
+}
+
+fn describe_project(project: ProjectEffect) -> Text? {
+  if project.gain == 0 { return none }
+  verb = if project.gain > 0 { "gains" } else { "loses" }
+  ending = match (project.shortfall_before > 0, project.shortfall > 0) {
+    (false, false) => ""
+    (false, true) => ", and is now overspent by {show(project.shortfall)}"
+    (true, true) => ", and is still overspent, by {show(project.shortfall)}"
+    (true, false) => ", and is no longer overspent"
+  }
+
+  "{project.name} {verb} {show(project.gain.abs())}{ending}"
+}
+
+fn position_tables(position: Position) -> List<Text> {
+  projects = position.projects.map(project => {
+    overspent = if project.shortfall() > 0 { show(project.shortfall()) } else { "-" }
+    row([
+      project.name,
+      show(project.funds),
+      show(project.spent),
+      show(project.unspent()),
+      overspent,
+    ])
+  })
+
+  sponsors = position.sponsors.map(sponsor => {
+    row([
+      sponsor.name,
+      show(sponsor.matching),
+      show(sponsor.bonuses),
+      show(sponsor.due()),
+      show(sponsor.cap),
+    ])
+  })
+
+  appeals = position.appeals.map(appeal => {
+    reached = if appeal.is_reached() { "yes" } else { "no" }
+    row([appeal.name, show(appeal.raised), show(appeal.target), reached])
+  })
+
+  var tables = List<Text>()
+  add_table(edit tables, ["Project", "Received", "Spent", "Left", "Overspent"], projects)
+  add_table(edit tables, ["Sponsor", "Matching", "Bonuses", "Total", "Cap"], sponsors)
+  add_table(edit tables, ["Appeal", "Raised", "Target", "Reached"], appeals)
+  tables
+}
+
+fn add_table(edit tables: List<Text>, headings: List<Text>, rows: List<List<Text>>) {
+  if rows.is_empty() { return }
+  tables.push(unicode.format_table([headings] + rows, [:left, :right, :right, :right, :right]))
+}
