@@ -1,5 +1,6 @@
 // One sponsor's matching money, shared among gifts in the order that they were made. A gift is
 // known here only by its position in that order.
+import sorted { SortedMap }
 import ./money { Amount, Dollars }
 
 // What a sponsor's pledge offers one gift, and how much of that the pool could pay.
@@ -14,19 +15,21 @@ pub type Pool {
   pub readonly limit: Amount,
   pub readonly used: Amount = 0,
   pub readonly shares: List<Share> = [],
-  // Where to start looking for a gift that lacks matching.
-  full_before: Size = 0,
+  // The positions of the gifts that lack matching.
+  waiting: SortedMap<Size, ()>,
 }
   claim @used == @shares.sum(share => share.granted)
   claim @used <= @limit
   // Money is left over only if no gift lacks any.
   claim @used == @limit or every share in @shares { share.is_full() }
-  claim @full_before <= @shares.size and every i in 0..@full_before { @shares[i].is_full() }
+  claim @waiting.is_valid()
+  claim every entry in @waiting.entries() { entry.key < @shares.size }
+  claim every i in 0..@shares.size { @waiting.has(i) == not @shares[i].is_full() }
 
 pub fn Pool.new(limit: Amount) -> Pool {
   claim result.limit == limit and result.shares.is_empty()
 
-  Pool { limit }
+  Pool { limit, waiting: SortedMap.new() }
 }
 
 // Adds the latest gift, and returns the matching that it gets.
@@ -36,6 +39,7 @@ pub fn Pool.add(edit self, offered: Amount) -> Amount {
   claim @limit == old @limit
 
   granted = min(offered, @limit - @used)
+  if granted < offered { _ = @waiting.put(@shares.size, ()) }
   @shares.push(Share { offered, granted })
   @used += granted
   granted
@@ -79,28 +83,29 @@ pub fn Pool.revise(edit self, position: Size, offered: Amount) -> List<Grant> {
   granted = min(offered, @limit - used_by_others)
   @shares[position] = Share { offered, granted }
   @used = used_by_others + granted
-  if granted < offered { @full_before = min(@full_before, position) }
+  if granted < offered { _ = @waiting.put(position, ()) } else { _ = @waiting.remove(position) }
 
   var grants = List<Grant>()
-  while @used < @limit and @full_before < @shares.size {
+  while @used < @limit {
     invariant @used == @limit or @shares[position].is_full()
-    invariant every i in @full_before..before.size {
-      i == position or @used == @limit or @shares[i] == before[i]
+    invariant every i in 0..before.size {
+      i == position or @used == @limit or @shares[i].is_full() or @shares[i] == before[i]
     }
 
     invariant every grant in grants {
       grant.position < before.size
         and grant.position != position
-        and (@used == @limit or grant.position < @full_before)
+        and (@used == @limit or @shares[grant.position].is_full())
         and grant.amount == @shares[grant.position].granted - before[grant.position].granted
     }
 
-    edit share = @shares[@full_before]
+    earliest = @waiting.first()?.key else break
+    edit share = @shares[earliest]
     amount = min(share.offered - share.granted, @limit - @used)
     share.granted += amount
     @used += amount
-    if amount > 0 { grants.push(Grant { position: @full_before, amount }) }
-    if share.is_full() { @full_before += 1 }
+    grants.push(Grant { position: earliest, amount })
+    if share.is_full() { _ = @waiting.remove(earliest) }
   }
 
   grants

@@ -35,3 +35,16 @@ test "a gift that becomes eligible takes nothing from others, but keeps its plac
   expect pool.granted() == [0, 70, 30, 0]
   expect pool.revise(2, 0) == [Grant { position: 0, amount: 30 }]
 }
+
+// This would take minutes if each release searched the gifts that are already matched.
+test "early gifts can keep joining a long queue" {
+  early = 20_000
+  matched = 200_000
+  var pool = Pool.new(Amount(matched))
+  for _ in 0..early { _ = pool.add(0) }
+  for _ in 0..matched + early { _ = pool.add(1) }
+  for i in 0..early {
+    _ = pool.revise(i, 0.5)
+    expect pool.revise(early + i, 0).map(grant => grant.position) == [i, early + matched + i / 2]
+  }
+}
