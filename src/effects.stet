@@ -65,8 +65,8 @@ pub fn Effects.between(before: Position, after: Position) -> Effects {
     now = after.appeals[i]
     AppealEffect {
       name: now.name,
-      was_reached: before.appeals[i].is_reached(),
-      is_reached: now.is_reached(),
+      was_reached: before.appeals[i].is_reached,
+      is_reached: now.is_reached,
       raised: now.raised,
       target: now.target,
     }

@@ -6,6 +6,8 @@ import ./terms { Appeal, Bonus, Gift, Name, Sponsor, Terms }
 
 pub data Tally { appeal: Appeal, raised: Amount = 0 }
 
+pub fn Tally.is_reached(self) -> Bool { @raised >= @appeal.target }
+
 pub type Funds { pub accounts: Accounts, pub readonly tallies: Map<Name, Tally> }
 
 pub fn Funds.new(terms: Terms) -> Funds {
@@ -50,7 +52,7 @@ fn counts_towards(appeal: Appeal, gift: Gift, source: Source) -> Bool {
 
 fn Funds.due(self, bonus: Bonus) -> Amount {
   tally = @tallies.get(bonus.appeal) else panic("a ledger checks that each bonus has an appeal")
-  if tally.raised >= tally.appeal.target { bonus.amount } else { 0 }
+  if tally.is_reached() { bonus.amount } else { 0 }
 }
 
 pub fn Funds.bonuses_due(self, sponsor: Sponsor) -> Amount {

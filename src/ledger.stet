@@ -180,7 +180,12 @@ pub fn Ledger.position(self) -> Position {
   })
 
   appeals = @funds.tallies.map((name, tally) => {
-    AppealPosition { name, target: tally.appeal.target, raised: tally.raised }
+    AppealPosition {
+      name,
+      target: tally.appeal.target,
+      raised: tally.raised,
+      is_reached: tally.is_reached(),
+    }
   })
 
   Position { projects, sponsors: @matching.backers.map(backer => @position_of(backer)), appeals }

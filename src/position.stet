@@ -26,6 +26,4 @@ pub data SponsorPosition { name: Name, cap: Amount, matching: Amount, bonuses: A
 // Returns all that the sponsor pays.
 pub fn SponsorPosition.due(self) -> Amount { @matching + @bonuses }
 
-pub data AppealPosition { name: Name, target: Amount, raised: Amount }
-
-pub fn AppealPosition.is_reached(self) -> Bool { @raised >= @target }
+pub data AppealPosition { name: Name, target: Amount, raised: Amount, is_reached: Bool }

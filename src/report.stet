@@ -129,7 +129,7 @@ fn position_tables(position: Position) -> List<Text> {
   })
 
   appeals = position.appeals.map(appeal => {
-    reached = if appeal.is_reached() { "yes" } else { "no" }
+    reached = if appeal.is_reached { "yes" } else { "no" }
     row([appeal.name, show(appeal.raised), show(appeal.target), reached])
   })
 
