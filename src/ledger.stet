@@ -23,6 +23,9 @@ pub type Ledger {
   // All the caps, gifts and spending together. While this fits in an Amount, so does every total.
   turnover: Amount,
 }
+  claim every id, position in @gift_positions {
+    position < @matching.gifts.size and @matching.gifts[position].id == id
+  }
 
 pub fn Ledger.new(terms: Terms) -> Ledger {
   check_terms(terms)
@@ -136,6 +139,16 @@ pub fn Ledger.spend(edit self, spending: Spending) {
 pub fn Ledger.change(edit self, change: Change) -> Outcome {
   claim if fails { identical(self, old self) }
 
+  // Every other gift stays as it was, and loses no matching.
+  spec was = old @matching
+  claim @matching.gifts.size == was.gifts.size and @matching.backers.size == was.backers.size
+  claim every i, gift in was.gifts {
+    gift.id == change.gift
+      or (@matching.gifts[i] == gift and every b, backer in was.backers {
+        @matching.backers[b].pool.shares[i].granted >= backer.pool.shares[i].granted
+      })
+  }
+
   @check_date(change.date)
   position = @gift_positions.get(change.gift) else fail Refusal.unknown_gift(change.gift)
   original = @matching.gifts[position]
@@ -152,6 +165,8 @@ pub fn Ledger.change(edit self, change: Change) -> Outcome {
 // Returns the movements in the order that one leads to the next: the gift's own, each sponsor's
 // matching, and then the bonuses.
 fn Ledger.follow(edit self, position: Size, original: Gift, changed: Gift) -> List<Movement> {
+  require original == @matching.gifts[position] and changed.id == original.id
+
   grants = @matching.replace(position, changed)
   var movements = @funds.move(original, changed, :gift(changed.id, changed.donor), changed.amount)
   for index, backer in @matching.backers {
