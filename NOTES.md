@@ -24,3 +24,24 @@ SPEC.md is silent on these. Each says what the program does today.
 5. A bonus is due exactly while its appeal is at or above its target.
 6. Money restricted to one project never covers another's shortfall.
 7. Every cent keeps a named source.
+
+## Other rules
+- Gifts on the same day queue for matching in the order that the book lists them. A day's changes
+  come after its gifts and its spending.
+- A changed gift keeps its original date, which decides the pledges and appeals that cover it, even
+  if the change comes after they close.
+- A redirected gift keeps its match if the same sponsor offers as much for the new project.
+- A redirection moves all that's left of a gift. To move a part, reduce it and enter a new gift.
+- Each sponsor matches a gift separately. If several of one sponsor's pledges cover it, the first
+  applies, and they all draw on the one cap.
+- A match is rounded down to the cent. A gift gets a part of its match if that's all that is left.
+- Spending is never refused for lack of funds. It makes the project overspent.
+- A change is refused if it raises the gift, leaves it as it is, comes before it, or is to a gift
+  with nothing left.
+- A public gift is refused if its donor has a sponsor's name, ignoring case and spaces at the ends.
+  Another spelling, such as one with "Ltd" added, isn't recognised.
+- Two projects, two sponsors or two appeals can't have the same name, compared in that way. A
+  reference to a name or to a gift's id has to be exact.
+- A sponsor is refused if its bonuses add up to more than its cap, or if two of them are for the
+  same appeal and the same project.
+- One mistake refuses the whole book, and only the first is named.
