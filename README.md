@@ -79,6 +79,9 @@ A ledger fails with a `Refusal`, and a replay with a `Mistake`, which adds the e
 Proved, for every call that returns:
 
 - A sponsor's matching and bonuses together are never beyond its cap.
+- A pledge or an appeal covers just the public gifts to its projects, from its first day to its
+  last. A gift is offered the full rate of the first pledge that covers it, rounded down, up to the
+  limit for one gift and the cap.
 - Matching is worked out from the gifts alone, and one that's marked as not public gets none.
 - Released matching goes to no other gift while an earlier one lacks what that sponsor offers it,
   and none is left over while any gift lacks it.
@@ -90,7 +93,6 @@ Proved, for every call that returns:
 
 Only tested, by examples and against a slow model on generated entries:
 
-- Which pledge covers a gift, and so what the gift is offered.
 - That each gift, match and bonus is entered in the right project's account, for the right amount.
 - What an appeal has raised, and that a bonus is due exactly while that meets the target.
 - That a position shows the accounts' totals, and a change reports the right gains, refunds and

@@ -33,7 +33,10 @@ fn is_in_order(opens: Date?, closes: Date?) -> Bool {
 }
 
 pub fn Scope.covers(self, gift: Gift) -> Bool {
-  claim if result { gift.is_public and @projects.has(gift.project) }
+  claim result
+    == (gift.is_public
+      and @projects.has(gift.project)
+      and (@opens else gift.date) <= gift.date <= (@closes else gift.date))
 
   if @opens is some(first) and gift.date < first { return false }
   if @closes is some(last) and gift.date > last { return false }
@@ -74,6 +77,17 @@ pub fn Sponsor.matching_limit(self) -> Amount? {
 pub fn Sponsor.offer(self, gift: Gift) -> Amount {
   claim if not gift.is_public { result == 0 }
   claim if not @pledges.any(pledge => pledge.covers.covers(gift)) { result == 0 }
+
+  // The first pledge that covers the gift pays its full rate, unless a limit stops it.
+  claim every i, pledge in @pledges {
+    if pledge.covers.covers(gift) and every j in 0..i { not @pledges[j].covers.covers(gift) } {
+      spec at_full_rate = gift.amount.units * pledge.pays / pledge.for_every
+      result.units == min(at_full_rate, min(@cap.units, (pledge.per_gift else @cap).units))
+    }
+  }
+
+  // A gift that was refunded in full is offered nothing.
+  claim if gift.amount == 0 { result == 0 }
 
   pledge = @pledges.first_where(pledge => pledge.covers.covers(gift)) else return 0
   pledge.matching_for(gift.amount, min(@cap, pledge.per_gift else @cap))
