@@ -83,9 +83,11 @@ Proved, for every call that returns:
   last. A gift is offered the full rate of the first pledge that covers it, rounded down, up to the
   limit for one gift and the cap.
 - Matching is worked out from the gifts alone, and one that's marked as not public gets none.
-- Released matching goes to no other gift while an earlier one lacks what that sponsor offers it,
-  and none is left over while any gift lacks it.
-- A change leaves every other gift as it was, and takes no matching from it.
+- A new gift gets what each sponsor offers it, as far as that sponsor has any left.
+- In a change, no gift gains matching, not even the changed one, while an earlier gift lacks what
+  that sponsor offers it. A sponsor gets matching back only if no gift lacks it.
+- A change leaves every other gift as it was, and takes no matching from it. The changed gift keeps
+  as much of its match as it's still offered.
 - A sponsor's refund is never more than was due from it before.
 - A project's funds are the sum of its named sources, and its shortfall is its own spending beyond
   those. An entry in one project's account leaves the others alone.

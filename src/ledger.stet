@@ -101,6 +101,19 @@ fn Ledger.check_project(self, project: Name) {
 pub fn Ledger.give(edit self, gift: Gift) {
   claim if fails { identical(self, old self) }
 
+  // The gift goes last in the queue. It gets what each sponsor offers it, as far as that's left,
+  // and the other gifts keep what they have.
+  spec was = old @matching
+  claim if succeeds { @matching.gifts == was.gifts + [gift] }
+  claim @matching.backers.size == was.backers.size
+  claim if succeeds {
+    every b, backer in was.backers {
+      @matching.backers[b].pool.shares[..was.gifts.size] == backer.pool.shares
+        and @matching.backers[b].granted(was.gifts.size)
+          == min(backer.sponsor.offer(gift), backer.pool.limit - backer.pool.used)
+    }
+  }
+
   @check_date(gift.date)
   @check_project(gift.project)
   if @gift_positions.has(gift.id) { fail Refusal.repeated_gift(gift.id) }
@@ -147,6 +160,32 @@ pub fn Ledger.change(edit self, change: Change) -> Outcome {
       or (@matching.gifts[i] == gift and every b, backer in was.backers {
         @matching.backers[b].pool.shares[i].granted >= backer.pool.shares[i].granted
       })
+  }
+
+  // The changed gift keeps as much of its match as it's still offered.
+  claim every i, gift in @matching.gifts {
+    every b, backer in @matching.backers {
+      backer.granted(i) >= min(was.backers[b].granted(i), backer.sponsor.offer(gift))
+    }
+  }
+
+  // No gift gains from a sponsor, not even the changed one, while an earlier gift lacks what that
+  // sponsor offers it.
+  claim every b, backer in @matching.backers {
+    every later in 0..was.gifts.size {
+      if backer.granted(later) > was.backers[b].granted(later) {
+        every earlier in 0..later {
+          backer.granted(earlier) == backer.sponsor.offer(@matching.gifts[earlier])
+        }
+      }
+    }
+  }
+
+  // A sponsor gets matching back only if no gift lacks it.
+  claim every b, backer in @matching.backers {
+    if backer.pool.used < was.backers[b].pool.used {
+      every i, gift in @matching.gifts { backer.granted(i) == backer.sponsor.offer(gift) }
+    }
   }
 
   @check_date(change.date)

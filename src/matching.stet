@@ -44,7 +44,17 @@ pub fn Matching.new(take backers: List<Backer>) -> Matching {
 
 pub fn Matching.add(edit self, take gift: Gift) {
   require @gifts.is_empty() or @gifts[@gifts.size - 1].date <= gift.date
+  spec before = old @backers
+  spec position = (old @gifts).size
   claim @gifts == old @gifts + [old gift]
+  claim @backers.size == before.size
+
+  // The gift gets what it's offered, as far as that's left, and the others keep what they have.
+  claim every b, was in before {
+    @backers[b].pool.shares[..position] == was.pool.shares
+      and @backers[b].granted(position)
+        == min(was.sponsor.offer(old gift), was.pool.limit - was.pool.used)
+  }
 
   for edit backer in @backers { _ = backer.pool.add(backer.sponsor.offer(gift)) }
   @gifts.push(gift)
@@ -65,11 +75,17 @@ pub fn Matching.replace(edit self, position: Size, take gift: Gift) -> List<List
     }
   }
 
-  // No other gift gains from a sponsor while an earlier one lacks what that sponsor offers it.
+  // The changed gift keeps what it's still offered, and can add only what no other gift has.
+  claim every b, was in before {
+    @backers[b].granted(position)
+      == min(was.sponsor.offer(old gift), was.granted(position) + was.pool.limit - was.pool.used)
+  }
+
+  // No gift gains from a sponsor while an earlier one lacks what that sponsor offers it.
   claim every b in 0..before.size {
     spec shares = @backers[b].pool.shares
     every later in 0..@gifts.size {
-      if later != position and shares[later].granted > before[b].pool.shares[later].granted {
+      if shares[later].granted > before[b].pool.shares[later].granted {
         every earlier in 0..later { shares[earlier].is_full() }
       }
     }

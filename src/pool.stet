@@ -62,9 +62,9 @@ pub fn Pool.revise(edit self, position: Size, offered: Amount) -> List<Grant> {
       or (@shares[i].offered == before[i].offered and @shares[i].granted >= before[i].granted)
   }
 
-  // No other gift gains while an earlier one still lacks matching.
+  // No gift gains, not even this one, while an earlier one still lacks matching.
   claim every later in 0..before.size {
-    if later != position and @shares[later].granted > before[later].granted {
+    if @shares[later].granted > before[later].granted {
       every earlier in 0..later { @shares[earlier].is_full() }
     }
   }
