@@ -91,7 +91,9 @@ Proved, for every call that returns:
 - A sponsor's refund is never more than was due from it before.
 - A project's funds are the sum of its named sources, and its shortfall is its own spending beyond
   those. An entry in one project's account leaves the others alone.
-- An entry that a ledger refuses changes nothing.
+- A change does to its gift just what was asked.
+- A ledger accepts an entry exactly when none of the reasons to refuse it applies, and one that it
+  refuses changes nothing.
 
 Only tested, by examples and against a slow model on generated entries:
 

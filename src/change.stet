@@ -18,11 +18,20 @@ pub data Outcome {
   effects: Effects,
 }
 
+pub spec fn Change.as_asked(self, gift: Gift) -> Gift {
+  Gift { ..gift, amount: @reduce_to else gift.amount, project: @redirect_to else gift.project }
+}
+
+// True if something is left of the gift, and the change alters it without raising it.
+pub spec fn Change.can_apply_to(self, gift: Gift) -> Bool {
+  gift.amount > 0 and @as_asked(gift) != gift and @as_asked(gift).amount <= gift.amount
+}
+
 // Returns the gift as the change leaves it. It keeps its date, and so its place in every queue.
 pub fn Change.applied_to(self, original: Gift) -> Gift {
+  claim succeeds == @can_apply_to(original)
   claim if succeeds {
-    result == Gift { ..original, amount: result.amount, project: result.project }
-      and result.amount <= original.amount
+    result == @as_asked(original) and result.amount <= original.amount
   }
 
   amount = @reduce_to else original.amount

@@ -26,6 +26,14 @@ pub type Ledger {
   claim every id, position in @gift_positions {
     position < @matching.gifts.size and @matching.gifts[position].id == id
   }
+  claim every position, gift in @matching.gifts { @gift_positions.get(gift.id) == position }
+  claim every gift in @matching.gifts { @latest_date is some(latest) and gift.date <= latest }
+
+spec fn Ledger.can_enter(self, date: Date, project: Name, amount: Amount) -> Bool {
+  (@latest_date else date) <= date
+    and @funds.accounts.has(project)
+    and @turnover.units + amount.units <= Int.max_value()
+}
 
 pub fn Ledger.new(terms: Terms) -> Ledger {
   check_terms(terms)
@@ -100,6 +108,13 @@ fn Ledger.check_project(self, project: Name) {
 // Records a gift, matches it as far as each sponsor's cap allows, and pays any bonus it earns.
 pub fn Ledger.give(edit self, gift: Gift) {
   claim if fails { identical(self, old self) }
+  claim succeeds
+    == ((old self).can_enter(gift.date, gift.project, gift.amount)
+      and every earlier in old @matching.gifts { earlier.id != gift.id }
+      and not (gift.is_public and (old @sponsor_keys).has(unicode.name_key(gift.donor))))
+  claim if succeeds {
+    @latest_date == gift.date and @turnover == old @turnover + gift.amount
+  }
 
   // The gift goes last in the queue. It gets what each sponsor offers it, as far as that's left,
   // and the other gifts keep what they have.
@@ -140,6 +155,14 @@ pub fn Ledger.give(edit self, gift: Gift) {
 pub fn Ledger.spend(edit self, spending: Spending) {
   claim if fails { identical(self, old self) }
 
+  // Spending is never refused for lack of funds.
+  claim succeeds == (old self).can_enter(spending.date, spending.project, spending.amount)
+  claim if succeeds {
+    @latest_date == spending.date and @turnover == old @turnover + spending.amount
+  }
+
+  claim identical(@matching, old @matching)
+
   @check_date(spending.date)
   @check_project(spending.project)
   @turnover = checked_total(@turnover, spending.amount)
@@ -152,8 +175,23 @@ pub fn Ledger.spend(edit self, spending: Spending) {
 pub fn Ledger.change(edit self, change: Change) -> Outcome {
   claim if fails { identical(self, old self) }
 
-  // Every other gift stays as it was, and loses no matching.
+  claim if succeeds { @latest_date == change.date and @turnover == old @turnover }
+
+  // A change is accepted whenever the rules allow it, and does to its gift just what was asked.
   spec was = old @matching
+  claim if succeeds { was.gifts.any(gift => gift.id == change.gift) }
+  claim every i, gift in was.gifts {
+    if gift.id == change.gift {
+      spec asked = change.as_asked(gift)
+      succeeds
+          == (change.can_apply_to(gift) and (old self).can_enter(change.date, asked.project, 0))
+        and if succeeds {
+          @matching.gifts[i] == asked and result.original == gift and result.changed == asked
+        }
+    }
+  }
+
+  // Every other gift stays as it was, and loses no matching.
   claim @matching.gifts.size == was.gifts.size and @matching.backers.size == was.backers.size
   claim every i, gift in was.gifts {
     gift.id == change.gift
