@@ -78,6 +78,7 @@ A ledger fails with a `Refusal`, and a replay with a `Mistake`, which adds the e
 
 Proved, for every call that returns:
 
+- A ledger keeps to the projects, sponsors and appeals that it started from.
 - A sponsor's matching and bonuses together are never beyond its cap.
 - A pledge or an appeal covers just the public gifts to its projects, from its first day to its
   last. A gift is offered the full rate of the first pledge that covers it, rounded down, up to the

@@ -34,8 +34,13 @@ pub fn Account.holdings(self) -> List<Holding> {
 
 // Nothing here moves money from one account to another.
 pub type Accounts { pub readonly by_project: Map<Name, Account> }
+  claim every method { @by_project.keys() == (old @by_project).keys() }
+
+pub spec fn Accounts.are_for(self, projects: [Name]) -> Bool { @by_project.keys() == projects }
 
 pub fn Accounts.new(projects: [Name]) -> Accounts {
+  claim if projects.all_distinct(project => project) { result.are_for(projects) }
+
   Accounts { by_project: Map.of(projects, project => (project, Account {})) }
 }
 

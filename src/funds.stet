@@ -8,14 +8,30 @@ pub data Tally { appeal: Appeal, raised: Amount = 0 }
 
 pub fn Tally.is_reached(self) -> Bool { @raised >= @appeal.target }
 
-pub type Funds { pub accounts: Accounts, pub readonly tallies: Map<Name, Tally> }
+pub type Funds { pub readonly accounts: Accounts, pub readonly tallies: Map<Name, Tally> }
+  claim every name, tally in @tallies { tally.appeal.name == name }
+  claim every method {
+    @has_appeals((old @tallies).values().map(tally => tally.appeal))
+  }
+  claim every method { @accounts.are_for((old @accounts).by_project.keys()) }
+
+pub spec fn Funds.has_appeals(self, appeals: [Appeal]) -> Bool {
+  @tallies.size == appeals.size
+    and every a, entry in @tallies.entry_list() { entry.value.appeal == appeals[a] }
+}
 
 pub fn Funds.new(terms: Terms) -> Funds {
+  claim if terms.is_consistent() {
+    result.has_appeals(terms.appeals) and result.accounts.are_for(terms.projects)
+  }
+
   Funds {
     accounts: Accounts.new(terms.projects),
     tallies: Map.of(terms.appeals, appeal => (appeal.name, Tally { appeal })),
   }
 }
+
+pub fn Funds.spend(edit self, project: Name, amount: Amount) { @accounts.spend(project, amount) }
 
 // Sets how much a gift's project holds of the gift itself, or of one sponsor's match for it.
 // Returns the movement, if there is one.

@@ -15,6 +15,7 @@ import ./terms { Gift, Name, Sponsor, Terms }
 pub data Spending { date: Date, project: Name, amount: Amount }
 
 pub type Ledger {
+  pub readonly terms: ProofOnly<Terms>,
   matching: Matching,
   funds: Funds,
   gift_positions: Map<Name, Size> = Map(),
@@ -23,6 +24,13 @@ pub type Ledger {
   // All the caps, gifts and spending together. While this fits in an Amount, so does every total.
   turnover: Amount,
 }
+  // A ledger keeps to the terms that it started from.
+  claim every method { @terms == old @terms }
+  claim @terms.is_consistent()
+  claim @matching.has_sponsors(@terms.sponsors)
+  claim @funds.accounts.are_for(@terms.projects)
+  claim @funds.has_appeals(@terms.appeals)
+
   claim every id, position in @gift_positions {
     position < @matching.gifts.size and @matching.gifts[position].id == id
   }
@@ -36,6 +44,8 @@ spec fn Ledger.can_enter(self, date: Date, project: Name, amount: Amount) -> Boo
 }
 
 pub fn Ledger.new(terms: Terms) -> Ledger {
+  claim if succeeds { result.terms == terms and result.matching.gifts.is_empty() }
+
   check_terms(terms)
   var backers = List<Backer>(), turnover: Amount = 0
   for sponsor in terms.sponsors {
@@ -46,6 +56,7 @@ pub fn Ledger.new(terms: Terms) -> Ledger {
   var funds = Funds.new(terms)
   _ = funds.retest_targets(backers)  // A target of nothing is already reached.
   Ledger {
+    terms: proof_only(terms),
     matching: Matching.new(backers),
     funds,
     sponsor_keys: Set.of(terms.sponsors.map(sponsor => unicode.name_key(sponsor.name))),
@@ -54,6 +65,8 @@ pub fn Ledger.new(terms: Terms) -> Ledger {
 }
 
 fn check_terms(terms: Terms) {
+  claim if succeeds { terms.is_consistent() }
+
   check_distinct(terms.projects)
   check_distinct(terms.sponsors.map(sponsor => sponsor.name))
   check_distinct(terms.appeals.map(appeal => appeal.name))
@@ -65,6 +78,8 @@ fn check_terms(terms: Terms) {
 }
 
 fn check_bonuses(terms: Terms, sponsor: Sponsor) {
+  claim if succeeds { terms.allows_bonuses_of(sponsor) }
+
   var seen = Set<(Name, Name)>()
   for bonus in sponsor.bonuses {
     check_projects(terms, [bonus.project])
@@ -81,6 +96,8 @@ fn check_bonuses(terms: Terms, sponsor: Sponsor) {
 
 // Names that differ only in case or in spaces at their ends would look like one in a report.
 fn check_distinct(names: [Name]) {
+  claim if succeeds { names.all_distinct(name => name) }
+
   var keys = Set<Text>()
   for name in names {
     if not keys.add(unicode.name_key(name)) { fail Refusal.repeated_name(name) }
@@ -88,6 +105,8 @@ fn check_distinct(names: [Name]) {
 }
 
 fn check_projects(terms: Terms, projects: [Name]) {
+  claim succeeds == every project in projects { terms.projects.has(project) }
+
   for project in projects {
     if not terms.projects.has(project) { fail Refusal.unknown_project(project) }
   }
@@ -167,7 +186,7 @@ pub fn Ledger.spend(edit self, spending: Spending) {
   @check_project(spending.project)
   @turnover = checked_total(@turnover, spending.amount)
   @latest_date = spending.date
-  @funds.accounts.spend(spending.project, spending.amount)
+  @funds.spend(spending.project, spending.amount)
 }
 
 // Reduces or redirects a gift. This releases the matching that the gift is no longer offered,
@@ -180,15 +199,18 @@ pub fn Ledger.change(edit self, change: Change) -> Outcome {
   // A change is accepted whenever the rules allow it, and does to its gift just what was asked.
   spec was = old @matching
   claim if succeeds { was.gifts.any(gift => gift.id == change.gift) }
-  claim every i, gift in was.gifts {
+  claim every gift in was.gifts {
     if gift.id == change.gift {
-      spec asked = change.as_asked(gift)
-      succeeds
-          == (change.can_apply_to(gift) and (old self).can_enter(change.date, asked.project, 0))
-        and if succeeds {
-          @matching.gifts[i] == asked and result.original == gift and result.changed == asked
-        }
+      spec project = change.redirect_to else gift.project
+      succeeds == (change.can_apply_to(gift) and (old self).can_enter(change.date, project, 0))
     }
+  }
+
+  claim if succeeds {
+    spec position = (old @gift_positions)[change.gift]
+    result.original == was.gifts[position]
+      and result.changed == change.as_asked(result.original)
+      and @matching.gifts[position] == result.changed
   }
 
   // Every other gift stays as it was, and loses no matching.

@@ -36,6 +36,10 @@ pub type Matching { pub readonly gifts: List<Gift> = [], pub readonly backers: L
     every i in 0..@gifts.size { @gifts[i].is_public or backer.pool.shares[i].granted == 0 }
   }
 
+pub spec fn Matching.has_sponsors(self, sponsors: [Sponsor]) -> Bool {
+  @backers.size == sponsors.size and every b, backer in @backers { backer.sponsor == sponsors[b] }
+}
+
 pub fn Matching.new(take backers: List<Backer>) -> Matching {
   require backers.all(backer => backer.pool.shares.is_empty())
 
@@ -47,7 +51,7 @@ pub fn Matching.add(edit self, take gift: Gift) {
   spec before = old @backers
   spec position = (old @gifts).size
   claim @gifts == old @gifts + [old gift]
-  claim @backers.size == before.size
+  claim @has_sponsors(before.map(backer => backer.sponsor))
 
   // The gift gets what it's offered, as far as that's left, and the others keep what they have.
   claim every b, was in before {
@@ -66,7 +70,7 @@ pub fn Matching.replace(edit self, position: Size, take gift: Gift) -> List<List
   require position < @gifts.size and gift.date == @gifts[position].date
   spec before = old @backers
   claim @gifts == (old @gifts).with_item_at(position, old gift)
-  claim @backers.size == before.size and result.size == before.size
+  claim @has_sponsors(before.map(backer => backer.sponsor)) and result.size == before.size
 
   // No other gift loses matching from any sponsor.
   claim every b in 0..before.size {

@@ -102,3 +102,18 @@ fn Pledge.matching_for(self, given: Amount, most: Amount) -> Amount {
 
 // All that's agreed before the first gift.
 pub data Terms { projects: List<Name>, sponsors: List<Sponsor> = [], appeals: List<Appeal> = [] }
+
+// True if no two things share a name, and each bonus is for a known appeal and project.
+pub spec fn Terms.is_consistent(self) -> Bool {
+  @projects.all_distinct(project => project)
+    and @sponsors.all_distinct(sponsor => sponsor.name)
+    and @appeals.all_distinct(appeal => appeal.name)
+    and every sponsor in @sponsors { @allows_bonuses_of(sponsor) }
+}
+
+pub spec fn Terms.allows_bonuses_of(self, sponsor: Sponsor) -> Bool {
+  sponsor.bonuses.all_distinct(bonus => (bonus.appeal, bonus.project))
+    and every bonus in sponsor.bonuses {
+      @projects.has(bonus.project) and @appeals.any(appeal => appeal.name == bonus.appeal)
+    }
+}
