@@ -90,6 +90,8 @@ Proved, for every call that returns:
 - A change leaves every other gift as it was, and takes no matching from it. The changed gift keeps
   as much of its match as it's still offered.
 - A sponsor's refund is never more than was due from it before.
+- After every entry, a project's account holds just its own gifts, the matches granted to them and
+  the bonuses that it has earned, each in full and under its own source.
 - A project's funds are the sum of its named sources, and its shortfall is its own spending beyond
   those. An entry in one project's account leaves the others alone.
 - A change does to its gift just what was asked.
@@ -98,8 +100,7 @@ Proved, for every call that returns:
 
 Only tested, by examples and against a slow model on generated entries:
 
-- That each gift, match and bonus is entered in the right project's account, for the right amount.
-- What an appeal has raised, and that a bonus is due exactly while that meets the target.
+- What an appeal has raised.
 - That a position shows the accounts' totals, and a change reports the right gains, refunds and
   movements.
 

@@ -38,7 +38,34 @@ pub type Accounts { pub readonly by_project: Map<Name, Account> }
 
 pub spec fn Accounts.are_for(self, projects: [Name]) -> Bool { @by_project.keys() == projects }
 
+pub spec fn Accounts.held(self, project: Name, source: Source) -> Amount {
+  if @by_project.get(project) is some(account) { account.held_from(source) } else { 0 }
+}
+
+// True if the project holds this amount from the source, and no other project holds any.
+pub spec fn Accounts.hold_only(self, project: Name, source: Source, amount: Amount) -> Bool {
+  every holder: Name {
+    @held(holder, source) == if holder == project { amount } else { 0 }
+  }
+}
+
+pub spec fn Accounts.hold_nothing(self) -> Bool {
+  every project: Name {
+    every source: Source { @held(project, source) == 0 }
+  }
+}
+
+// True if every project holds what it did before, apart from what this one has from this source.
+pub spec fn Accounts.differ_only_at(self, was: Accounts, project: Name, source: Source) -> Bool {
+  every holder: Name {
+    every other: Source {
+      (holder == project and other == source) or @held(holder, other) == was.held(holder, other)
+    }
+  }
+}
+
 pub fn Accounts.new(projects: [Name]) -> Accounts {
+  claim result.hold_nothing()
   claim if projects.all_distinct(project => project) { result.are_for(projects) }
 
   Accounts { by_project: Map.of(projects, project => (project, Account {})) }
@@ -64,6 +91,8 @@ pub fn Accounts.hold(edit self, project: Name, source: Source, amount: Amount) -
     other == project or identical(@by_project.get(other), (old @by_project).get(other))
   }
 
+  claim @differ_only_at(old self, project, source)
+
   edit account = @by_project[project]
   difference = amount - account.held_from(source)
   if difference == 0 { return none }
@@ -78,6 +107,10 @@ pub fn Accounts.spend(edit self, project: Name, amount: Amount) {
   spec before = (old @by_project)[project]
   claim @by_project[project].spent == before.spent + amount
   claim @by_project[project].funds == before.funds
+  claim every holder: Name {
+    every source: Source { @held(holder, source) == (old self).held(holder, source) }
+  }
+
   claim every other: Name {
     other == project or identical(@by_project.get(other), (old @by_project).get(other))
   }

@@ -1,7 +1,10 @@
 // The projects' accounts, with what each appeal has raised and the bonuses that depend on it.
+part agreement
+
 import ./accounts { Accounts, Movement, Source }
-import ./matching { Backer }
+import ./matching { Backer, Matching }
 import ./money { Amount }
+import ./pool { Grant }
 import ./terms { Appeal, Bonus, Gift, Name, Sponsor, Terms }
 
 pub data Tally { appeal: Appeal, raised: Amount = 0 }
@@ -21,6 +24,7 @@ pub spec fn Funds.has_appeals(self, appeals: [Appeal]) -> Bool {
 }
 
 pub fn Funds.new(terms: Terms) -> Funds {
+  claim result.accounts.hold_nothing()
   claim if terms.is_consistent() {
     result.has_appeals(terms.appeals) and result.accounts.are_for(terms.projects)
   }
@@ -31,11 +35,20 @@ pub fn Funds.new(terms: Terms) -> Funds {
   }
 }
 
-pub fn Funds.spend(edit self, project: Name, amount: Amount) { @accounts.spend(project, amount) }
+pub fn Funds.spend(edit self, project: Name, amount: Amount) {
+  claim every matching: Matching {
+    if (old self).agrees_with(matching) { @agrees_with(matching) }
+  }
+
+  @accounts.spend(project, amount)
+}
 
 // Sets how much a gift's project holds of the gift itself, or of one sponsor's match for it.
 // Returns the movement, if there is one.
-pub fn Funds.hold(edit self, gift: Gift, source: Source, amount: Amount) -> List<Movement> {
+fn Funds.hold(edit self, gift: Gift, source: Source, amount: Amount) -> List<Movement> {
+  claim @accounts.held(gift.project, source) == amount
+  claim @accounts.differ_only_at(old @accounts, gift.project, source)
+
   movement = @accounts.hold(gift.project, source, amount) else return []
   for _, edit tally in @tallies {
     if counts_towards(tally.appeal, gift, source) { tally.raised += movement.amount }
@@ -45,16 +58,134 @@ pub fn Funds.hold(edit self, gift: Gift, source: Source, amount: Amount) -> List
 }
 
 // Does the same for a gift that has changed. If it was redirected, its old project keeps nothing.
-pub fn Funds.move(
+fn Funds.move(
   edit self,
   original: Gift,
   changed: Gift,
   source: Source,
   amount: Amount,
 ) -> List<Movement> {
+  claim every project: Name {
+    every other: Source {
+      @accounts.held(project, other)
+        == if other == source and project == changed.project {
+          amount
+        } else if other == source and project == original.project {
+          0
+        } else {
+          (old @accounts).held(project, other)
+        }
+    }
+  }
+
   if original.project == changed.project { return @hold(changed, source, amount) }
   withdrawn = @hold(original, source, 0)
   withdrawn + @hold(changed, source, amount)
+}
+
+// Enters the latest gift and each sponsor's match for it, and pays any bonus that it earns.
+pub fn Funds.receive(edit self, matching: Matching, was: ProofOnly<Matching>) {
+  proved require @agrees_with(was) and matching.adds_a_gift_to(was)
+  claim @agrees_with(matching)
+
+  position = matching.gifts.size - 1
+  gift = matching.gifts[position]
+  _ = @hold(gift, :gift(gift.id, gift.donor), gift.amount)
+  for index, backer in matching.backers {
+    invariant @holds_gifts(matching.gifts)
+    invariant @holds_nothing_else(matching.gifts, matching.backers)
+    invariant every b in 0..index { @holds_matches(matching.backers[b], matching.gifts) }
+    invariant every b in index..was.backers.size { @holds_matches(was.backers[b], was.gifts) }
+    invariant every b in index..was.backers.size {
+      @accounts.hold_only(gift.project, :matching(was.backers[b].sponsor.name, gift.id), 0)
+    }
+
+    _ = @hold(gift, :matching(backer.sponsor.name, gift.id), backer.granted(position))
+  }
+
+  _ = @retest_targets(matching)
+}
+
+// Follows a change to the gift at `position`. Returns the movements in the order that one leads to
+// the next: the gift's own, each sponsor's matching, and then the bonuses.
+pub fn Funds.follow(
+  edit self,
+  matching: Matching,
+  position: Size,
+  original: Gift,
+  grants: [List<Grant>],
+  was: ProofOnly<Matching>,
+) -> List<Movement> {
+  proved require @agrees_with(was) and matching.revises(was, position, grants)
+  proved require original == was.gifts[position]
+  claim @agrees_with(matching)
+
+  changed = matching.gifts[position]
+  var movements = @move(original, changed, :gift(changed.id, changed.donor), changed.amount)
+  for index, backer in matching.backers {
+    invariant @holds_gifts(matching.gifts)
+    invariant @holds_nothing_else(matching.gifts, matching.backers)
+    invariant every b in 0..index { @holds_matches(matching.backers[b], matching.gifts) }
+    invariant every b in index..was.backers.size { @holds_matches(was.backers[b], was.gifts) }
+
+    movements += @move_matches(
+      backer,
+      matching.gifts,
+      position,
+      original,
+      grants[index],
+      proof_only(was.backers[index]),
+    )
+  }
+
+  movements + @retest_targets(matching)
+}
+
+// Brings one sponsor's matches up to date, after the gift at `position` has changed from
+// `original`.
+fn Funds.move_matches(
+  edit self,
+  backer: Backer,
+  gifts: [Gift],
+  position: Size,
+  original: Gift,
+  grants: [Grant],
+  was: ProofOnly<Backer>,
+) -> List<Movement> {
+  require position < gifts.size
+  proved require gifts.all_distinct(gift => gift.id) and gifts[position].is_version_of(original)
+  proved require backer.differs_only_at(was, position, grants)
+  proved require @holds_matches(was, gifts.with_item_at(position, original))
+  claim @holds_matches(backer, gifts)
+  claim every project: Name {
+    every source: Source {
+      @accounts.held(project, source) == (old @accounts).held(project, source)
+        or (source is :matching(name, id)
+          and name == backer.sponsor.name
+          and any gift in gifts { gift.id == id })
+    }
+  }
+
+  sponsor = backer.sponsor.name
+  changed = gifts[position]
+  var movements = @move(original, changed, :matching(sponsor, changed.id), backer.granted(position))
+  spec var entered = was.pool.shares.with_item_at(position, backer.pool.shares[position])
+  for done, grant in grants {
+    invariant entered.size == gifts.size
+    invariant every i, gift in gifts {
+      @accounts.hold_only(gift.project, :matching(sponsor, gift.id), entered[i].granted)
+    }
+
+    invariant every i, share in entered {
+      share.granted == backer.granted(i) or any k in done..grants.size { grants[k].position == i }
+    }
+
+    other = gifts[grant.position]
+    movements += @hold(other, :matching(sponsor, other.id), backer.granted(grant.position))
+    spec entered = entered.with_item_at(grant.position, backer.pool.shares[grant.position])
+  }
+
+  movements
 }
 
 // A bonus never counts, so it can't keep itself or another bonus above a target.
@@ -80,9 +211,12 @@ pub fn Funds.bonuses_due(self, sponsor: Sponsor) -> Amount {
 }
 
 // Pays each bonus whose appeal has reached its target, and takes back each of the others.
-pub fn Funds.retest_targets(edit self, backers: [Backer]) -> List<Movement> {
+pub fn Funds.retest_targets(edit self, matching: Matching) -> List<Movement> {
+  proved require @agrees_but_for_bonuses(matching)
+  claim @agrees_with(matching)
+
   var movements = List<Movement>()
-  for backer in backers {
+  for backer in matching.backers {
     for bonus in backer.sponsor.bonuses {
       source = Source.bonus(backer.sponsor.name, bonus.appeal)
       if @accounts.hold(bonus.project, source, @due(bonus)) is some(movement) {

@@ -31,6 +31,9 @@ pub type Ledger {
   claim @funds.accounts.are_for(@terms.projects)
   claim @funds.has_appeals(@terms.appeals)
 
+  // A project holds just its own gifts, their matches and the bonuses that it has earned.
+  claim @funds.agrees_with(@matching)
+
   claim every id, position in @gift_positions {
     position < @matching.gifts.size and @matching.gifts[position].id == id
   }
@@ -53,11 +56,12 @@ pub fn Ledger.new(terms: Terms) -> Ledger {
     turnover = checked_total(turnover, sponsor.cap)
   }
 
+  matching = Matching.new(backers)
   var funds = Funds.new(terms)
-  _ = funds.retest_targets(backers)  // A target of nothing is already reached.
+  _ = funds.retest_targets(matching)  // A target of nothing is already reached.
   Ledger {
     terms: proof_only(terms),
-    matching: Matching.new(backers),
+    matching,
     funds,
     sponsor_keys: Set.of(terms.sponsors.map(sponsor => unicode.name_key(sponsor.name))),
     turnover,
@@ -159,16 +163,9 @@ pub fn Ledger.give(edit self, gift: Gift) {
 
   @turnover = checked_total(@turnover, gift.amount)
   @latest_date = gift.date
-  position = @matching.gifts.size
-  @gift_positions[gift.id] = position
+  @gift_positions[gift.id] = @matching.gifts.size
   @matching.add(gift)
-
-  _ = @funds.hold(gift, :gift(gift.id, gift.donor), gift.amount)
-  for backer in @matching.backers {
-    _ = @funds.hold(gift, :matching(backer.sponsor.name, gift.id), backer.granted(position))
-  }
-
-  _ = @funds.retest_targets(@matching.backers)
+  @funds.receive(@matching, proof_only(was))
 }
 
 pub fn Ledger.spend(edit self, spending: Spending) {
@@ -256,33 +253,10 @@ pub fn Ledger.change(edit self, change: Change) -> Outcome {
 
   before = @position()
   @latest_date = change.date
-  movements = @follow(position, original, changed)
+  grants = @matching.replace(position, changed)
+  movements = @funds.follow(@matching, position, original, grants, proof_only(was))
   effects = Effects.between(before, @position())
   Outcome { date: change.date, original, changed, movements, effects }
-}
-
-// Returns the movements in the order that one leads to the next: the gift's own, each sponsor's
-// matching, and then the bonuses.
-fn Ledger.follow(edit self, position: Size, original: Gift, changed: Gift) -> List<Movement> {
-  require original == @matching.gifts[position] and changed.id == original.id
-
-  grants = @matching.replace(position, changed)
-  var movements = @funds.move(original, changed, :gift(changed.id, changed.donor), changed.amount)
-  for index, backer in @matching.backers {
-    sponsor = backer.sponsor.name
-    movements += @funds.move(
-      original,
-      changed,
-      :matching(sponsor, changed.id),
-      backer.granted(position),
-    )
-    for grant in grants[index] {
-      other = @matching.gifts[grant.position]
-      movements += @funds.hold(other, :matching(sponsor, other.id), backer.granted(grant.position))
-    }
-  }
-
-  movements + @funds.retest_targets(@matching.backers)
 }
 
 pub fn Ledger.position(self) -> Position {

@@ -20,14 +20,33 @@ pub fn Backer.of(take sponsor: Sponsor) -> Backer? {
   Backer { sponsor, pool: Pool.new(limit) }
 }
 
-pub fn Backer.granted(self, position: Size) -> Amount { @pool.shares[position].granted }
+pub fn Backer.granted(self, position: Size) -> Amount {
+  require position < @pool.shares.size
+
+  @pool.shares[position].granted
+}
 
 spec fn Backer.has_offers_for(self, gifts: [Gift]) -> Bool {
   @pool.shares.size == gifts.size
     and every i in 0..gifts.size { @pool.shares[i].offered == @sponsor.offer(gifts[i]) }
 }
 
+// True if the same gifts have the same matches as before, but for the one at `position` and those
+// that got these grants.
+pub spec fn Backer.differs_only_at(self, was: Backer, position: Size, grants: [Grant]) -> Bool {
+  @sponsor == was.sponsor
+    and @pool.shares.size == was.pool.shares.size
+    and (every grant in grants { grant.position < @pool.shares.size })
+    and every i in 0..@pool.shares.size {
+      i == position or @granted(i) == was.granted(i) or any grant in grants { grant.position == i }
+    }
+}
+
 pub type Matching { pub readonly gifts: List<Gift> = [], pub readonly backers: List<Backer> }
+  // The accounts tell sources apart by these names.
+  claim @gifts.all_distinct(gift => gift.id)
+  claim @backers.all_distinct(backer => backer.sponsor.name)
+  claim every backer in @backers { backer.sponsor.has_distinct_bonuses() }
   // A pool serves gifts by position, which this makes the order of their dates.
   claim every i in 1..@gifts.size { @gifts[i - 1].date <= @gifts[i].date }
   claim every backer in @backers { backer.has_offers_for(@gifts) }
@@ -40,24 +59,46 @@ pub spec fn Matching.has_sponsors(self, sponsors: [Sponsor]) -> Bool {
   @backers.size == sponsors.size and every b, backer in @backers { backer.sponsor == sponsors[b] }
 }
 
+// True if there's one more gift than before, and the others have the same matches.
+pub spec fn Matching.adds_a_gift_to(self, was: Matching) -> Bool {
+  @gifts.size == was.gifts.size + 1
+    and @gifts[..was.gifts.size] == was.gifts
+    and @backers.size == was.backers.size
+    and every b, backer in @backers {
+      backer.sponsor == was.backers[b].sponsor
+        and backer.pool.shares[..was.gifts.size] == was.backers[b].pool.shares
+    }
+}
+
+// True if just one gift has changed, and the grants list each other gift whose match did.
+pub spec fn Matching.revises(self, was: Matching, position: Size, grants: [List<Grant>]) -> Bool {
+  position < @gifts.size == was.gifts.size
+    and @gifts[position].is_version_of(was.gifts[position])
+    and @gifts.with_item_at(position, was.gifts[position]) == was.gifts
+    and @backers.size == was.backers.size == grants.size
+    and every b, backer in @backers { backer.differs_only_at(was.backers[b], position, grants[b]) }
+}
+
 pub fn Matching.new(take backers: List<Backer>) -> Matching {
   require backers.all(backer => backer.pool.shares.is_empty())
+  proved require backers.all_distinct(backer => backer.sponsor.name)
+  proved require every backer in backers { backer.sponsor.has_distinct_bonuses() }
 
   Matching { backers }
 }
 
 pub fn Matching.add(edit self, take gift: Gift) {
   require @gifts.is_empty() or @gifts[@gifts.size - 1].date <= gift.date
+  proved require every earlier in @gifts { earlier.id != gift.id }
   spec before = old @backers
   spec position = (old @gifts).size
   claim @gifts == old @gifts + [old gift]
-  claim @has_sponsors(before.map(backer => backer.sponsor))
+  claim @adds_a_gift_to(old self)
 
-  // The gift gets what it's offered, as far as that's left, and the others keep what they have.
+  // The gift gets what it's offered, as far as that's left.
   claim every b, was in before {
-    @backers[b].pool.shares[..position] == was.pool.shares
-      and @backers[b].granted(position)
-        == min(was.sponsor.offer(old gift), was.pool.limit - was.pool.used)
+    @backers[b].granted(position)
+      == min(was.sponsor.offer(old gift), was.pool.limit - was.pool.used)
   }
 
   for edit backer in @backers { _ = backer.pool.add(backer.sponsor.offer(gift)) }
@@ -68,9 +109,10 @@ pub fn Matching.add(edit self, take gift: Gift) {
 // gifts, in a list for each backer.
 pub fn Matching.replace(edit self, position: Size, take gift: Gift) -> List<List<Grant>> {
   require position < @gifts.size and gift.date == @gifts[position].date
+  proved require gift.is_version_of(@gifts[position])
   spec before = old @backers
   claim @gifts == (old @gifts).with_item_at(position, old gift)
-  claim @has_sponsors(before.map(backer => backer.sponsor)) and result.size == before.size
+  claim @revises(old self, position, result)
 
   // No other gift loses matching from any sponsor.
   claim every b in 0..before.size {

@@ -76,6 +76,10 @@ pub fn Pool.revise(edit self, position: Size, offered: Amount) -> List<Grant> {
       and grant.amount == @shares[grant.position].granted - before[grant.position].granted
   }
 
+  claim every i in 0..before.size {
+    i == position or @shares[i] == before[i] or any grant in result { grant.position == i }
+  }
+
   claim @used - old @used
     == @shares[position].granted - before[position].granted + result.sum(grant => grant.amount)
 

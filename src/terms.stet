@@ -21,6 +21,11 @@ pub data Gift {
   is_public: Bool = true,
 }
 
+// True if the two are the same gift, before and after some change.
+pub spec fn Gift.is_version_of(self, other: Gift) -> Bool {
+  self == Gift { ..other, amount: @amount, project: @project }
+}
+
 // The public gifts that a pledge or an appeal is about. Both dates are included.
 pub data Scope { projects: Projects, opens: Date? = none, closes: Date? = none }
   where is_in_order(opens, closes), "closes before it opens"
@@ -56,6 +61,10 @@ pub data Bonus { appeal: Name, project: Name, amount: Amount }
 
 // The cap covers all that the sponsor pays, in matching and in bonuses.
 pub data Sponsor { name: Name, cap: Amount, pledges: List<Pledge> = [], bonuses: List<Bonus> = [] }
+
+pub spec fn Sponsor.has_distinct_bonuses(self) -> Bool {
+  @bonuses.all_distinct(bonus => (bonus.appeal, bonus.project))
+}
 
 // Returns what the cap leaves for matching, or none if the bonuses alone are beyond it.
 pub fn Sponsor.matching_limit(self) -> Amount? {
@@ -112,8 +121,7 @@ pub spec fn Terms.is_consistent(self) -> Bool {
 }
 
 pub spec fn Terms.allows_bonuses_of(self, sponsor: Sponsor) -> Bool {
-  sponsor.bonuses.all_distinct(bonus => (bonus.appeal, bonus.project))
-    and every bonus in sponsor.bonuses {
-      @projects.has(bonus.project) and @appeals.any(appeal => appeal.name == bonus.appeal)
-    }
+  sponsor.has_distinct_bonuses() and every bonus in sponsor.bonuses {
+    @projects.has(bonus.project) and @appeals.any(appeal => appeal.name == bonus.appeal)
+  }
 }

@@ -1,0 +1,66 @@
+// What it means for the funds to agree with the gifts and their matching. Only claims use this.
+part of funds
+
+// True if each project holds just its own gifts, their matches and the bonuses that it has earned.
+pub spec fn Funds.agrees_with(self, matching: Matching) -> Bool {
+  opaque
+  @agrees_but_for_bonuses(matching)
+    and every backer in matching.backers { @holds_bonuses(backer.sponsor) }
+}
+
+pub spec fn Funds.agrees_but_for_bonuses(self, matching: Matching) -> Bool {
+  @holds_gifts(matching.gifts)
+    and (every backer in matching.backers { @holds_matches(backer, matching.gifts) })
+    and @holds_nothing_else(matching.gifts, matching.backers)
+}
+
+// Each gift is in its own project's account, in full, and in no other.
+pub spec fn Funds.holds_gifts(self, gifts: [Gift]) -> Bool {
+  every gift in gifts {
+    @accounts.hold_only(gift.project, :gift(gift.id, gift.donor), gift.amount)
+  }
+}
+
+// So is the match that this sponsor has granted it.
+pub spec fn Funds.holds_matches(self, backer: Backer, gifts: [Gift]) -> Bool {
+  backer.pool.shares.size == gifts.size and every i, gift in gifts {
+    @accounts.hold_only(gift.project, :matching(backer.sponsor.name, gift.id), backer.granted(i))
+  }
+}
+
+// Each bonus is in its project's account exactly while its appeal is at or above its target.
+pub spec fn Funds.holds_bonuses(self, sponsor: Sponsor) -> Bool {
+  every bonus in sponsor.bonuses {
+    @accounts.held(bonus.project, :bonus(sponsor.name, bonus.appeal)) == @earned(bonus)
+  }
+}
+
+pub spec fn Funds.earned(self, bonus: Bonus) -> Amount {
+  if @tallies.get(bonus.appeal) is some(tally) and tally.raised >= tally.appeal.target {
+    bonus.amount
+  } else {
+    0
+  }
+}
+
+// No account holds anything but those three.
+pub spec fn Funds.holds_nothing_else(self, gifts: [Gift], backers: [Backer]) -> Bool {
+  every project: Name {
+    every source: Source {
+      @accounts.held(project, source) == 0 or is_known(project, source, gifts, backers)
+    }
+  }
+}
+
+pub spec fn is_known(project: Name, source: Source, gifts: [Gift], backers: [Backer]) -> Bool {
+  match source {
+    :gift(id, donor) => any gift in gifts { gift.id == id and gift.donor == donor }
+    :matching(name, id) => (any backer in backers { backer.sponsor.name == name })
+      and (any gift in gifts { gift.id == id })
+    :bonus(name, appeal) => any backer in backers {
+      backer.sponsor.name == name and any bonus in backer.sponsor.bonuses {
+        bonus.appeal == appeal and bonus.project == project
+      }
+    }
+  }
+}
