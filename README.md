@@ -92,6 +92,8 @@ Proved, for every call that returns:
 - A sponsor's refund is never more than was due from it before.
 - After every entry, a project's account holds just its own gifts, the matches granted to them and
   the bonuses that it has earned, each in full and under its own source.
+- An appeal has raised just the gifts that it covers, as they now stand, and their matching if it
+  says so. A bonus is earned exactly while that's at or above the target.
 - A project's funds are the sum of its named sources, and its shortfall is its own spending beyond
   those. An entry in one project's account leaves the others alone.
 - A change does to its gift just what was asked.
@@ -100,7 +102,6 @@ Proved, for every call that returns:
 
 Only tested, by examples and against a slow model on generated entries:
 
-- What an appeal has raised.
 - That a position shows the accounts' totals, and a change reports the right gains, refunds and
   movements.
 

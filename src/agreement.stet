@@ -1,7 +1,8 @@
 // What it means for the funds to agree with the gifts and their matching. Only claims use this.
 part of funds
 
-// True if each project holds just its own gifts, their matches and the bonuses that it has earned.
+// True if each project holds just its own gifts, their matches and the bonuses that it has earned,
+// and each tally shows what its appeal has raised.
 pub spec fn Funds.agrees_with(self, matching: Matching) -> Bool {
   opaque
   @agrees_but_for_bonuses(matching)
@@ -12,6 +13,9 @@ pub spec fn Funds.agrees_but_for_bonuses(self, matching: Matching) -> Bool {
   @holds_gifts(matching.gifts)
     and (every backer in matching.backers { @holds_matches(backer, matching.gifts) })
     and @holds_nothing_else(matching.gifts, matching.backers)
+    and every appeal in @appeals() {
+      @raised(appeal) == raised_for(appeal, matching.gifts, matching.backers)
+    }
 }
 
 // Each gift is in its own project's account, in full, and in no other.
@@ -63,4 +67,31 @@ pub spec fn is_known(project: Name, source: Source, gifts: [Gift], backers: [Bac
       }
     }
   }
+}
+
+// An appeal has raised the gifts that it covers, and their matching too if it says so.
+pub spec fn raised_for(appeal: Appeal, gifts: [Gift], backers: [Backer]) -> Int {
+  given_for(appeal, gifts) + backers.sum(backer => matched_for(appeal, gifts, backer.pool.shares))
+}
+
+pub spec fn given_for(appeal: Appeal, gifts: [Gift]) -> Int {
+  gifts.sum(gift => if appeal.covers.covers(gift) { gift.amount.units } else { 0 })
+}
+
+pub spec fn matched_for(appeal: Appeal, gifts: [Gift], shares: [Share]) -> Int {
+  opaque
+  range_list(0, min(gifts.size, shares.size)).sum(i => match_for(appeal, gifts[i], shares[i]))
+}
+
+pub spec fn match_for(appeal: Appeal, gift: Gift, share: Share) -> Int {
+  if appeal.counts_matching and appeal.covers.covers(gift) { share.granted.units } else { 0 }
+}
+
+// Returns what the appeal's tally shows.
+pub spec fn Funds.raised(self, appeal: Appeal) -> Int {
+  if @tallies.get(appeal.name) is some(tally) { tally.raised.units } else { 0 }
+}
+
+pub spec fn Funds.appeals(self) -> [Appeal] {
+  @tallies.entry_list().map(entry => entry.value.appeal)
 }

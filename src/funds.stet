@@ -1,10 +1,10 @@
 // The projects' accounts, with what each appeal has raised and the bonuses that depend on it.
-part agreement
+part agreement, proofs/tallies
 
 import ./accounts { Accounts, Movement, Source }
 import ./matching { Backer, Matching }
 import ./money { Amount }
-import ./pool { Grant }
+import ./pool { Grant, Share }
 import ./terms { Appeal, Bonus, Gift, Name, Sponsor, Terms }
 
 pub data Tally { appeal: Appeal, raised: Amount = 0 }
@@ -13,20 +13,14 @@ pub fn Tally.is_reached(self) -> Bool { @raised >= @appeal.target }
 
 pub type Funds { pub readonly accounts: Accounts, pub readonly tallies: Map<Name, Tally> }
   claim every name, tally in @tallies { tally.appeal.name == name }
-  claim every method {
-    @has_appeals((old @tallies).values().map(tally => tally.appeal))
-  }
+  claim every method { @appeals() == (old self).appeals() }
   claim every method { @accounts.are_for((old @accounts).by_project.keys()) }
-
-pub spec fn Funds.has_appeals(self, appeals: [Appeal]) -> Bool {
-  @tallies.size == appeals.size
-    and every a, entry in @tallies.entry_list() { entry.value.appeal == appeals[a] }
-}
 
 pub fn Funds.new(terms: Terms) -> Funds {
   claim result.accounts.hold_nothing()
+  claim every appeal in result.appeals() { result.raised(appeal) == 0 }
   claim if terms.is_consistent() {
-    result.has_appeals(terms.appeals) and result.accounts.are_for(terms.projects)
+    result.appeals() == terms.appeals and result.accounts.are_for(terms.projects)
   }
 
   Funds {
@@ -48,6 +42,11 @@ pub fn Funds.spend(edit self, project: Name, amount: Amount) {
 fn Funds.hold(edit self, gift: Gift, source: Source, amount: Amount) -> List<Movement> {
   claim @accounts.held(gift.project, source) == amount
   claim @accounts.differ_only_at(old @accounts, gift.project, source)
+  spec gain = amount.units - (old @accounts).held(gift.project, source).units
+  claim every appeal in @appeals() {
+    @raised(appeal) - (old self).raised(appeal)
+      == if counts_towards(appeal, gift, source) { gain } else { 0 }
+  }
 
   movement = @accounts.hold(gift.project, source, amount) else return []
   for _, edit tally in @tallies {
@@ -78,6 +77,16 @@ fn Funds.move(
     }
   }
 
+  claim every appeal in @appeals() {
+    spec had = (old @accounts).held(original.project, source)
+    if changed.is_version_of(original)
+        and (old @accounts).hold_only(original.project, source, had) {
+      @raised(appeal) - (old self).raised(appeal)
+        == (if counts_towards(appeal, changed, source) { amount.units } else { 0 })
+          - (if counts_towards(appeal, original, source) { had.units } else { 0 })
+    }
+  }
+
   if original.project == changed.project { return @hold(changed, source, amount) }
   withdrawn = @hold(original, source, 0)
   withdrawn + @hold(changed, source, amount)
@@ -100,7 +109,13 @@ pub fn Funds.receive(edit self, matching: Matching, was: ProofOnly<Matching>) {
       @accounts.hold_only(gift.project, :matching(was.backers[b].sponsor.name, gift.id), 0)
     }
 
+    invariant every appeal in @appeals() {
+      @raised(appeal) == raised_midway(appeal, was, matching, index)
+    }
+
     _ = @hold(gift, :matching(backer.sponsor.name, gift.id), backer.granted(position))
+    proof after_next_backer(@appeals(), was, matching, index)
+    proof after_one_more_gift(@appeals(), matching.gifts, backer.pool.shares)
   }
 
   _ = @retest_targets(matching)
@@ -127,6 +142,9 @@ pub fn Funds.follow(
     invariant @holds_nothing_else(matching.gifts, matching.backers)
     invariant every b in 0..index { @holds_matches(matching.backers[b], matching.gifts) }
     invariant every b in index..was.backers.size { @holds_matches(was.backers[b], was.gifts) }
+    invariant every appeal in @appeals() {
+      @raised(appeal) == raised_midway(appeal, was, matching, index)
+    }
 
     movements += @move_matches(
       backer,
@@ -136,6 +154,7 @@ pub fn Funds.follow(
       grants[index],
       proof_only(was.backers[index]),
     )
+    proof after_next_backer(@appeals(), was, matching, index)
   }
 
   movements + @retest_targets(matching)
@@ -166,10 +185,17 @@ fn Funds.move_matches(
     }
   }
 
+  spec were = gifts.with_item_at(position, original)
+  claim every appeal in @appeals() {
+    @raised(appeal) - (old self).raised(appeal)
+      == matched_for(appeal, gifts, backer.pool.shares) - matched_for(appeal, were, was.pool.shares)
+  }
+
   sponsor = backer.sponsor.name
   changed = gifts[position]
   var movements = @move(original, changed, :matching(sponsor, changed.id), backer.granted(position))
   spec var entered = was.pool.shares.with_item_at(position, backer.pool.shares[position])
+  proof after_one_match(@appeals(), were, was.pool.shares, gifts, entered, position)
   for done, grant in grants {
     invariant entered.size == gifts.size
     invariant every i, gift in gifts {
@@ -180,11 +206,19 @@ fn Funds.move_matches(
       share.granted == backer.granted(i) or any k in done..grants.size { grants[k].position == i }
     }
 
+    invariant every appeal in @appeals() {
+      @raised(appeal) - (old self).raised(appeal)
+        == matched_for(appeal, gifts, entered) - matched_for(appeal, were, was.pool.shares)
+    }
+
     other = gifts[grant.position]
     movements += @hold(other, :matching(sponsor, other.id), backer.granted(grant.position))
+    spec had = entered
     spec entered = entered.with_item_at(grant.position, backer.pool.shares[grant.position])
+    proof after_one_match(@appeals(), gifts, had, gifts, entered, grant.position)
   }
 
+  proof after_one_match(@appeals(), gifts, entered, gifts, backer.pool.shares, position)
   movements
 }
 

@@ -29,9 +29,10 @@ pub type Ledger {
   claim @terms.is_consistent()
   claim @matching.has_sponsors(@terms.sponsors)
   claim @funds.accounts.are_for(@terms.projects)
-  claim @funds.has_appeals(@terms.appeals)
+  claim @funds.appeals() == @terms.appeals
 
-  // A project holds just its own gifts, their matches and the bonuses that it has earned.
+  // A project holds just its own gifts, their matches and the bonuses that it has earned, and a
+  // bonus is earned exactly while its appeal has raised its target.
   claim @funds.agrees_with(@matching)
 
   claim every id, position in @gift_positions {
