@@ -92,6 +92,7 @@ Proved, for every call that returns:
 - A sponsor's refund is never more than was due from it before.
 - After every entry, a project's account holds just its own gifts, the matches granted to them and
   the bonuses that it has earned, each in full and under its own source.
+- What a sponsor is shown to pay equals all that the projects hold under its name.
 - An appeal has raised just the gifts that it covers, as they now stand, and their matching if it
   says so. A bonus is earned exactly while that's at or above the target.
 - A project's funds are the sum of its named sources, and its shortfall is its own spending beyond

@@ -1,4 +1,6 @@
 // Each project's money, by where it came from, and what the project has spent.
+part proofs/totals
+
 import ./money { Amount, Dollars }
 import ./terms { Name }
 
@@ -6,6 +8,13 @@ pub type Source =
   | gift(id: Name, donor: Name)
   | matching(sponsor: Name, gift: Name)
   | bonus(sponsor: Name, appeal: Name)
+
+pub spec fn Source.is_from(self, sponsor: Name) -> Bool {
+  match self {
+    :gift(_, _) => false
+    :matching(name, _) | :bonus(name, _) => name == sponsor
+  }
+}
 
 // Money from one source that a project gained, or lost if the amount is negative.
 pub data Movement { project: Name, source: Source, amount: Dollars }
@@ -47,6 +56,15 @@ pub spec fn Accounts.hold_only(self, project: Name, source: Source, amount: Amou
   every holder: Name {
     @held(holder, source) == if holder == project { amount } else { 0 }
   }
+}
+
+// Adds up every cent, in every project, whose source names this sponsor.
+pub spec fn Accounts.total_from(self, sponsor: Name) -> Int {
+  @by_project.entry_list().sum(entry => entry.value.total_from(sponsor))
+}
+
+spec fn Account.total_from(self, sponsor: Name) -> Int {
+  @sources.entry_list().sum(entry => if entry.key.is_from(sponsor) { entry.value.units } else { 0 })
 }
 
 pub spec fn Accounts.hold_nothing(self) -> Bool {

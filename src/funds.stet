@@ -1,7 +1,7 @@
 // The projects' accounts, with what each appeal has raised and the bonuses that depend on it.
-part agreement, proofs/tallies
+part agreement, proofs/payments, proofs/tallies
 
-import ./accounts { Accounts, Movement, Source }
+import ./accounts { Accounts, Movement, Source, total_of_items }
 import ./matching { Backer, Matching }
 import ./money { Amount }
 import ./pool { Grant, Share }
@@ -238,6 +238,7 @@ fn Funds.due(self, bonus: Bonus) -> Amount {
 
 pub fn Funds.bonuses_due(self, sponsor: Sponsor) -> Amount {
   claim result.units <= sponsor.bonuses.sum(bonus => bonus.amount.units)
+  claim result.units == sponsor.bonuses.sum(bonus => @earned(bonus).units)
 
   var total: Amount = 0
   for bonus in sponsor.bonuses { total += @due(bonus) }

@@ -5,7 +5,7 @@ import unicode
 import ./accounts { Holding, Movement }
 import ./change { Change, Outcome }
 import ./effects { Effects }
-import ./funds { Funds }
+import ./funds { Funds, holds_what_is_paid }
 import ./matching { Backer, Matching }
 import ./money { Amount }
 import ./position { AppealPosition, Position, ProjectPosition, SponsorPosition }
@@ -263,6 +263,17 @@ pub fn Ledger.change(edit self, change: Change) -> Outcome {
 pub fn Ledger.position(self) -> Position {
   // No sponsor pays beyond its cap.
   claim every sponsor in result.sponsors { sponsor.matching + sponsor.bonuses <= sponsor.cap }
+
+  // Each sponsor is shown to pay just what the projects hold from it.
+  claim result.sponsors.size == @terms.sponsors.size
+  claim every b, shown in result.sponsors {
+    shown.name == @terms.sponsors[b].name
+      and shown.cap == @terms.sponsors[b].cap
+      and shown.matching == @matching.backers[b].pool.used
+      and shown.matching.units + shown.bonuses.units == @funds.accounts.total_from(shown.name)
+  } by {
+    holds_what_is_paid(@funds, @matching, b)
+  }
 
   projects = @funds.accounts.by_project.map((name, account) => {
     ProjectPosition { name, funds: account.funds, spent: account.spent }
