@@ -97,14 +97,15 @@ Proved, for every call that returns:
   says so. A bonus is earned exactly while that's at or above the target.
 - A project's funds are the sum of its named sources, and its shortfall is its own spending beyond
   those. An entry in one project's account leaves the others alone.
+- Spending is charged to its own project alone, and nothing else changes what a project has spent.
+- A position shows each project's own totals, and what each appeal has raised.
 - A change does to its gift just what was asked.
 - A ledger accepts an entry exactly when none of the reasons to refuse it applies, and one that it
   refuses changes nothing.
 
 Only tested, by examples and against a slow model on generated entries:
 
-- That a position shows the accounts' totals, and a change reports the right gains, refunds and
-  movements.
+- That a change reports the right gains, refunds and movements.
 
 Only tested, by examples: spotting a sponsor that's entered as a donor, the other refusals, reading
 and sorting a book, the overall comparison, and the report's text.

@@ -35,6 +35,8 @@ pub fn Account.held_from(self, source: Source) -> Amount { @sources.get(source) 
 // Lists the project's funds by source, in the order that the sources first paid.
 pub fn Account.holdings(self) -> List<Holding> {
   claim result.sum(holding => holding.amount) == @funds
+  claim result.all_distinct(holding => holding.source)
+  claim every holding in result { holding.amount == @held_from(holding.source) }
 
   @sources.entry_list()
     .filter(entry => entry.value > 0)
@@ -44,11 +46,18 @@ pub fn Account.holdings(self) -> List<Holding> {
 // Nothing here moves money from one account to another.
 pub type Accounts { pub readonly by_project: Map<Name, Account> }
   claim every method { @by_project.keys() == (old @by_project).keys() }
+  claim every method except [spend] {
+    every project: Name { @spent(project) == (old self).spent(project) }
+  }
 
 pub spec fn Accounts.are_for(self, projects: [Name]) -> Bool { @by_project.keys() == projects }
 
 pub spec fn Accounts.held(self, project: Name, source: Source) -> Amount {
   if @by_project.get(project) is some(account) { account.held_from(source) } else { 0 }
+}
+
+pub spec fn Accounts.spent(self, project: Name) -> Amount {
+  if @by_project.get(project) is some(account) { account.spent } else { 0 }
 }
 
 // True if the project holds this amount from the source, and no other project holds any.
@@ -83,7 +92,7 @@ pub spec fn Accounts.differ_only_at(self, was: Accounts, project: Name, source: 
 }
 
 pub fn Accounts.new(projects: [Name]) -> Accounts {
-  claim result.hold_nothing()
+  claim result.hold_nothing() and every project: Name { result.spent(project) == 0 }
   claim if projects.all_distinct(project => project) { result.are_for(projects) }
 
   Accounts { by_project: Map.of(projects, project => (project, Account {})) }

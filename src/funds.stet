@@ -15,6 +15,9 @@ pub type Funds { pub readonly accounts: Accounts, pub readonly tallies: Map<Name
   claim every name, tally in @tallies { tally.appeal.name == name }
   claim every method { @appeals() == (old self).appeals() }
   claim every method { @accounts.are_for((old @accounts).by_project.keys()) }
+  claim every method except [spend] {
+    every project: Name { @accounts.spent(project) == (old @accounts).spent(project) }
+  }
 
 pub fn Funds.new(terms: Terms) -> Funds {
   claim result.accounts.hold_nothing()

@@ -5,7 +5,7 @@ import unicode
 import ./accounts { Holding, Movement }
 import ./change { Change, Outcome }
 import ./effects { Effects }
-import ./funds { Funds, holds_what_is_paid }
+import ./funds { Funds, holds_what_is_paid, raised_for }
 import ./matching { Backer, Matching }
 import ./money { Amount }
 import ./position { AppealPosition, Position, ProjectPosition, SponsorPosition }
@@ -31,6 +31,13 @@ pub type Ledger {
   claim @funds.accounts.are_for(@terms.projects)
   claim @funds.appeals() == @terms.appeals
 
+  // Only spending changes what a project has spent.
+  claim every method except [spend] {
+    every project: Name {
+      @funds.accounts.spent(project) == (old @funds).accounts.spent(project)
+    }
+  }
+
   // A project holds just its own gifts, their matches and the bonuses that it has earned, and a
   // bonus is earned exactly while its appeal has raised its target.
   claim @funds.agrees_with(@matching)
@@ -49,6 +56,9 @@ spec fn Ledger.can_enter(self, date: Date, project: Name, amount: Amount) -> Boo
 
 pub fn Ledger.new(terms: Terms) -> Ledger {
   claim if succeeds { result.terms == terms and result.matching.gifts.is_empty() }
+  claim if succeeds {
+    every project: Name { result.funds.accounts.spent(project) == 0 }
+  }
 
   check_terms(terms)
   var backers = List<Backer>(), turnover: Amount = 0
@@ -178,7 +188,14 @@ pub fn Ledger.spend(edit self, spending: Spending) {
     @latest_date == spending.date and @turnover == old @turnover + spending.amount
   }
 
+  // It's charged to its own project alone.
   claim identical(@matching, old @matching)
+  claim if succeeds {
+    every project: Name {
+      @funds.accounts.spent(project) - (old @funds).accounts.spent(project)
+        == if project == spending.project { spending.amount } else { 0 }
+    }
+  }
 
   @check_date(spending.date)
   @check_project(spending.project)
@@ -275,6 +292,24 @@ pub fn Ledger.position(self) -> Position {
     holds_what_is_paid(@funds, @matching, b)
   }
 
+  // Each project is shown with its own account's totals.
+  claim result.projects.size == @terms.projects.size
+  claim every p, shown in result.projects {
+    shown.name == @terms.projects[p]
+      and shown.funds == @funds.accounts.by_project[shown.name].funds
+      and shown.spent == @funds.accounts.spent(shown.name)
+  }
+
+  // Each appeal is shown with what the gifts now come to.
+  claim result.appeals.size == @terms.appeals.size
+  claim every a, shown in result.appeals {
+    spec appeal = @terms.appeals[a]
+    shown.name == appeal.name
+      and shown.target == appeal.target
+      and shown.raised.units == raised_for(appeal, @matching.gifts, @matching.backers)
+      and shown.is_reached == (shown.raised >= shown.target)
+  }
+
   projects = @funds.accounts.by_project.map((name, account) => {
     ProjectPosition { name, funds: account.funds, spent: account.spent }
   })
@@ -304,5 +339,14 @@ fn Ledger.position_of(self, backer: Backer) -> SponsorPosition {
 
 // Lists a project's funds by source, or returns none if there's no such project.
 pub fn Ledger.holdings(self, project: Name) -> List<Holding>? {
+  claim (result is not none) == @terms.projects.has(project)
+  claim if result is some(holdings) {
+    holdings.sum(holding => holding.amount) == @funds.accounts.by_project[project].funds
+      and holdings.all_distinct(holding => holding.source)
+      and every holding in holdings {
+        holding.amount == @funds.accounts.held(project, holding.source)
+      }
+  }
+
   (try @funds.accounts.by_project.get(project)).holdings()
 }
