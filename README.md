@@ -99,13 +99,15 @@ Proved, for every call that returns:
   those. An entry in one project's account leaves the others alone.
 - Spending is charged to its own project alone, and nothing else changes what a project has spent.
 - A position shows each project's own totals, and what each appeal has raised.
-- A change does to its gift just what was asked.
+- A change does to its gift just what was asked. Its movements add up to the difference in each
+  project's money from each source, and its gains, refunds and targets are the differences between
+  the positions before and after it.
 - A ledger accepts an entry exactly when none of the reasons to refuse it applies, and one that it
   refuses changes nothing.
 
 Only tested, by examples and against a slow model on generated entries:
 
-- That a change reports the right gains, refunds and movements.
+- The whole of a ledger's behaviour, as a second opinion on the rules above.
 
 Only tested, by examples: spotting a sponsor that's entered as a donor, the other refusals, reading
 and sorting a book, the overall comparison, and the report's text.

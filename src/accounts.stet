@@ -91,6 +91,17 @@ pub spec fn Accounts.differ_only_at(self, was: Accounts, project: Name, source: 
   }
 }
 
+// True if the movements explain every difference from before, for each project and source.
+pub spec fn Accounts.differ_by(self, was: Accounts, movements: [Movement]) -> Bool {
+  every project: Name {
+    every source: Source {
+      @held(project, source).units - was.held(project, source).units == movements.sum(moved => {
+        if moved.project == project and moved.source == source { moved.amount.units } else { 0 }
+      })
+    }
+  }
+}
+
 pub fn Accounts.new(projects: [Name]) -> Accounts {
   claim result.hold_nothing() and every project: Name { result.spent(project) == 0 }
   claim if projects.all_distinct(project => project) { result.are_for(projects) }

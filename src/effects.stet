@@ -36,6 +36,21 @@ pub fn Effects.between(before: Position, after: Position) -> Effects {
     result.projects[i].shortfall == max(project.spent - project.funds, 0)
   }
 
+  claim every i, effect in result.projects {
+    spec was = before.projects[i]
+    effect.name == after.projects[i].name
+      and was.funds + effect.gain == after.projects[i].funds
+      and effect.shortfall_before == max(was.spent - was.funds, 0)
+  }
+
+  claim result.appeals.size == after.appeals.size
+  claim every i, effect in result.appeals {
+    spec now = after.appeals[i]
+    (effect.name, effect.raised, effect.target) == (now.name, now.raised, now.target)
+      and effect.was_reached == before.appeals[i].is_reached
+      and effect.is_reached == now.is_reached
+  }
+
   // A sponsor is never refunded more than it had paid, and ends up having paid what's now due.
   claim result.sponsors.size == after.sponsors.size
   claim every i, effect in result.sponsors {
@@ -43,6 +58,11 @@ pub fn Effects.between(before: Position, after: Position) -> Effects {
     effect.refund <= paid
       and paid - effect.refund + effect.extra
         == after.sponsors[i].matching + after.sponsors[i].bonuses
+  }
+
+  // No sponsor is both refunded and asked for more.
+  claim every i, effect in result.sponsors {
+    effect.name == after.sponsors[i].name and (effect.refund == 0 or effect.extra == 0)
   }
 
   projects = List.filled_by(after.projects.size, i => {

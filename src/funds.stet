@@ -45,6 +45,7 @@ pub fn Funds.spend(edit self, project: Name, amount: Amount) {
 fn Funds.hold(edit self, gift: Gift, source: Source, amount: Amount) -> List<Movement> {
   claim @accounts.held(gift.project, source) == amount
   claim @accounts.differ_only_at(old @accounts, gift.project, source)
+  claim @accounts.differ_by(old @accounts, result)
   spec gain = amount.units - (old @accounts).held(gift.project, source).units
   claim every appeal in @appeals() {
     @raised(appeal) - (old self).raised(appeal)
@@ -67,6 +68,7 @@ fn Funds.move(
   source: Source,
   amount: Amount,
 ) -> List<Movement> {
+  claim @accounts.differ_by(old @accounts, result)
   claim every project: Name {
     every other: Source {
       @accounts.held(project, other)
@@ -137,6 +139,7 @@ pub fn Funds.follow(
   proved require @agrees_with(was) and matching.revises(was, position, grants)
   proved require original == was.gifts[position]
   claim @agrees_with(matching)
+  claim @accounts.differ_by(old @accounts, result)
 
   changed = matching.gifts[position]
   var movements = @move(original, changed, :gift(changed.id, changed.donor), changed.amount)
@@ -179,6 +182,7 @@ fn Funds.move_matches(
   proved require backer.differs_only_at(was, position, grants)
   proved require @holds_matches(was, gifts.with_item_at(position, original))
   claim @holds_matches(backer, gifts)
+  claim @accounts.differ_by(old @accounts, result)
   claim every project: Name {
     every source: Source {
       @accounts.held(project, source) == (old @accounts).held(project, source)
@@ -252,6 +256,7 @@ pub fn Funds.bonuses_due(self, sponsor: Sponsor) -> Amount {
 pub fn Funds.retest_targets(edit self, matching: Matching) -> List<Movement> {
   proved require @agrees_but_for_bonuses(matching)
   claim @agrees_with(matching)
+  claim @accounts.differ_by(old @accounts, result)
 
   var movements = List<Movement>()
   for backer in matching.backers {

@@ -263,6 +263,13 @@ pub fn Ledger.change(edit self, change: Change) -> Outcome {
     }
   }
 
+  // The outcome tells all that happened.
+  claim if succeeds {
+    @funds.accounts.differ_by(old @funds.accounts, result.movements)
+      and result.effects == Effects.between((old self).position(), @position())
+      and result.date == change.date
+  }
+
   @check_date(change.date)
   position = @gift_positions.get(change.gift) else fail Refusal.unknown_gift(change.gift)
   original = @matching.gifts[position]
