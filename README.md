@@ -102,6 +102,8 @@ Proved, for every call that returns:
 - A change does to its gift just what was asked. Its movements add up to the difference in each
   project's money from each source, and its gains, refunds and targets are the differences between
   the positions before and after it.
+- A book's entries are sorted by date with none lost or repeated. Within a day, gifts come first,
+  then spending and then changes, each in the book's order. Each change gets an outcome.
 - A ledger accepts an entry exactly when none of the reasons to refuse it applies, and one that it
   refuses changes nothing.
 
@@ -110,7 +112,7 @@ Only tested, by examples and against a slow model on generated entries:
 - The whole of a ledger's behaviour, as a second opinion on the rules above.
 
 Only tested, by examples: spotting a sponsor that's entered as a donor, the other refusals, reading
-and sorting a book, the overall comparison, and the report's text.
+a book, the overall comparison, and the report's text.
 
 Checked at run time: that the amounts aren't too large to add up, which is refused as a mistake.
 Indexes and arithmetic that aren't proved safe are guarded, so a bug there would stop the program.

@@ -58,6 +58,10 @@ pub data Replay {
 }
 
 pub fn Book.replay(self) -> Replay {
+  claim if succeeds {
+    result.ledger.terms == @terms.value and result.outcomes.size == @changes.size
+  }
+
   entries = @entries_by_date()
   (ledger, outcomes) = run(@terms.value, entries)
   (unchanged, _) = run(@terms.value, entries.filter(entry => entry is not :change(_)))
@@ -68,6 +72,14 @@ pub fn Book.replay(self) -> Replay {
 // The sort is stable, so a day's gifts come first, then its spending and then its changes, each in
 // the order that the book lists them.
 fn Book.entries_by_date(self) -> List<Entry> {
+  claim every i in 1..result.size { result[i - 1].date() <= result[i].date() }
+  spec listed = @gifts.map(gift => Entry.gift(gift))
+    + @spending.map(spending => Entry.spending(spending))
+    + @changes.map(change => Entry.change(change))
+  claim is_permutation(result, listed)
+  claim keeps_ties(result, listed, (a, b) => a.date() < b.date())
+  claim result.count(entry => entry is :change(_)) == @changes.size
+
   var entries = @gifts.map(gift => Entry.gift(gift))
   entries += @spending.map(spending => Entry.spending(spending))
   entries += @changes.map(change => Entry.change(change))
@@ -76,6 +88,10 @@ fn Book.entries_by_date(self) -> List<Entry> {
 }
 
 fn run(terms: Terms, entries: [Entry]) -> (Ledger, List<Outcome>) {
+  claim if succeeds {
+    result.0.terms == terms and result.1.size == entries.count(entry => entry is :change(_))
+  }
+
   var ledger = Ledger.new(terms) catch refusal { fail Mistake { entry: none, refusal } }
   var outcomes = List<Outcome>()
   for entry in entries {
