@@ -93,3 +93,36 @@ test "mistaken changes are refused" {
   _ = ledger.change(reduce("G1", 0))
   expect ledger.change(redirect("G1", "kauri")) fails :nothing_left("G1")
 }
+
+test "a redirection takes back every bonus for one appeal, and earns those for another" {
+  bonus = Bonus { appeal: "Autumn", project: "wetlands", amount: 10 }
+  bonuses: List<Bonus> = [
+    bonus,
+    Bonus { ..bonus, project: "seabirds", amount: 20 },
+    Bonus { ..bonus, appeal: "Spring", amount: 45 },
+  ]
+  var ledger = Ledger.new(Terms {
+    projects: ["wetlands", "seabirds"],
+    sponsors: [
+      Sponsor { name: "Kea Bank", cap: 75, bonuses },
+      Sponsor { name: "Moa Foods", cap: 10, bonuses: [bonus] },
+    ],
+    appeals: [
+      Appeal { name: "Autumn", covers: Scope { projects: ["wetlands"] }, target: 100 },
+      Appeal { name: "Spring", covers: Scope { projects: ["seabirds"] }, target: 100 },
+    ],
+  })
+
+  ledger.give(gift("G1", 1, "wetlands", 100))
+  outcome = ledger.change(redirect("G1", "seabirds"))
+  expect outcome.movements[2..] == [
+    Movement { project: "wetlands", source: :bonus("Kea Bank", "Autumn"), amount: -10 },
+    Movement { project: "seabirds", source: :bonus("Kea Bank", "Autumn"), amount: -20 },
+    Movement { project: "wetlands", source: :bonus("Kea Bank", "Spring"), amount: 45 },
+    Movement { project: "wetlands", source: :bonus("Moa Foods", "Autumn"), amount: -10 },
+  ]
+  expect outcome.effects.sponsors == [
+    SponsorEffect { name: "Kea Bank", refund: 0, extra: 15 },
+    SponsorEffect { name: "Moa Foods", refund: 10, extra: 0 },
+  ]
+}

@@ -12,15 +12,17 @@ type Total = Int where 0 <= it <= 30
 type Small = Int where 1 <= it <= 3
 type Day = Int where 1 <= it <= 4
 type Place = wetlands | seabirds | kauri
+type Season = autumn | spring
 
 // A pledge or an appeal covers every project but `without`, on the days from `opens` to `closes`.
 data Reach { without: Place?, opens: Small, closes: Day? }
 data Offer { reach: Reach, pays: Small, for_every: Small, per_gift: Cents? }
-data Patron { limit: Total, offers: (Offer, Offer?), bonus: Cents, bonus_to: Place }
+data Prize { drive: Season, place: Place, cents: Cents }
+data Patron { limit: Total, offers: (Offer?, Offer?), prizes: [Prize?; 3] }
 data Drive { reach: Reach, target: Total, counts_matching: Bool }
 
-// Each patron's bonus is for the drive at the same position.
-data World { patrons: [Patron; 2], drives: [Drive; 2] }
+// There's a drive for each season, and any patron may have prizes for either or both.
+data World { patrons: [Patron; 3], drives: [Drive; 2] }
 
 data Donation { day: Day, place: Place, cents: Cents, is_public: Bool }
 
@@ -37,7 +39,7 @@ data Model {
   day: Day = 1,
   gifts: List<Donation> = [],
   // For each patron, the cents of matching that each gift has.
-  matched: [List<Int>; 2] = [[], []],
+  matched: [List<Int>; 3] = [[], [], []],
   spent: List<(Place, Int)> = [],
 }
 
@@ -47,8 +49,12 @@ fn Reach.includes(self, gift: Donation) -> Bool {
   gift.is_public and @without != gift.place and @opens <= gift.day <= (@last_day() else 31)
 }
 
-fn Patron.all_offers(self) -> List<Offer> {
-  if @offers.1 is some(second) { [@offers.0, second] } else { [@offers.0] }
+fn Patron.all_offers(self) -> List<Offer> { [@offers.0, @offers.1].filter_map(offer => offer) }
+
+// A ledger refuses two bonuses from one sponsor for the same appeal and project.
+fn Patron.all_prizes(self) -> List<Prize> {
+  prizes = @prizes.filter_map(prize => prize)
+  Map.of(prizes, prize => ((prize.drive, prize.place), prize)).values()
 }
 
 fn Patron.would_pay(self, gift: Donation) -> Int {
@@ -73,29 +79,34 @@ fn Model.raised(self, drive: Drive) -> Int {
   for i, gift in @gifts {
     if not drive.reach.includes(gift) { continue }
     raised += gift.cents
-    if drive.counts_matching { raised += @matched[0][i] + @matched[1][i] }
+    if drive.counts_matching { raised += @matched.sum(matched => matched[i]) }
   }
 
   raised
 }
 
-fn Model.bonus(self, p: Size) -> Int {
-  drive = @world.drives[p]
-  if @raised(drive) >= drive.target { @world.patrons[p].bonus } else { 0 }
+fn Model.is_reached(self, drive: Drive) -> Bool { @raised(drive) >= drive.target }
+
+fn Model.won(self, prize: Prize) -> Int {
+  if @is_reached(@world.drives[Int(prize.drive)]) { prize.cents } else { 0 }
 }
 
-fn Model.paid(self, p: Size) -> Int { @matched[p].sum() + @bonus(p) }
+fn Model.bonuses(self, p: Size) -> Int { @world.patrons[p].all_prizes().sum(prize => @won(prize)) }
+
+fn Model.paid(self, p: Size) -> Int { @matched[p].sum() + @bonuses(p) }
 
 fn Model.sources(self, place: Place) -> Map<Source, Int> {
   var sources = Map<Source, Int>()
   for p, patron in @world.patrons {
-    if patron.bonus_to == place { sources[:bonus("S{p}", "A{p}")] = @bonus(p) }
+    for prize in patron.all_prizes() {
+      if prize.place == place { sources[:bonus("S{p}", prize.drive.appeal())] = @won(prize) }
+    }
   }
 
   for i, gift in @gifts {
     if gift.place != place { continue }
     sources[:gift("G{i}", "D{i}")] = gift.cents
-    for p in 0..2 { sources[:matching("S{p}", "G{i}")] = @matched[p][i] }
+    for p, matched in @matched { sources[:matching("S{p}", "G{i}")] = matched[i] }
   }
 
   sources.retain((_, cents) => cents > 0)
@@ -115,6 +126,8 @@ fn Reach.scope(self) -> Scope {
 
 fn Place.project(self) -> Name { @name }
 
+fn Season.appeal(self) -> Name { @name }
+
 fn World.terms(self) -> Terms {
   var terms = Terms { projects: Place.all.map(place => place.project()) }
   for p, patron in @patrons {
@@ -125,17 +138,19 @@ fn World.terms(self) -> Terms {
       per_gift: offer.per_gift.map(cents => Amount.units(cents)),
     })
 
-    bonus = Bonus {
-      appeal: "A{p}",
-      project: patron.bonus_to.project(),
-      amount: Amount.units(patron.bonus),
-    }
+    bonuses = patron.all_prizes().map(prize => Bonus {
+      appeal: prize.drive.appeal(),
+      project: prize.place.project(),
+      amount: Amount.units(prize.cents),
+    })
 
-    cap = Amount.units(patron.limit + patron.bonus)
-    terms.sponsors.push(Sponsor { name: "S{p}", cap, pledges, bonuses: [bonus] })
-    drive = @drives[p]
+    cap = Amount.units(patron.limit + patron.all_prizes().sum(prize => Int(prize.cents)))
+    terms.sponsors.push(Sponsor { name: "S{p}", cap, pledges, bonuses })
+  }
+
+  for d, drive in @drives {
     terms.appeals.push(Appeal {
-      name: "A{p}",
+      name: Season.all[d].appeal(),
       covers: drive.reach.scope(),
       target: Amount.units(drive.target),
       counts_matching: drive.counts_matching,
@@ -201,12 +216,14 @@ fn expect_outcome(outcome: Outcome, before: Model, after: Model) {
     expect sources == after.sources(place)
   }
 
-  for p in 0..2 {
+  for p in 0..after.world.patrons.size {
     expect outcome.effects.sponsors[p].refund.units == max(0, before.paid(p) - after.paid(p))
     expect outcome.effects.sponsors[p].extra.units == max(0, after.paid(p) - before.paid(p))
-    drive = after.world.drives[p]
-    expect outcome.effects.appeals[p].was_reached == (before.raised(drive) >= drive.target)
-    expect outcome.effects.appeals[p].is_reached == (after.raised(drive) >= drive.target)
+  }
+
+  for d, drive in after.world.drives {
+    expect outcome.effects.appeals[d].was_reached == before.is_reached(drive)
+    expect outcome.effects.appeals[d].is_reached == after.is_reached(drive)
   }
 }
 
@@ -220,10 +237,13 @@ fn expect_same(ledger: Ledger, model: Model) {
     expect position.projects[i].shortfall().units == model.shortfall(place)
   }
 
-  for p in 0..2 {
+  for p in 0..model.world.patrons.size {
     expect position.sponsors[p].due().units == model.paid(p)
-    expect position.sponsors[p].bonuses.units == model.bonus(p)
-    expect position.appeals[p].raised.units == model.raised(model.world.drives[p])
+    expect position.sponsors[p].bonuses.units == model.bonuses(p)
+  }
+
+  for d, drive in model.world.drives {
+    expect position.appeals[d].raised.units == model.raised(drive)
   }
 }
 
