@@ -109,10 +109,11 @@ Proved, for every call that returns:
 
 Only tested, by examples and against a slow model on generated entries:
 
+- That a replay hands each entry to the ledger, and the overall comparison.
 - The whole of a ledger's behaviour, as a second opinion on the rules above.
 
 Only tested, by examples: spotting a sponsor that's entered as a donor, the other refusals, reading
-a book, the overall comparison, and the report's text.
+a book, and the report's text.
 
 Checked at run time: that the amounts aren't too large to add up, which is refused as a mistake.
 Indexes and arithmetic that aren't proved safe are guarded, so a bug there would stop the program.

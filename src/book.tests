@@ -69,3 +69,20 @@ test "JSON with a slip in it is refused" {
   slip = each(Slip.all)
   expect Book.from_json(small_book.replace(slip.right, slip.wrong)) fails json.Error { .. }
 }
+
+test "of several mistakes, the one with the earliest date is named" {
+  early = Change { date: march(2), gift: "G1", reduce_to: 60 }
+  late = Change { date: march(4), gift: "G9", reduce_to: 0 }
+  book = book_of([gift("G2", 3, "kauri", 50), gift("G1", 1, "wetlands", 50)], [late, early])
+  expect book.replay() fails Mistake { entry: some(:change(_)), refusal: :not_a_reduction("G1", _) }
+}
+
+test "dates are ordered across months and years" {
+  dates = ["9999-01-01", "2028-01-01", "2027-10-01", "2027-02-28"]
+  gifts = dates.map(text => Gift {
+    ..gift(text, 1, "wetlands", 40),
+    date: Date.parse(text) else panic("that's a date"),
+  })
+
+  expect book_of(gifts, []).replay().matched_gifts() == ["2027-02-28", "2027-10-01", "2028-01-01"]
+}

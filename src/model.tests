@@ -1,7 +1,11 @@
-// Compares the ledger with a slow model, which hands out matching a cent at a time and adds up
-// every total afresh. The amounts are a few cents, so that caps and targets are often met exactly.
+// Compares the ledger, and a book's replay, with a slow model, which hands out matching a cent at a
+// time and adds up every total afresh. The amounts are a few cents, so that caps and targets are
+// often met exactly.
+import format
 import ./accounts { Source }
+import ./book { Book }
 import ./change { Change, Outcome }
+import ./effects { Effects }
 import ./ledger { Ledger, Spending }
 import ./money { Amount }
 import ./samples { march }
@@ -160,51 +164,51 @@ fn World.terms(self) -> Terms {
   terms
 }
 
-fn give(edit ledger: Ledger, edit model: Model, place: Place, cents: Cents, is_public: Bool) {
-  i = model.gifts.size
+// Each of these three takes a step in the model, and returns the entry for a ledger to take.
+fn Model.give(edit self, place: Place, cents: Cents, is_public: Bool) -> Gift {
+  i = @gifts.size
+  @gifts.push(Donation { day: @day, place, cents, is_public })
+  @rematch()
   amount = Amount.units(cents)
-  ledger.give(Gift {
-    id: "G{i}",
-    donor: "D{i}",
-    date: march(model.day),
-    project: place.project(),
-    amount,
-    is_public,
-  })
-
-  model.gifts.push(Donation { day: model.day, place, cents, is_public })
-  model.rematch()
+  Gift { id: "G{i}", donor: "D{i}", date: march(@day), project: place.project(), amount, is_public }
 }
 
-fn change(edit ledger: Ledger, edit model: Model, which: u8, to: Place?, by: Int) {
-  i = Int(which) % model.gifts.size
-  was = copy model.gifts[i]
+fn Model.spend(edit self, place: Place, cents: Total) -> Spending {
+  @spent.push((place, cents))
+  Spending { date: march(@day), project: place.project(), amount: Amount.units(cents) }
+}
+
+// Also returns false if the change should be refused.
+fn Model.change(edit self, which: u8, to: Place?, by: Int) -> (Change, Bool) {
+  i = Int(which) % @gifts.size
+  was = copy @gifts[i]
   now = Donation { ..was, place: to else was.place, cents: max(0, was.cents - by) }
   entry = Change {
-    date: march(model.day),
+    date: march(@day),
     gift: "G{i}",
     reduce_to: if by > 0 { Amount.units(now.cents) } else { none },
     redirect_to: to.map(place => place.project()),
   }
 
-  if was.cents == 0 or now == was {
-    expect ledger.change(entry) fails :nothing_left(_) | :nothing_changed(_)
-    return
-  }
+  if was.cents == 0 or now == was { return (entry, false) }
+  @gifts[i] = now
+  @rematch()
+  (entry, true)
+}
 
+fn change(edit ledger: Ledger, edit model: Model, which: u8, to: Place?, by: Int) {
   before = copy model
-  model.gifts[i] = now
-  model.rematch()
-  expect_outcome(ledger.change(entry), before, model)
+  (entry, is_valid) = model.change(which, to, by)
+  if is_valid {
+    expect_outcome(ledger.change(entry), before, model)
+  } else {
+    expect ledger.change(entry) fails :nothing_left(_) | :nothing_changed(_)
+  }
 }
 
 fn expect_outcome(outcome: Outcome, before: Model, after: Model) {
-  for i, place in Place.all {
-    effect = outcome.effects.projects[i]
-    expect effect.gain.units == after.funds(place) - before.funds(place)
-    expect effect.shortfall_before.units == before.shortfall(place)
-    expect effect.shortfall.units == after.shortfall(place)
-
+  expect_effects(outcome.effects, before, after)
+  for place in Place.all {
     var sources = before.sources(place)
     for movement in outcome.movements {
       if movement.project == place.name {
@@ -215,15 +219,24 @@ fn expect_outcome(outcome: Outcome, before: Model, after: Model) {
     sources.retain((_, cents) => cents != 0)
     expect sources == after.sources(place)
   }
+}
+
+fn expect_effects(effects: Effects, before: Model, after: Model) {
+  for i, place in Place.all {
+    effect = effects.projects[i]
+    expect effect.gain.units == after.funds(place) - before.funds(place)
+    expect effect.shortfall_before.units == before.shortfall(place)
+    expect effect.shortfall.units == after.shortfall(place)
+  }
 
   for p in 0..after.world.patrons.size {
-    expect outcome.effects.sponsors[p].refund.units == max(0, before.paid(p) - after.paid(p))
-    expect outcome.effects.sponsors[p].extra.units == max(0, after.paid(p) - before.paid(p))
+    expect effects.sponsors[p].refund.units == max(0, before.paid(p) - after.paid(p))
+    expect effects.sponsors[p].extra.units == max(0, after.paid(p) - before.paid(p))
   }
 
   for d, drive in after.world.drives {
-    expect outcome.effects.appeals[d].was_reached == before.is_reached(drive)
-    expect outcome.effects.appeals[d].is_reached == after.is_reached(drive)
+    expect effects.appeals[d].was_reached == before.is_reached(drive)
+    expect effects.appeals[d].is_reached == after.is_reached(drive)
   }
 }
 
@@ -255,27 +268,78 @@ test "the ledger agrees with the model after every step" (
   var ledger = Ledger.new(world.terms()), model = Model { world }
   for i, (place, cents) in first_gifts {
     model.day = 1 + i / 2
-    give(edit ledger, edit model, place, cents, true)
+    ledger.give(model.give(place, cents, true))
   }
 
   for step in steps {
     match step {
       :reduce(which, by) => change(edit ledger, edit model, which, none, by)
       :redirect(which, to, by) => change(edit ledger, edit model, which, to, by else 0)
-      :give(place, cents) => give(edit ledger, edit model, place, cents, true)
-      :give_privately(place, cents) => give(edit ledger, edit model, place, cents, false)
-      :spend(place, cents) => {
-        ledger.spend(Spending {
-          date: march(model.day),
-          project: place.project(),
-          amount: Amount.units(cents),
-        })
-
-        model.spent.push((place, cents))
-      }
+      :give(place, cents) => ledger.give(model.give(place, cents, true))
+      :give_privately(place, cents) => ledger.give(model.give(place, cents, false))
+      :spend(place, cents) => ledger.spend(model.spend(place, cents))
       :next_day => model.day = min(model.day + 1, 4)
     }
 
     expect_same(ledger, model)
   }
+}
+
+data Cost { day: Day, place: Place, cents: Total }
+data Request { day: Day, which: u8, to: Place?, by: Cents }
+
+// The model goes through the days in turn, and sorts nothing. The book lists each entry wherever it
+// was generated, so its dates are in any order.
+test "a book's replay agrees with the model" (
+  world: World,
+  first_gifts: [Donation; 3],
+  more_gifts: List<Donation>,
+  costs: List<Cost>,
+  requests: List<Request>,
+) {
+  var gifts = Map<Int, Gift>(), spending = Map<Int, Spending>(), changes = Map<Int, Change>()
+  var model = Model { world }, unchanged = Model { world }
+  var steps = List<(Model, Model)>()
+  donations = first_gifts.map(gift => Donation { ..gift, is_public: true }) + more_gifts
+  for day in 1..=4 {
+    model.day = day
+    unchanged.day = day
+    for i, gift in donations {
+      if gift.day != day { continue }
+      gifts[i] = model.give(gift.place, gift.cents, gift.is_public)
+      _ = unchanged.give(gift.place, gift.cents, gift.is_public)
+    }
+
+    for i, cost in costs {
+      if cost.day != day { continue }
+      spending[i] = model.spend(cost.place, cost.cents)
+      _ = unchanged.spend(cost.place, cost.cents)
+    }
+
+    for i, request in requests {
+      if request.day != day or model.gifts.is_empty() { continue }
+      before = copy model
+      (entry, is_valid) = model.change(request.which, request.to, request.by)
+      if not is_valid { continue }
+      changes[i] = entry
+      steps.push((before, model))
+    }
+  }
+
+  book = Book {
+    terms: format.Flat(world.terms()),
+    gifts: as_listed(gifts),
+    spending: as_listed(spending),
+    changes: as_listed(changes),
+  }
+
+  replay = book.replay()
+  expect_same(replay.ledger, model)
+  expect_effects(replay.overall, unchanged, model)
+  expect replay.outcomes.size == steps.size
+  for i, (before, after) in steps { expect_outcome(replay.outcomes[i], before, after) }
+}
+
+fn as_listed<T: Copy>(entries: Map<Int, T>) -> List<T> {
+  entries.entry_list().sorted_by(entry => entry.key).map(entry => entry.value)
 }
