@@ -83,7 +83,10 @@ Proved, for every call that returns:
 - A pledge or an appeal covers just the public gifts to its projects, from its first day to its
   last. A gift is offered the full rate of the first pledge that covers it, rounded down, up to the
   limit for one gift and the cap.
-- Matching is worked out from the gifts alone, and one that's marked as not public gets none.
+- Matching is worked out from the gifts alone, and one that's marked as not public gets none. No
+  public gift has a sponsor's name as its donor.
+- A gift that's refunded in full keeps no match. A project that a gift has left keeps none of it,
+  nor of its matches.
 - A new gift gets what each sponsor offers it, as far as that sponsor has any left.
 - In a change, no gift gains matching, not even the changed one, while an earlier gift lacks what
   that sponsor offers it. A sponsor gets matching back only if no gift lacks it.

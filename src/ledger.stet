@@ -42,6 +42,15 @@ pub type Ledger {
   // bonus is earned exactly while its appeal has raised its target.
   claim @funds.agrees_with(@matching)
 
+  // A sponsor's own money is never taken for a public gift, which would be matched.
+  claim every sponsor in @terms.sponsors { @sponsor_keys.has(unicode.name_key(sponsor.name)) }
+  claim every key in @sponsor_keys {
+    any sponsor in @terms.sponsors { unicode.name_key(sponsor.name) == key }
+  }
+  claim every gift in @matching.gifts {
+    not gift.is_public or every sponsor in @terms.sponsors { gift.donor != sponsor.name }
+  }
+
   claim every id, position in @gift_positions {
     position < @matching.gifts.size and @matching.gifts[position].id == id
   }
@@ -261,6 +270,20 @@ pub fn Ledger.change(edit self, change: Change) -> Outcome {
     if backer.pool.used < was.backers[b].pool.used {
       every i, gift in @matching.gifts { backer.granted(i) == backer.sponsor.offer(gift) }
     }
+  }
+
+  // No sponsor goes on matching a gift that was refunded in full, and a project that a gift has
+  // left keeps none of it, nor of its matches.
+  claim every i, gift in @matching.gifts {
+    every backer in @matching.backers { gift.amount > 0 or backer.granted(i) == 0 }
+  }
+
+  claim if succeeds and result.changed.project != result.original.project {
+    spec left = result.original
+    @funds.accounts.held(left.project, :gift(left.id, left.donor)) == 0
+      and every sponsor in @terms.sponsors {
+        @funds.accounts.held(left.project, :matching(sponsor.name, left.id)) == 0
+      }
   }
 
   // The outcome tells all that happened.
