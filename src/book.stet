@@ -24,6 +24,11 @@ pub fn Book.from_json(source: [u8]) -> Book { json.decode_strict<Book>(source) }
 pub type Entry = gift(Gift) | spending(Spending) | change(Change)
 
 fn Entry.date(self) -> Date {
+  // The claims on a book's order are in terms of this.
+  claim if self is :gift(gift) { result == gift.date }
+  claim if self is :spending(spending) { result == spending.date }
+  claim if self is :change(change) { result == change.date }
+
   match self {
     :gift(gift) => gift.date
     :spending(spending) => spending.date
@@ -83,6 +88,7 @@ fn Book.entries_by_date(self) -> List<Entry> {
   var entries = @gifts.map(gift => Entry.gift(gift))
   entries += @spending.map(spending => Entry.spending(spending))
   entries += @changes.map(change => Entry.change(change))
+  prove entries.count(entry => entry is :change(_)) == @changes.size
   entries.sort_by(entry => entry.date())
   entries
 }

@@ -33,6 +33,7 @@ pub fn Funds.new(terms: Terms) -> Funds {
 }
 
 pub fn Funds.spend(edit self, project: Name, amount: Amount) {
+  claim @accounts.spent(project) == (old @accounts).spent(project) + amount
   claim every matching: Matching {
     if (old self).agrees_with(matching) { @agrees_with(matching) }
   }

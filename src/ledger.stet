@@ -43,9 +43,13 @@ pub type Ledger {
   claim @funds.agrees_with(@matching)
 
   // A sponsor's own money is never taken for a public gift, which would be matched.
-  claim every sponsor in @terms.sponsors { @sponsor_keys.has(unicode.name_key(sponsor.name)) }
+  claim every sponsor in @terms.sponsors {
+    if unicode.name_key(sponsor.name) returns key { @sponsor_keys.has(key) }
+  }
   claim every key in @sponsor_keys {
-    any sponsor in @terms.sponsors { unicode.name_key(sponsor.name) == key }
+    any sponsor in @terms.sponsors {
+      unicode.name_key(sponsor.name) returns _ and unicode.name_key(sponsor.name) == key
+    }
   }
   claim every gift in @matching.gifts {
     not gift.is_public or every sponsor in @terms.sponsors { gift.donor != sponsor.name }
@@ -59,12 +63,16 @@ pub type Ledger {
 
 spec fn Ledger.can_enter(self, date: Date, project: Name, amount: Amount) -> Bool {
   (@latest_date else date) <= date
-    and @funds.accounts.has(project)
+    and @terms.projects.has(project)
     and @turnover.units + amount.units <= Int.max_value()
 }
 
 pub fn Ledger.new(terms: Terms) -> Ledger {
   claim if succeeds { result.terms == terms and result.matching.gifts.is_empty() }
+  claim if succeeds {
+    result.latest_date is none and result.turnover == terms.sponsors.sum(sponsor => sponsor.cap)
+  }
+
   claim if succeeds {
     every project: Name { result.funds.accounts.spent(project) == 0 }
   }
@@ -217,7 +225,6 @@ pub fn Ledger.spend(edit self, spending: Spending) {
 // passes that on to the earliest gifts that lack it, and retests the targets.
 pub fn Ledger.change(edit self, change: Change) -> Outcome {
   claim if fails { identical(self, old self) }
-
   claim if succeeds { @latest_date == change.date and @turnover == old @turnover }
 
   // A change is accepted whenever the rules allow it, and does to its gift just what was asked.
@@ -288,9 +295,11 @@ pub fn Ledger.change(edit self, change: Change) -> Outcome {
 
   // The outcome tells all that happened.
   claim if succeeds {
-    @funds.accounts.differ_by(old @funds.accounts, result.movements)
-      and result.effects == Effects.between((old self).position(), @position())
-      and result.date == change.date
+    @funds.accounts.differ_by(old @funds.accounts, result.movements) and result.date == change.date
+  }
+
+  claim if succeeds and (old self).position() returns first and @position() returns last {
+    if Effects.between(first, last) returns between { result.effects == between }
   }
 
   @check_date(change.date)
