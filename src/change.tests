@@ -126,3 +126,18 @@ test "a redirection takes back every bonus for one appeal, and earns those for a
     SponsorEffect { name: "Moa Foods", refund: 10, extra: 0 },
   ]
 }
+
+test "a change can move the most that can be counted, with no total overflowing on the way" {
+  most = Amount.units(Int.max_value())
+  covers = Scope { projects: ["wetlands", "seabirds"] }
+  var ledger = Ledger.new(Terms {
+    projects: covers.projects,
+    sponsors: [sponsor("Kea Bank", 1000, covers.projects)],
+    appeals: [Appeal { name: "Autumn", covers, target: most, counts_matching: true }],
+  })
+
+  ledger.give(gift("G1", 1, "wetlands", most - 1000))
+  outcome = ledger.change(redirect("G1", "seabirds"))
+  expect outcome.gains() == [-most, most]
+  expect outcome.effects.appeals[0].raised == most
+}

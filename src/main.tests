@@ -79,6 +79,21 @@ test "the report says when a shortfall remains or clears, and when a target is r
   })
 }
 
+test "changes that undo each other come to nothing overall" with scenarios {
+  book = `
+    {"projects": ["Kauri", "Dunes"],
+    "gifts": [{"id": "G1", "donor": "Mei", "date": "2027-03-01", "project": "Kauri", "amount": 5}],
+    "changes": [{"date": "2027-03-03", "gift": "G1", "redirect_to": "Kauri"},
+      {"date": "2027-03-02", "gift": "G1", "redirect_to": "Dunes"}]}
+    `
+  with_tool(() => {
+    expect run_command("-", input: book).stdout.contains(
+      "Overall, compared with no changes\n"
+        + "  No project gains or loses, and no sponsor's total changes\n\n"
+    )
+  })
+}
+
 test "a mistake in the book is named, and nothing is reported" with scenarios {
   with_tool(() => {
     expect run_edited("1250.50", "-1") == refused(`line 14: "gifts[2].amount": can't be negative`)
@@ -90,6 +105,10 @@ test "a mistake in the book is named, and nothing is reported" with scenarios {
       == refused("gift G1 on 2027-03-08: another gift has the id G1")
     expect run_edited(`"Kauri", "amount": 2500`, `"Dunes", "amount": 2500`)
       == refused("spending of $2,500.00 on 2027-03-18: there's no project named Dunes")
+    expect run_edited("Mei Chen", "kea bank") == refused(
+      "gift G3 on 2027-03-08: kea bank is a sponsor, whose matching and bonuses are already "
+        + "counted. If this is a separate gift, set is_public to false"
+    )
     expect run_edited(": 1500", ": 15000") == refused(
       "the change to G2 on 2027-03-20: gift G2 is only $4,000.00. Enter any more as a new gift"
     )
@@ -100,6 +119,13 @@ test "a missing file exits with 2" with scenarios {
   with_tool(() => {
     expect run_command("x")
       == CommandResult { exit_code: 2, stderr: "unwind: \"x\": no such file or folder\n" }
+  })
+}
+
+test "a wrong option exits with 2" with scenarios {
+  with_tool(() => {
+    ended = run_command("book --sauces")
+    expect ended.exit_code == 2 and ended.stdout == "" and ended.stderr.contains("--sauces")
   })
 }
 

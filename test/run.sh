@@ -18,6 +18,14 @@ echo '{}' | "$PROGRAM" - > out 2> err || code=$?
 test "$code" = 1
 test ! -s out
 
+# A report that can't be written exits with 3.
+if test -w /dev/full; then
+  code=0
+  "$PROGRAM" small.json > /dev/full 2> err || code=$?
+  test "$code" = 3
+  grep -qF 'unwind: the output is incomplete' err
+fi
+
 # There are 200,000 gifts of $10 to the wetlands, and five sponsors that each match the first half.
 # The first 20,000 are then redirected, so their matches pass on to the next 20,000 in the queue.
 awk 'BEGIN {
