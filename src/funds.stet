@@ -202,10 +202,11 @@ fn Funds.move_matches(
   sponsor = backer.sponsor.name
   changed = gifts[position]
   var movements = @move(original, changed, :matching(sponsor, changed.id), backer.granted(position))
+
+  // The matches as the accounts have them so far. Any that's out of date has a grant still to come.
   spec var entered = was.pool.shares.with_item_at(position, backer.pool.shares[position])
   proof after_one_match(@appeals(), were, was.pool.shares, gifts, entered, position)
   for done, grant in grants {
-    invariant entered.size == gifts.size
     invariant every i, gift in gifts {
       @accounts.hold_only(gift.project, :matching(sponsor, gift.id), entered[i].granted)
     }

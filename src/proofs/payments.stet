@@ -8,6 +8,7 @@ pub proof fn holds_what_is_paid(funds: Funds, matching: Matching, b: Int) {
   claim funds.accounts.total_from(backer.sponsor.name)
     == backer.pool.used.units + backer.sponsor.bonuses.sum(bonus => funds.earned(bonus).units)
 
+  // List the sponsor's matches and bonuses, and show that the accounts have those and no more.
   name = backer.sponsor.name
   gifts = matching.gifts
   matches = range_list(0, gifts.size).map(i => Movement {
@@ -24,9 +25,6 @@ pub proof fn holds_what_is_paid(funds: Funds, matching: Matching, b: Int) {
 
   prove funds.holds_matches(backer, gifts) and funds.holds_bonuses(backer.sponsor)
   prove funds.holds_nothing_else(gifts, matching.backers)
-  prove matches.sum(item => item.amount.units) == backer.pool.used.units
-  prove bonuses.sum(item => item.amount.units)
-    == backer.sponsor.bonuses.sum(bonus => funds.earned(bonus).units)
   items = matches + bonuses
   prove every i, gift in gifts {
     items[i].project == gift.project and items[i].source == :matching(name, gift.id)

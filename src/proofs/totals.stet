@@ -27,6 +27,7 @@ pub proof fn total_of_items(accounts: Accounts, items: [Movement], sponsor: Name
     total_for_project(accounts, items, sponsor, entry.key)
   }
 
+  // Each item is in one project, so adding up by project or by item gives the same total.
   prove every item in items {
     item.amount.units == entries.sum(entry => part_for(entry.key, item))
   } by {
@@ -61,7 +62,6 @@ proof fn total_for_project(accounts: Accounts, items: [Movement], sponsor: Name,
       == items.sum(item => part_from(project, entry.key, item))
   } by {
     prove accounts.held(project, entry.key) == entry.value
-    sum_of_one(items, item => part_from(project, entry.key, item))
   }
 
   prove every item in items {
