@@ -76,47 +76,60 @@ A ledger fails with a `Refusal`, and a replay with a `Mistake`, which adds the e
 
 ## What's proved, and what's tested
 
-Proved, for every call that returns:
+These are proved of a ledger, whatever its terms and entries, for every call that returns.
 
-- A ledger keeps to the projects, sponsors and appeals that it started from.
+Sponsors and matching:
+
 - A sponsor's matching and bonuses together are never beyond its cap.
 - A pledge or an appeal covers just the public gifts to its projects, from its first day to its
   last. A gift is offered the full rate of the first pledge that covers it, rounded down, up to the
   limit for one gift and the cap.
 - Matching is worked out from the gifts alone, and one that's marked as not public gets none. No
-  public gift has a sponsor's name as its donor.
-- A gift that's refunded in full keeps no match. A project that a gift has left keeps none of it,
-  nor of its matches.
-- A new gift gets what each sponsor offers it, as far as that sponsor has any left.
+  public gift has a sponsor's exact name as its donor.
+- A new gift gets what each sponsor offers it, as far as that sponsor has any left. None is left
+  over while a gift lacks it.
 - In a change, no gift gains matching, not even the changed one, while an earlier gift lacks what
   that sponsor offers it. A sponsor gets matching back only if no gift lacks it.
 - A change leaves every other gift as it was, and takes no matching from it. The changed gift keeps
-  as much of its match as it's still offered.
-- A sponsor's refund is never more than was due from it before.
-- After every entry, a project's account holds just its own gifts, the matches granted to them and
-  the bonuses that it has earned, each in full and under its own source.
+  as much of its match as it's still offered, and none if it's refunded in full.
+
+Projects and appeals:
+
+- A project's account holds just its own gifts, the matches granted to them and the bonuses that it
+  has earned, each in full and under its own source. So a project that a gift has left keeps none of
+  it, nor of its matches.
+- A project's funds are the sum of its named sources, and its holdings list each of those once.
 - What a sponsor is shown to pay equals all that the projects hold under its name.
 - An appeal has raised just the gifts that it covers, as they now stand, and their matching if it
   says so. A bonus is earned exactly while that's at or above the target.
-- A project's funds are the sum of its named sources, and its shortfall is its own spending beyond
-  those. An entry in one project's account leaves the others alone.
 - Spending is charged to its own project alone, and nothing else changes what a project has spent.
-- A position shows each project's own totals, and what each appeal has raised.
+  Its shortfall is its own spending beyond its own funds.
+
+Entries and results:
+
+- A ledger keeps to the projects, sponsors and appeals that it started from, and a position shows
+  each of them with its own totals.
+- A gift, spending or a change is accepted exactly when none of the reasons to refuse it applies.
+  One that's refused changes nothing.
 - A change does to its gift just what was asked. Its movements add up to the difference in each
-  project's money from each source, and its gains, refunds and targets are the differences between
-  the positions before and after it.
-- A book's entries are sorted by date with none lost or repeated. Within a day, gifts come first,
-  then spending and then changes, each in the book's order. Each change gets an outcome.
-- A ledger accepts an entry exactly when none of the reasons to refuse it applies, and one that it
-  refuses changes nothing.
+  project's money from each source. Its gains, refunds and targets are the differences between the
+  positions before and after it, so a refund is never more than was due.
+- A book's entries are sorted by date, with none lost or repeated. Within a day, gifts come first,
+  then spending and then changes, each in the book's order. There's one outcome for each change.
 
-Only tested, by examples and against a slow model on generated entries:
+The ledger's claims are in src/ledger.stet. src/agreement.stet defines what they say of the accounts
+and appeals, and src/proofs/ has their lemmas.
 
-- That a replay hands each entry to the ledger, and the overall comparison.
-- The whole of a ledger's behaviour, as a second opinion on the rules above.
+The proofs stop at the ledger and the sorting. These are only tested:
 
-Only tested, by examples: spotting a sponsor that's entered as a donor, the other refusals, reading
-a book, and the report's text.
+- By examples, and against a slow model on generated books: that valid terms are accepted, that a
+  replay gives each sorted entry to the ledger, and the overall comparison. The model also checks
+  the ledger's totals, sources and outcomes after every step. It has three projects, three sponsors
+  with up to two pledges and three bonuses each, two appeals, four days and amounts of a few cents.
+- By examples alone: that mistaken terms are refused, which reason a refusal gives, which spellings
+  count as the same name, the order of a change's movements, reading a book, the report's text and
+  the exit codes.
 
 Checked at run time: that the amounts aren't too large to add up, which is refused as a mistake.
-Indexes and arithmetic that aren't proved safe are guarded, so a bug there would stop the program.
+That no total then overflows is only tested. Indexes and arithmetic that aren't proved safe are
+guarded, so a bug there would stop the program.
