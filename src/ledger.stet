@@ -2,7 +2,7 @@
 // entry that it refuses changes nothing.
 import time { Date }
 import unicode
-import ./accounts { Holding, Movement }
+import ./accounts { Holding }
 import ./change { Change, Outcome }
 import ./effects { Effects }
 import ./funds { Funds, holds_what_is_paid, raised_for }
