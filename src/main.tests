@@ -94,6 +94,33 @@ test "changes that undo each other come to nothing overall" with scenarios {
   })
 }
 
+// Without the change, G2 would have earned the bonus, and Dunes would have been overspent.
+test "the report doesn't refund a bonus that was never paid" with scenarios {
+  book = `
+    {"projects": ["Kauri", "Dunes"],
+    "appeals": [{"name": "Autumn", "target": 1000, "covers": {"projects": ["Kauri"]}}],
+    "sponsors": [{"name": "Moa Foods", "cap": 5000,
+      "bonuses": [{"appeal": "Autumn", "project": "Kauri", "amount": 5000}]}],
+    "gifts": [{"id": "G1", "donor": "Mei", "date": "2027-03-01", "project": "Kauri", "amount": 800},
+      {"id": "G2", "donor": "Ben", "date": "2027-03-03", "project": "Kauri", "amount": 300}],
+    "spending": [{"date": "2027-03-04", "project": "Dunes", "amount": 500}],
+    "changes": [{"date": "2027-03-02", "gift": "G1", "redirect_to": "Dunes"}]}
+    `
+  overall = """
+    Overall, compared with no changes
+      Autumn misses its target of $1,000.00, with $300.00
+      Kauri loses $5,800.00
+      Dunes gains $800.00, and avoids being overspent by $500.00
+      Moa Foods pays $5,000.00 less
+
+    """
+  with_tool(() => {
+    printed = run_command("-", input: book).stdout
+    expect not printed.contains("Refund")
+    expect printed.contains(overall)
+  })
+}
+
 test "a mistake in the book is named, and nothing is reported" with scenarios {
   with_tool(() => {
     expect run_edited("1250.50", "-1") == refused(`line 14: "gifts[2].amount": can't be negative`)
