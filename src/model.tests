@@ -7,7 +7,8 @@ import ./book { Book }
 import ./change { Change, Outcome }
 import ./effects { Effects }
 import ./ledger { Ledger, Spending }
-import ./money { Amount }
+import ./money { Amount, Dollars, show }
+import ./report
 import ./samples { march }
 import ./terms { Appeal, Bonus, Gift, Name, Pledge, Scope, Sponsor, Terms }
 
@@ -338,6 +339,32 @@ test "a book's replay agrees with the model" (
   expect_effects(replay.overall, unchanged, model)
   expect replay.outcomes.size == steps.size
   for i, (before, after) in steps { expect_outcome(replay.outcomes[i], before, after) }
+  expect_only_what_happened(report.changes(replay), steps)
+}
+
+// A treasurer acts on these lines, so each has to tell of something that a change really did, and
+// none may be missing or repeated.
+fn expect_only_what_happened(printed: Str, steps: [(Model, Model)]) {
+  var payments = List<Text>(), targets_lost = 0, shortfalls_cleared = 0
+  for (before, after) in steps {
+    for p in 0..after.world.patrons.size {
+      rise = Dollars.units(after.paid(p) - before.paid(p))
+      if rise < 0 { payments.push("Refund {show(-rise)} to S{p}") }
+      if rise > 0 { payments.push("Collect {show(rise)} more from S{p}") }
+    }
+
+    targets_lost += after.world.drives.count(
+      drive => before.is_reached(drive) and not after.is_reached(drive)
+    )
+    shortfalls_cleared += Place.all.count(
+      place => before.shortfall(place) > 0 and after.shortfall(place) == 0
+    )
+  }
+
+  lines = printed.lines().map(line => Text(line.trim()))
+  expect lines.filter(line => line.contains("Refund") or line.contains("Collect")) == payments
+  expect printed.count("falls below") == targets_lost
+  expect printed.count("no longer overspent") == shortfalls_cleared
 }
 
 fn as_listed<T: Copy>(entries: Map<Int, T>) -> List<T> {
