@@ -26,9 +26,10 @@ Here is part of [the first report](examples/autumn.txt):
       Collect $3,000.00 more from Tūī Trust
       Refund $5,000.00 to Moa Foods
 
-Each change is reported as of its own date. The "Overall" section after them compares the whole book
-with the same book without its changes, so it also counts released matching that later gifts took
-up. It sums up the same money, and isn't a further refund.
+Each change is reported as of its own date, with the refunds that it calls for. The "Overall" section
+after them compares the whole book with the same book without its changes. So it also counts released
+matching that later gifts took up, and a bonus that later gifts would have earned. It says how much
+more or less each sponsor pays, and that isn't a refund or a payment.
 
 The command writes no file. It exits with 0 after a report, even if a project is overspent, with 1
 for a mistake in the book, with 2 for a wrong option or an unreadable file, and with 3 if the output
@@ -124,11 +125,12 @@ The proofs stop at the ledger and the sorting. These are only tested:
 
 - By examples, and against a slow model on generated books: that valid terms are accepted, that a
   replay gives each sorted entry to the ledger, and the overall comparison. The model also checks
-  the ledger's totals, sources and outcomes after every step. It has three projects, three sponsors
-  with up to two pledges and three bonuses each, two appeals, four days and amounts of a few cents.
+  the ledger's totals, sources and outcomes after every step, and that a report asks for just the
+  refunds and payments that the changes caused. It has three projects, three sponsors with up to two
+  pledges and three bonuses each, two appeals, four days and amounts of a few cents.
 - By examples alone: that mistaken terms are refused, which reason a refusal gives, which spellings
-  count as the same name, the order of a change's movements, reading a book, the report's text and
-  the exit codes.
+  count as the same name, the order of a change's movements, reading a book, the rest of the
+  report's text and the exit codes.
 
 Checked at run time: that the amounts aren't too large to add up, which is refused as a mistake.
 That no total then overflows is only tested. Indexes and arithmetic that aren't proved safe are

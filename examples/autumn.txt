@@ -20,13 +20,13 @@
   Refund $5,000.00 to Moa Foods
 
 Overall, compared with no changes
-  Autumn Appeal falls below its target of $9,000.00, with $1,250.50
-  Wetlands loses $19,749.50, and is now overspent by $9,499.00
+  Autumn Appeal misses its target of $9,000.00, with $1,250.50
+  Wetlands loses $19,749.50, and ends overspent by $9,499.00
   Seabirds gains $11,000.00
   Kauri loses $3,000.00
-  Refund $7,249.50 to Kea Bank
-  Collect $3,000.00 more from Tūī Trust
-  Refund $5,000.00 to Moa Foods
+  Kea Bank pays $7,249.50 less
+  Tūī Trust pays $3,000.00 more
+  Moa Foods pays $5,000.00 less
 
 Project     Received       Spent        Left  Overspent
 Wetlands   $2,501.00  $12,000.00       $0.00  $9,499.00

@@ -3,9 +3,9 @@ import format
 import json { Json }
 import time { Date }
 import ./change { Change, Outcome }
-import ./effects { Effects }
 import ./ledger { Ledger, Spending }
 import ./money { show }
+import ./overall { Overall, compare }
 import ./refusal { Refusal }
 import ./terms { Gift, Terms }
 
@@ -59,7 +59,7 @@ pub data Replay {
   outcomes: List<Outcome>,
   // How the book ends, compared with the same book without its changes. Unlike the outcomes, this
   // counts released matching that a gift took up after the change's date.
-  overall: Effects,
+  overall: Overall,
 }
 
 pub fn Book.replay(self) -> Replay {
@@ -70,7 +70,7 @@ pub fn Book.replay(self) -> Replay {
   entries = @entries_by_date()
   (ledger, outcomes) = run(@terms.value, entries)
   (unchanged, _) = run(@terms.value, entries.filter(entry => entry is not :change(_)))
-  overall = Effects.between(unchanged.position(), ledger.position())
+  overall = compare(unchanged.position(), ledger.position())
   Replay { ledger, outcomes, overall }
 }
 

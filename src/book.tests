@@ -30,11 +30,11 @@ test "a change sees the gifts and spending of its own day" {
   expect book.replay().outcomes[0].effects.projects[0].shortfall == 70
 }
 
-test "the overall refund leaves out matching that a later gift took up" {
+test "the overall difference leaves out matching that a later gift took up" {
   gifts = [gift("G1", 1, "wetlands", 100), gift("G2", 9, "wetlands", 70)]
   replay = book_of(gifts, [Change { date: march(5), gift: "G1", reduce_to: 0 }]).replay()
   expect replay.outcomes[0].effects.sponsors[0].refund == 100
-  expect replay.overall.sponsors[0].refund == 30
+  expect replay.overall.sponsors[0].difference == -30
   expect replay.overall.projects[0].gain == -130
 }
 

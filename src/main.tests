@@ -121,6 +121,27 @@ test "the report doesn't refund a bonus that was never paid" with scenarios {
   })
 }
 
+test "the overall section shows a target that a change meets, and a shortfall that it lessens"
+    with scenarios {
+  book = `
+    {"projects": ["Kauri", "Dunes"],
+    "appeals": [{"name": "Spring", "target": 5, "covers": {"projects": ["Dunes"]}}],
+    "gifts": [{"id": "G1", "donor": "Mei", "date": "2027-03-01", "project": "Kauri", "amount": 5}],
+    "spending": [{"date": "2027-03-04", "project": "Dunes", "amount": 7}],
+    "changes": [{"date": "2027-03-02", "gift": "G1", "redirect_to": "Dunes"}]}
+    `
+  overall = """
+    Overall, compared with no changes
+      Spring meets its target of $5.00, with $5.00
+      Kauri loses $5.00
+      Dunes gains $5.00, and ends overspent by $2.00 instead of $7.00
+
+    """
+  with_tool(() => {
+    expect run_command("-", input: book).stdout.contains(overall)
+  })
+}
+
 test "a mistake in the book is named, and nothing is reported" with scenarios {
   with_tool(() => {
     expect run_edited("1250.50", "-1") == refused(`line 14: "gifts[2].amount": can't be negative`)

@@ -5,9 +5,10 @@ import format
 import ./accounts { Source }
 import ./book { Book }
 import ./change { Change, Outcome }
-import ./effects { Effects }
+import ./effects { AppealEffect, Effects, ProjectEffect }
 import ./ledger { Ledger, Spending }
 import ./money { Amount, Dollars, show }
+import ./overall { Overall }
 import ./report
 import ./samples { march }
 import ./terms { Appeal, Bonus, Gift, Name, Pledge, Scope, Sponsor, Terms }
@@ -223,21 +224,35 @@ fn expect_outcome(outcome: Outcome, before: Model, after: Model) {
 }
 
 fn expect_effects(effects: Effects, before: Model, after: Model) {
-  for i, place in Place.all {
-    effect = effects.projects[i]
-    expect effect.gain.units == after.funds(place) - before.funds(place)
-    expect effect.shortfall_before.units == before.shortfall(place)
-    expect effect.shortfall.units == after.shortfall(place)
-  }
-
+  expect_projects(effects.projects, before, after)
+  expect_appeals(effects.appeals, before, after)
   for p in 0..after.world.patrons.size {
     expect effects.sponsors[p].refund.units == max(0, before.paid(p) - after.paid(p))
     expect effects.sponsors[p].extra.units == max(0, after.paid(p) - before.paid(p))
   }
+}
 
+fn expect_overall(overall: Overall, unchanged: Model, actual: Model) {
+  expect_projects(overall.projects, unchanged, actual)
+  expect_appeals(overall.appeals, unchanged, actual)
+  for p in 0..actual.world.patrons.size {
+    expect overall.sponsors[p].difference.units == actual.paid(p) - unchanged.paid(p)
+  }
+}
+
+fn expect_projects(projects: [ProjectEffect], before: Model, after: Model) {
+  for i, place in Place.all {
+    effect = projects[i]
+    expect effect.gain.units == after.funds(place) - before.funds(place)
+    expect effect.shortfall_before.units == before.shortfall(place)
+    expect effect.shortfall.units == after.shortfall(place)
+  }
+}
+
+fn expect_appeals(appeals: [AppealEffect], before: Model, after: Model) {
   for d, drive in after.world.drives {
-    expect effects.appeals[d].was_reached == before.is_reached(drive)
-    expect effects.appeals[d].is_reached == after.is_reached(drive)
+    expect appeals[d].was_reached == before.is_reached(drive)
+    expect appeals[d].is_reached == after.is_reached(drive)
   }
 }
 
@@ -336,7 +351,7 @@ test "a book's replay agrees with the model" (
 
   replay = book.replay()
   expect_same(replay.ledger, model)
-  expect_effects(replay.overall, unchanged, model)
+  expect_overall(replay.overall, unchanged, model)
   expect replay.outcomes.size == steps.size
   for i, (before, after) in steps { expect_outcome(replay.outcomes[i], before, after) }
   expect_only_what_happened(report.changes(replay), steps)

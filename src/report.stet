@@ -6,14 +6,13 @@ import ./change { Outcome }
 import ./effects { AppealEffect, Effects, ProjectEffect }
 import ./ledger { Ledger }
 import ./money { show }
+import ./overall { Overall, SponsorDifference }
 import ./position { Position }
 
 // Reports each change, what they come to together, and where everything now stands.
 pub fn changes(replay: Replay) -> Text {
   var sections = replay.outcomes.map(outcome => describe_outcome(outcome))
-  if not replay.outcomes.is_empty() {
-    sections.push("Overall, compared with no changes\n" + describe_effects(replay.overall))
-  }
+  if not replay.outcomes.is_empty() { sections.push(describe_overall(replay.overall)) }
 
   (sections + position_tables(replay.ledger.position())).join("\n")
 }
@@ -80,8 +79,12 @@ fn describe_effects(effects: Effects) -> Text {
     }
   }
 
+  summary(lines)
+}
+
+fn summary(lines: [Text]) -> Text {
   if lines.is_empty() {
-    lines.push("No project gains or loses, and no sponsor's total changes")
+    return indented("No project gains or loses, and no sponsor's total changes")
   }
 
   indented(lines.join("\n"))
@@ -95,7 +98,6 @@ fn describe_appeal(appeal: AppealEffect) -> Text? {
 
 fn describe_project(project: ProjectEffect) -> Text? {
   if project.gain == 0 { return none }
-  verb = if project.gain > 0 { "gains" } else { "loses" }
   ending = match (project.shortfall_before > 0, project.shortfall > 0) {
     (false, false) => ""
     (false, true) => ", and is now overspent by {show(project.shortfall)}"
@@ -103,7 +105,46 @@ fn describe_project(project: ProjectEffect) -> Text? {
     (true, false) => ", and is no longer overspent"
   }
 
-  "{project.name} {verb} {show(project.gain.abs())}{ending}"
+  describe_gain(project) + ending
+}
+
+fn describe_gain(project: ProjectEffect) -> Text {
+  verb = if project.gain > 0 { "gains" } else { "loses" }
+  "{project.name} {verb} {show(project.gain.abs())}"
+}
+
+// This compares with a book that never happened, so it can't use the words for a change's effects.
+fn describe_overall(overall: Overall) -> Text {
+  var lines = overall.appeals.filter_map(appeal => compare_appeal(appeal))
+  lines += overall.projects.filter_map(project => compare_project(project))
+  lines += overall.sponsors.filter_map(sponsor => compare_sponsor(sponsor))
+  "Overall, compared with no changes\n" + summary(lines)
+}
+
+fn compare_appeal(appeal: AppealEffect) -> Text? {
+  if appeal.was_reached == appeal.is_reached { return none }
+  verb = if appeal.is_reached { "meets" } else { "misses" }
+  "{appeal.name} {verb} its target of {show(appeal.target)}, with {show(appeal.raised)}"
+}
+
+fn compare_project(project: ProjectEffect) -> Text? {
+  if project.gain == 0 { return none }
+  shortfall = show(project.shortfall)
+  otherwise = show(project.shortfall_before)
+  ending = match (project.shortfall_before > 0, project.shortfall > 0) {
+    (false, false) => ""
+    (false, true) => ", and ends overspent by {shortfall}"
+    (true, true) => ", and ends overspent by {shortfall} instead of {otherwise}"
+    (true, false) => ", and avoids being overspent by {otherwise}"
+  }
+
+  describe_gain(project) + ending
+}
+
+fn compare_sponsor(sponsor: SponsorDifference) -> Text? {
+  if sponsor.difference == 0 { return none }
+  direction = if sponsor.difference > 0 { "more" } else { "less" }
+  "{sponsor.name} pays {show(sponsor.difference.abs())} {direction}"
 }
 
 fn position_tables(position: Position) -> List<Text> {

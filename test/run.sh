@@ -49,7 +49,7 @@ awk 'BEGIN {
 "$PROGRAM" large.json > out
 grep -qxF '  Wetlands loses $200,000.00' out
 grep -qxF '  Seabirds gains $200,000.00' out
-test "$(grep -c Refund out)" = 0
+test "$(grep -c 'Refund\| pays ' out)" = 0
 "$PROGRAM" large.json --sources > out
 test "$(grep -c 'match for' out)" = 500000
 test "$(grep -c 'match for G119999 ' out)" = 5
