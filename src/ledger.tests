@@ -51,6 +51,22 @@ test "a sponsor's money can't pass for a public gift" {
   expect ledger.funds() == [100, 0]
 }
 
+test "a sponsor's payment isn't matched for having a no-break space in its name" {
+  var ledger = Ledger.new(terms_of([bank()]))
+  cheque = Gift { ..gift("G1", 1, "wetlands", 100), donor: "Kea\u{a0}Bank" }
+  expect ledger.give(cheque) fails :gift_from_sponsor(_)
+}
+
+test "a sponsor that's pasted in twice doesn't get a second cap" {
+  twin = Sponsor { ..bank(), name: "Kea\u{a0}Bank" }
+  expect Ledger.new(terms_of([bank(), twin])) fails :repeated_name(_)
+}
+
+test "a gift that's pasted in twice isn't counted twice" {
+  var ledger = ledger_of(terms_of([bank()]), [gift("G1", 1, "wetlands", 100)])
+  expect ledger.give(gift("G1 ", 1, "wetlands", 100)) fails :repeated_gift(_)
+}
+
 test "mistaken terms are refused" {
   expect Ledger.new(Terms { projects: ["kauri", "Kauri"] }) fails :repeated_name("Kauri")
   expect Ledger.new(terms_of([bank(), bank()])) fails :repeated_name("Kea Bank")

@@ -46,3 +46,5 @@ test "a name can be in any language, but has to show on one line" {
   expect is_name("Tūī Trust")
   expect not is_name(each("", " ", "\u{a0}", "a\nb", "a\u{1b}[2J"))
 }
+
+test "a name that prints as nothing is blank" { expect not is_name("\u{200b}") }
