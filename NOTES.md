@@ -12,6 +12,10 @@ SPEC.md is silent on these. Each says what the program does today.
 - **When do sponsors pay?** The book doesn't record their payments, so a sponsor is taken to pay
   as each amount falls due, and a refund is a fall in what's due. If it hasn't paid yet, take the
   refund off its invoice.
+- **Is "Tui Trust" the sponsor "Tūī Trust", or "Kea Bank Ltd" the sponsor "Kea Bank"?** No. So a
+  sponsor's payment that's entered as a public gift under such a name is matched, against rule 2.
+  Ignoring macrons would catch some, but would also refuse a real donor whose name differs only by
+  them. A list of each sponsor's other names would avoid that.
 - **Is there unrestricted money?** No. Every gift is for one project, and nothing but a donor's
   redirection moves it. A general fund can be entered as a project of its own.
 
@@ -38,10 +42,12 @@ SPEC.md is silent on these. Each says what the program does today.
 - Spending is never refused for lack of funds. It makes the project overspent.
 - A change is refused if it raises the gift, leaves it as it is, comes before it, or is to a gift
   with nothing left.
-- A public gift is refused if its donor has a sponsor's name, ignoring case and spaces at the ends.
-  Another spelling, such as one with "Ltd" added, isn't recognised.
-- Two projects, two sponsors or two appeals can't have the same name, compared in that way. A
-  reference to a name or to a gift's id has to be exact.
+- A public gift is refused if its donor has a sponsor's name, ignoring case, invisible characters,
+  spaces at the ends, and the kind and number of spaces between words.
+- Two projects, two sponsors or two appeals can't have the same name, compared in that way. Nor can
+  two gifts have the same id, though there case counts.
+- A reference to a name or to a gift's id has to be exact.
+- A name or an id is refused if it has a control character, or only spaces and invisible characters.
 - A sponsor is refused if its bonuses add up to more than its cap, or if two of them are for the
   same appeal and the same project.
 - One mistake refuses the whole book, and only the first is named.

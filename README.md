@@ -86,7 +86,7 @@ Sponsors and matching:
   last. A gift is offered the full rate of the first pledge that covers it, rounded down, up to the
   limit for one gift and the cap.
 - Matching is worked out from the gifts alone, and one that's marked as not public gets none. No
-  public gift has a sponsor's exact name as its donor.
+  public gift's donor has a name that counts as a sponsor's.
 - A new gift gets what each sponsor offers it, as far as that sponsor has any left. None is left
   over while a gift lacks it.
 - In a change, no gift gains matching, not even the changed one, while an earlier gift lacks what
@@ -128,9 +128,9 @@ The proofs stop at the ledger and the sorting. These are only tested:
   the ledger's totals, sources and outcomes after every step, and that a report asks for just the
   refunds and payments that the changes caused. It has three projects, three sponsors with up to two
   pledges and three bonuses each, two appeals, four days and amounts of a few cents.
-- By examples alone: that mistaken terms are refused, which reason a refusal gives, which spellings
-  count as the same name, the order of a change's movements, reading a book, the rest of the
-  report's text and the exit codes.
+- On generated spellings of one name: which of them count as the same name or id.
+- By examples alone: that mistaken terms are refused, which reason a refusal gives, the order of a
+  change's movements, reading a book, the rest of the report's text and the exit codes.
 
 Checked at run time: that the amounts aren't too large to add up, which is refused as a mistake.
 That no total then overflows is only tested. Indexes and arithmetic that aren't proved safe are

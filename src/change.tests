@@ -84,6 +84,7 @@ test "one change can reduce a gift and redirect it" {
 test "mistaken changes are refused" {
   var ledger = autumn()
   expect ledger.change(reduce("G9", 0)) fails :unknown_gift("G9")
+  expect ledger.change(reduce("G1 ", 0)) fails :unknown_gift("G1 ")
   expect ledger.change(reduce("G1", 800.01)) fails :not_a_reduction("G1", _)
   expect ledger.change(reduce("G1", 800)) fails :nothing_changed("G1")
   expect ledger.change(redirect("G1", "wetlands")) fails :nothing_changed("G1")

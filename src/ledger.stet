@@ -1,7 +1,6 @@
 // The library's main type. A Ledger starts from the terms, and takes entries in order of date. An
 // entry that it refuses changes nothing.
 import time { Date }
-import unicode
 import ./accounts { Holding }
 import ./change { Change, Outcome }
 import ./effects { Effects }
@@ -10,7 +9,7 @@ import ./matching { Backer, Matching }
 import ./money { Amount }
 import ./position { AppealPosition, Position, ProjectPosition, SponsorPosition }
 import ./refusal { Refusal }
-import ./terms { Gift, Name, Sponsor, Terms }
+import ./terms { Gift, Name, Sponsor, Terms, as_printed, name_key }
 
 pub data Spending { date: Date, project: Name, amount: Amount }
 
@@ -18,7 +17,8 @@ pub type Ledger {
   pub readonly terms: ProofOnly<Terms>,
   matching: Matching,
   funds: Funds,
-  gift_positions: Map<Name, Size> = Map(),
+  // The keys are the ids as they print, so that no gift can be entered twice under one of them.
+  gift_positions: Map<Text, Size> = Map(),
   sponsor_keys: Set<Text>,
   latest_date: Date? = none,
   // All the caps, gifts and spending together. While this fits in an Amount, so does every total.
@@ -44,21 +44,29 @@ pub type Ledger {
 
   // A sponsor's own money is never taken for a public gift, which would be matched.
   claim every sponsor in @terms.sponsors {
-    if unicode.name_key(sponsor.name) returns key { @sponsor_keys.has(key) }
+    if name_key(sponsor.name) returns key { @sponsor_keys.has(key) }
   }
   claim every key in @sponsor_keys {
     any sponsor in @terms.sponsors {
-      unicode.name_key(sponsor.name) returns _ and unicode.name_key(sponsor.name) == key
+      name_key(sponsor.name) returns _ and name_key(sponsor.name) == key
     }
   }
   claim every gift in @matching.gifts {
     not gift.is_public or every sponsor in @terms.sponsors { gift.donor != sponsor.name }
   }
-
-  claim every id, position in @gift_positions {
-    position < @matching.gifts.size and @matching.gifts[position].id == id
+  claim every gift in @matching.gifts {
+    not gift.is_public
+      or (name_key(gift.donor) returns _ and not @sponsor_keys.has(name_key(gift.donor)))
   }
-  claim every position, gift in @matching.gifts { @gift_positions.get(gift.id) == position }
+
+  claim every key, position in @gift_positions {
+    position < @matching.gifts.size
+      and as_printed(@matching.gifts[position].id) returns _
+      and as_printed(@matching.gifts[position].id) == key
+  }
+  claim every position, gift in @matching.gifts {
+    as_printed(gift.id) returns _ and @gift_positions.get(as_printed(gift.id)) == position
+  }
   claim every gift in @matching.gifts { @latest_date is some(latest) and gift.date <= latest }
 
 spec fn Ledger.can_enter(self, date: Date, project: Name, amount: Amount) -> Bool {
@@ -91,7 +99,7 @@ pub fn Ledger.new(terms: Terms) -> Ledger {
     terms: proof_only(terms),
     matching,
     funds,
-    sponsor_keys: Set.of(terms.sponsors.map(sponsor => unicode.name_key(sponsor.name))),
+    sponsor_keys: Set.of(terms.sponsors.map(sponsor => name_key(sponsor.name))),
     turnover,
   }
 }
@@ -126,13 +134,13 @@ fn check_bonuses(terms: Terms, sponsor: Sponsor) {
   }
 }
 
-// Names that differ only in case or in spaces at their ends would look like one in a report.
+// Names that differ only in case, spacing or invisible characters would look like one in a report.
 fn check_distinct(names: [Name]) {
   claim if succeeds { names.all_distinct(name => name) }
 
   var keys = Set<Text>()
   for name in names {
-    if not keys.add(unicode.name_key(name)) { fail Refusal.repeated_name(name) }
+    if not keys.add(name_key(name)) { fail Refusal.repeated_name(name) }
   }
 }
 
@@ -161,8 +169,8 @@ pub fn Ledger.give(edit self, gift: Gift) {
   claim if fails { identical(self, old self) }
   claim succeeds
     == ((old self).can_enter(gift.date, gift.project, gift.amount)
-      and every earlier in old @matching.gifts { earlier.id != gift.id }
-      and not (gift.is_public and (old @sponsor_keys).has(unicode.name_key(gift.donor))))
+      and every earlier in old @matching.gifts { as_printed(earlier.id) != as_printed(gift.id) }
+      and not (gift.is_public and (old @sponsor_keys).has(name_key(gift.donor))))
   claim if succeeds {
     @latest_date == gift.date and @turnover == old @turnover + gift.amount
   }
@@ -182,16 +190,17 @@ pub fn Ledger.give(edit self, gift: Gift) {
 
   @check_date(gift.date)
   @check_project(gift.project)
-  if @gift_positions.has(gift.id) { fail Refusal.repeated_gift(gift.id) }
+  printed_id = as_printed(gift.id)
+  if @gift_positions.has(printed_id) { fail Refusal.repeated_gift(gift.id) }
 
   // A sponsor's payment that was entered as a gift would be counted twice, and then be matched.
-  if gift.is_public and @sponsor_keys.has(unicode.name_key(gift.donor)) {
+  if gift.is_public and @sponsor_keys.has(name_key(gift.donor)) {
     fail Refusal.gift_from_sponsor(gift.donor)
   }
 
   @turnover = checked_total(@turnover, gift.amount)
   @latest_date = gift.date
-  @gift_positions[gift.id] = @matching.gifts.size
+  @gift_positions[printed_id] = @matching.gifts.size
   @matching.add(gift)
   @funds.receive(@matching, proof_only(was))
 }
@@ -238,7 +247,7 @@ pub fn Ledger.change(edit self, change: Change) -> Outcome {
   }
 
   claim if succeeds {
-    spec position = (old @gift_positions)[change.gift]
+    spec position = (old @gift_positions)[as_printed(change.gift)]
     result.original == was.gifts[position]
       and result.changed == change.as_asked(result.original)
       and @matching.gifts[position] == result.changed
@@ -303,8 +312,10 @@ pub fn Ledger.change(edit self, change: Change) -> Outcome {
   }
 
   @check_date(change.date)
-  position = @gift_positions.get(change.gift) else fail Refusal.unknown_gift(change.gift)
+  position =
+    @gift_positions.get(as_printed(change.gift)) else fail Refusal.unknown_gift(change.gift)
   original = @matching.gifts[position]
+  if original.id != change.gift { fail Refusal.unknown_gift(change.gift) }
   changed = change.applied_to(original)
   @check_project(changed.project)
 

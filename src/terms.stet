@@ -7,8 +7,24 @@ import ./money { Amount, Dollars }
 pub type Name = Text where is_name(it), "can't be blank, or hold a control character"
 
 fn is_name(text: Str) -> Bool {
-  not unicode.trim(text).is_empty() and not text.char_list().any(char => char.is_unsafe_to_print())
+  chars = text.char_list()
+  chars.any(char => not char.is_space() and not unicode.is_default_ignorable(char))
+    and not chars.any(char => char.is_unsafe_to_print())
 }
+
+// Returns one spelling for all those that a reader can't tell apart. It has no invisible
+// characters, one plain space between words, and one way to write each accent.
+pub fn as_printed(text: Str) -> Text {
+  var visible = ""
+  for char in text.chars {
+    if not unicode.is_default_ignorable(char) { visible.push_char(char) }
+  }
+
+  unicode.nfc(unicode.words(visible).join(" "))
+}
+
+// Two names count as the same if they have the same key, which ignores case too.
+pub fn name_key(name: Str) -> Text { unicode.name_key(as_printed(name)) }
 
 pub data Gift {
   id: Name,
