@@ -1,9 +1,6 @@
 // Uses the library directly, to see what a redirection would do before it's agreed.
+import matched_gifts { Change, Gift, Ledger, Pledge, Scope, Sponsor, Terms, show }
 import time { Date }
-import /src/change { Change }
-import /src/ledger { Ledger }
-import /src/money { show }
-import /src/terms { Gift, Pledge, Scope, Sponsor, Terms }
 
 fn main() {
   date = Date.of(2027, 3, 1) else panic("that's a date")

@@ -2,8 +2,8 @@
 import tasks
 import server/scenarios { CommandResult, run_command }
 
-const example_bytes: [u8] = embed "../examples/autumn.json"
-const expected_report: [u8] = embed "../examples/autumn.txt"
+const example_bytes: [u8] = embed "../../examples/autumn.json"
+const expected_report: [u8] = embed "../../examples/autumn.txt"
 
 fn example() -> Text { example_bytes.utf8_lossy() }
 
@@ -184,6 +184,6 @@ test "a damaged book is reported or refused, with no panic" (position: u16, new_
   if new_byte is some(byte) { source[index] = byte } else { source.truncate(index) }
   book = Book.from_json(source) catch _ { return }
   replay = book.replay() catch _ { return }
-  expect report.changes(replay).contains("Overspent")
-  expect report.sources(replay.ledger).contains("has received")
+  expect report_changes(replay).contains("Overspent")
+  expect report_sources(replay.ledger).contains("has received")
 }

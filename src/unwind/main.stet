@@ -2,9 +2,8 @@
 import cli
 import io
 import json
+import matched_gifts { Book, report_changes, report_sources }
 import system
-import ./book { Book }
-import ./report
 
 // Follows refunded and redirected gifts through matching pledges and challenge targets.
 data Options {
@@ -35,7 +34,7 @@ fn main() -> u8 {
 
   book = Book.from_json(source) catch e { return report_error(1, describe_json_error(source, e)) }
   replay = book.replay() catch mistake { return report_error(1, "{mistake}") }
-  output = if options.sources { report.sources(replay.ledger) } else { report.changes(replay) }
+  output = if options.sources { report_sources(replay.ledger) } else { report_changes(replay) }
   io.with_stdout(add => add(output)) catch e {
     return report_error(3, "the output is incomplete: {e}")
   }
