@@ -6,7 +6,7 @@ overspent, and what each sponsor should get back. A small command drives it.
 
 ## The command
 
-    stet build -o tmp/unwind
+    stet build src/unwind/main.stet -o tmp/unwind
     tmp/unwind examples/autumn.json             # what each change does, and where things stand
     tmp/unwind examples/autumn.json --sources   # each project's money, by source
 
@@ -62,7 +62,9 @@ employer. It then funds its project, but isn't matched and counts towards no tar
 
 ## The library
 
-The library is src/ without main.stet, and does no input or output.
+To use the library in another Stet project, run `stet add DIR charity/matched_gifts` there, where DIR
+is this folder, and write `import charity/matched_gifts`. It does no input or output.
+[matched_gifts.stet](matched_gifts.stet) lists all that it offers, and
 [examples/what_if.stet](examples/what_if.stet) is a short program that uses it.
 
 | Call | What it does |
@@ -72,6 +74,7 @@ The library is src/ without main.stet, and does no input or output.
 | `ledger.change(change)` | Returns each movement of money, and the effects on projects, sponsors and appeals. To try a change out, make it on a copy |
 | `ledger.position()`, `ledger.holdings(project)` | Give the totals, and a project's money by source |
 | `Book.from_json(bytes)`, `book.replay()` | Read a whole book, and run it through a ledger |
+| `report_changes(replay)`, `report_sources(ledger)` | Return the text that the command prints |
 
 A ledger fails with a `Refusal`, and a replay with a `Mistake`, which adds the entry at fault.
 

@@ -19,7 +19,7 @@ pub data Book {
 pub Book is Json
 
 // An unknown field is refused, since skipping a misspelled one would silently change who gets paid.
-pub fn Book.from_json(source: [u8]) -> Book { json.decode_strict<Book>(source) }
+pub fn Book.from_json(source: [u8]) -> Book fails json.Error { json.decode_strict<Book>(source) }
 
 pub type Entry = gift(Gift) | spending(Spending) | change(Change)
 
@@ -62,7 +62,7 @@ pub data Replay {
   overall: Overall,
 }
 
-pub fn Book.replay(self) -> Replay {
+pub fn Book.replay(self) -> Replay fails Mistake {
   claim if succeeds {
     result.ledger.terms == @terms.value and result.outcomes.size == @changes.size
   }

@@ -28,7 +28,7 @@ pub spec fn Change.can_apply_to(self, gift: Gift) -> Bool {
 }
 
 // Returns the gift as the change leaves it. It keeps its date, and so its place in every queue.
-pub fn Change.applied_to(self, original: Gift) -> Gift {
+pub fn Change.applied_to(self, original: Gift) -> Gift fails Refusal {
   claim succeeds == @can_apply_to(original)
   claim if succeeds {
     result == @as_asked(original) and result.amount <= original.amount

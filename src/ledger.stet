@@ -75,7 +75,7 @@ spec fn Ledger.can_enter(self, date: Date, project: Name, amount: Amount) -> Boo
     and @turnover.units + amount.units <= Int.max_value()
 }
 
-pub fn Ledger.new(terms: Terms) -> Ledger {
+pub fn Ledger.new(terms: Terms) -> Ledger fails Refusal {
   claim if succeeds { result.terms == terms and result.matching.gifts.is_empty() }
   claim if succeeds {
     result.latest_date is none and result.turnover == terms.sponsors.sum(sponsor => sponsor.cap)
@@ -165,7 +165,7 @@ fn Ledger.check_project(self, project: Name) {
 }
 
 // Records a gift, matches it as far as each sponsor's cap allows, and pays any bonus it earns.
-pub fn Ledger.give(edit self, gift: Gift) {
+pub fn Ledger.give(edit self, gift: Gift) fails Refusal {
   claim if fails { identical(self, old self) }
   claim succeeds
     == ((old self).can_enter(gift.date, gift.project, gift.amount)
@@ -205,7 +205,7 @@ pub fn Ledger.give(edit self, gift: Gift) {
   @funds.receive(@matching, proof_only(was))
 }
 
-pub fn Ledger.spend(edit self, spending: Spending) {
+pub fn Ledger.spend(edit self, spending: Spending) fails Refusal {
   claim if fails { identical(self, old self) }
 
   // Spending is never refused for lack of funds.
@@ -232,7 +232,7 @@ pub fn Ledger.spend(edit self, spending: Spending) {
 
 // Reduces or redirects a gift. This releases the matching that the gift is no longer offered,
 // passes that on to the earliest gifts that lack it, and retests the targets.
-pub fn Ledger.change(edit self, change: Change) -> Outcome {
+pub fn Ledger.change(edit self, change: Change) -> Outcome fails Refusal {
   claim if fails { identical(self, old self) }
   claim if succeeds { @latest_date == change.date and @turnover == old @turnover }
 

@@ -2,6 +2,11 @@
 # Runs the built program, $PROGRAM, on a small book and on a large one.
 set -eu
 
+# A library's scripts start in the project's own folder.
+scratch=$(mktemp -d)
+trap 'rm -rf "$scratch"' EXIT
+cd "$scratch"
+
 cat > small.json <<'END'
 {"projects": ["Wetlands"],
  "sponsors": [{"name": "Kea Bank", "cap": 100, "pledges": [{"covers": {"projects": ["Wetlands"]}}]}],
