@@ -323,6 +323,16 @@ pub fn Ledger.change(edit self, change: Change) -> Outcome fails Refusal {
   @latest_date = change.date
   grants = @matching.replace(position, changed)
   movements = @funds.follow(@matching, position, original, grants, proof_only(was))
+
+  // Each sponsor's match for the gift is in the gift's project alone.
+  prove every b, sponsor in @terms.sponsors {
+    @funds.accounts.hold_only(
+      changed.project,
+      :matching(sponsor.name, changed.id),
+      @matching.backers[b].granted(position),
+    )
+  }
+
   effects = Effects.between(before, @position())
   Outcome { date: change.date, original, changed, movements, effects }
 }
