@@ -30,8 +30,6 @@ pub proof fn total_of_items(accounts: Accounts, items: [Movement], sponsor: Name
   // Each item is in one project, so adding up by project or by item gives the same total.
   prove every item in items {
     item.amount.units == entries.sum(entry => part_for(entry.key, item))
-  } by {
-    sum_of_one(entries, entry => part_for(entry.key, item))
   }
 
   sum_by_rows_or_columns(
