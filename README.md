@@ -26,14 +26,18 @@ Here is part of [the first report](examples/autumn.txt):
       Collect $3,000.00 more from Tūī Trust
       Refund $5,000.00 to Moa Foods
 
-Each change is reported as of its own date, with the refunds that it calls for. The "Overall" section
-after them compares the whole book with the same book without its changes. So it also counts released
-matching that later gifts took up, and a bonus that later gifts would have earned. It says how much
-more or less each sponsor pays, and that isn't a refund or a payment.
+Each change is reported as of its own date, with the refunds that it calls for. The "Overall"
+section after them compares the whole book with the same book without its changes. So it also counts
+released matching that later gifts took up, and a bonus that later gifts would have earned. It says
+how much more or less each sponsor pays, and that isn't a refund or a payment.
 
 The command writes no file. It exits with 0 after a report, even if a project is overspent, with 1
 for a mistake in the book, with 2 for a wrong option or an unreadable file, and with 3 if the output
-was lost. A book of 100,000 gifts, 10,000 changes and five sponsors takes about a second and 300 MB.
+was lost, or 141 if its reader closed the pipe.
+
+A book of 100,000 gifts, 10,000 changes and five sponsors takes about a second and 300 MB. The cost
+grows with gifts times sponsors, and with changes times projects. With 200 sponsors, that many gifts
+take about 10 seconds and 1 GB.
 
 ## The book
 
@@ -62,8 +66,8 @@ employer. It then funds its project, but isn't matched and counts towards no tar
 
 ## The library
 
-To use the library in another Stet project, run `stet add DIR charity/matched_gifts` there, where DIR
-is this folder, and write `import charity/matched_gifts`. It does no input or output.
+To use the library in another Stet project, run `stet add DIR charity/matched_gifts` there, where
+DIR is this folder, and write `import charity/matched_gifts`. It does no input or output.
 [matched_gifts.stet](matched_gifts.stet) lists all that it offers, and
 [examples/what_if.stet](examples/what_if.stet) is a short program that uses it.
 
@@ -90,8 +94,8 @@ Sponsors and matching:
   limit for one gift and the cap.
 - Matching is worked out from the gifts alone, and one that's marked as not public gets none. No
   public gift's donor has a name that counts as a sponsor's.
-- A new gift gets what each sponsor offers it, as far as that sponsor has any left. None is left
-  over while a gift lacks it.
+- A sponsor's matching is limited to its cap less all its bonuses, earned or not. A new gift gets
+  what each sponsor offers it, as far as that lasts, and none is left over while a gift lacks it.
 - In a change, no gift gains matching, not even the changed one, while an earlier gift lacks what
   that sponsor offers it. A sponsor gets matching back only if no gift lacks it.
 - A change leaves every other gift as it was, and takes no matching from it. The changed gift keeps
