@@ -1,31 +1,9 @@
 # Notes
 
 ## Open questions
-SPEC.md is silent on these. Each says what the program does today.
-
-- **Does a sponsor's cap cover its bonuses?** Yes, since no sponsor may pay beyond its cap. Its
-  bonuses are set aside first, and the rest is for matching. A bonus that isn't earned stays set
-  aside, since the appeal may yet reach its target. So a sponsor can be refunded a bonus while a
-  gift lacks its matching. The alternative is a cap for matching alone.
-- **Does each pledge have a cap of its own?** No, a sponsor's pledges share one. So matching that's
-  released from its wetlands pledge can go to a gift under its seabirds pledge. To keep the two
-  apart, enter the sponsor twice under different names.
-- **Can a gift be redirected into a pledge or an appeal that has closed?** Yes, even years later,
-  since a changed gift keeps its original date. The sponsor is then asked for the match and any
-  bonus. The alternative is that a closed pledge or appeal can only lose gifts.
-- **Can a redirected gift take matching from later gifts?** No. If its new project's sponsor has
-  nothing left, it waits for matching to be released, in the place that its own date gives it.
-- **Does matching count towards a target?** Only if the appeal says so. A bonus never does.
-- **When do sponsors pay?** The book doesn't record their payments, so a sponsor is taken to pay
-  as each amount falls due, and a refund is a fall in what's due. If it hasn't paid yet, take the
-  refund off its invoice. A refund stands even if a later gift takes up the released matching. The
-  sponsor then owes that again, which shows only in the report's overall section and its totals.
-- **Is "Tui Trust" the sponsor "Tūī Trust", or "Kea Bank Ltd" the sponsor "Kea Bank"?** No. So a
-  sponsor's payment that's entered as a public gift under such a name is matched, against rule 2.
-  Ignoring macrons would catch some, but would also refuse a real donor whose name differs only by
-  them. A list of each sponsor's other names would avoid that.
-- **Is there unrestricted money?** No. Every gift is for one project, and nothing but a donor's
-  redirection moves it. A general fund can be entered as a project of its own.
+- **How is a refund recorded if it turns out to have been too large?** A gift that's entered late,
+  under a date before a refund, can use up the credit that was refunded. The refund is then a
+  mistake, and the book is refused until it's lowered, although the money has really gone.
 
 ## Rules that must always hold
 1. No sponsor pays beyond its cap, counting its matching and its bonuses together.
@@ -36,10 +14,26 @@ SPEC.md is silent on these. Each says what the program does today.
 5. A bonus is due exactly while its appeal is at or above its target.
 6. Money restricted to one project never covers another's shortfall.
 7. Every cent keeps a named source.
+8. An invoiced sponsor is never refunded money that it hasn't paid, or that's still due.
+9. Every cent that an invoiced sponsor has paid is in exactly one place: a named match or bonus, its
+   credit, or a refund. It never has credit while anything of its own is unpaid.
+10. What an invoiced sponsor has paid, less its refunds, never exceeds its cap.
 
 ## Other rules
+- A sponsor's bonuses are set aside from its cap first, and the rest is for matching. A bonus that
+  isn't earned stays set aside, so a sponsor can be refunded a bonus while a gift lacks its matching.
+- A sponsor's pledges share one cap, so matching that's released from one can go to a gift under
+  another. To keep two apart, enter the sponsor twice under different names.
+- A changed gift keeps its original date. So it can be redirected into a pledge or an appeal that
+  has closed, even years later, and the sponsor is then asked for the match and any bonus.
+- A redirected gift takes no matching from later gifts. If its new project's sponsor has nothing
+  left, it waits for matching to be released, in the place that its own date gives it.
+- Matching counts towards a target only if the appeal says so. A bonus never does.
+- There's no unrestricted money. Every gift is for one project, and nothing but a donor's
+  redirection moves it. A general fund can be entered as a project of its own.
 - Gifts on the same day queue for matching in the order that the book lists them. A day's changes
-  come after its gifts and its spending.
+  come after its gifts and its spending, then its payments and last its refunds, each in the book's
+  order.
 - A redirected gift keeps its match if the same sponsor offers as much for the new project.
 - A redirection moves all that's left of a gift. To move a part, reduce it and enter a new gift.
 - Each sponsor matches a gift separately. If several of one sponsor's pledges cover it, the first
@@ -49,7 +43,8 @@ SPEC.md is silent on these. Each says what the program does today.
 - A change is refused if it raises the gift, leaves it as it is, comes before it, or is to a gift
   with nothing left.
 - A public gift is refused if its donor has a sponsor's name, ignoring case, invisible characters,
-  spaces at the ends, and the kind and number of spaces between words.
+  spaces at the ends, and the kind and number of spaces between words. Any other spelling is another
+  name, so "Tui Trust" isn't "Tūī Trust", and "Kea Bank Ltd" isn't "Kea Bank".
 - Two projects, two sponsors or two appeals can't have the same name, compared in that way. Nor can
   two gifts have the same id, though there case counts.
 - A reference to a name or to a gift's id has to be exact.
@@ -57,3 +52,29 @@ SPEC.md is silent on these. Each says what the program does today.
 - A sponsor is refused if its bonuses add up to more than its cap, or if two of them are for the
   same appeal and the same project.
 - One mistake refuses the whole book, and only the first is named.
+
+Sponsors' payments:
+- A sponsor that isn't invoiced pays as each amount falls due, so a fall in what's due is a refund.
+  That stands even if a later gift takes up the released matching. The sponsor then owes that again,
+  which shows only in the report's overall section and its totals.
+- An invoiced sponsor has paid just its payments less its refunds. What's due is its matching and
+  its earned bonuses. What it has paid beyond that is credit, which belongs to no project. It may
+  pay ahead.
+- A payment or a refund is refused if its sponsor is unknown or isn't invoiced, or if it's of
+  nothing. So is a payment that takes paid beyond the cap, and a refund beyond the credit at that
+  moment. Those two messages give the most that was allowed.
+- A sponsor's money pays its unpaid matches, earliest gift first, and then its unpaid bonuses as
+  they're listed, in part if need be. Credit pays new ones as they fall due.
+- Money stays with its match or bonus until that falls, and goes with a redirected gift's match. A
+  fall cancels the unpaid part first. Money that's freed is used like a payment, once the whole
+  change is worked out.
+- A change never asks for a refund to an invoiced sponsor, or to collect from one. It gives the rise
+  or fall in what's due, and the sponsor's standing just after it, before that day's payments.
+- A project awaits its unpaid matches and bonuses. Its cash is what it has received, less what it
+  awaits and what it has spent, and may be negative.
+- Payments and refunds alter no match, bonus, target, overspending or line of the overall section.
+- A statement has a line for each payment, refund, and rise or fall in the sponsor's matches and
+  bonuses, in the order that they happened. A bonus that's due from the start comes first, a new
+  gift's match comes before the bonuses that it earns, and a change's lines are as the report lists
+  them. So a match that follows its gift to another project has two lines. No donor is named.
+- A mistake in the book is named ahead of a statement's wrong name.
