@@ -17,6 +17,8 @@ pub type Charges {
   claim every entry in @unpaid.entries() { entry.key < @items.size }
   claim every i in 0..@items.size { @unpaid.has(i) == not @items[i].is_paid() }
 
+pub spec fn Charges.dues(self) -> [Amount] { @items.map(charge => charge.due) }
+
 pub spec fn Charges.total_paid(self) -> Int { @items.sum(charge => charge.paid.units) }
 
 pub spec fn Charges.are_paid(self) -> Bool {
