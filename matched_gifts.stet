@@ -27,6 +27,7 @@ pub type Ledger = ledger.Ledger
 pub type Gift = terms.Gift
 pub type Spending = ledger.Spending
 pub type Change = change.Change
+pub type Transfer = ledger.Transfer
 pub type Refusal = refusal.Refusal
 
 // What a change did.

@@ -240,7 +240,7 @@ fn counts_towards(appeal: Appeal, gift: Gift, source: Source) -> Bool {
   }
 }
 
-fn Funds.due(self, bonus: Bonus) -> Amount {
+pub fn Funds.due(self, bonus: Bonus) -> Amount {
   tally = @tallies.get(bonus.appeal) else panic("a ledger checks that each bonus has an appeal")
   if tally.is_reached() { bonus.amount } else { 0 }
 }

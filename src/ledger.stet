@@ -2,9 +2,11 @@
 // entry that it refuses changes nothing.
 import time { Date }
 import ./accounts { Holding }
+import ./billing { Billing }
 import ./change { Change, Outcome }
 import ./effects { Effects }
 import ./funds { Funds, holds_what_is_paid, raised_for }
+import ./invoice { Invoice }
 import ./matching { Backer, Matching }
 import ./money { Amount }
 import ./position { AppealPosition, Position, ProjectPosition, SponsorPosition }
@@ -13,10 +15,14 @@ import ./terms { Gift, Name, Sponsor, Terms, as_printed, name_key }
 
 pub data Spending { date: Date, project: Name, amount: Amount }
 
+// A payment from an invoiced sponsor, or a refund to one.
+pub data Transfer { date: Date, sponsor: Name, amount: Amount }
+
 pub type Ledger {
   pub readonly terms: ProofOnly<Terms>,
   matching: Matching,
   funds: Funds,
+  billing: Billing,
   // The keys are the ids as they print, so that no gift can be entered twice under one of them.
   gift_positions: Map<Text, Size> = Map(),
   sponsor_keys: Set<Text>,
@@ -41,6 +47,9 @@ pub type Ledger {
   // A project holds just its own gifts, their matches and the bonuses that it has earned, and a
   // bonus is earned exactly while its appeal has raised its target.
   claim @funds.agrees_with(@matching)
+
+  // An invoiced sponsor is charged just its matches and its earned bonuses.
+  claim @billing.agrees_with(@matching, @funds)
 
   // A sponsor's own money is never taken for a public gift, which would be matched.
   claim every sponsor in @terms.sponsors {
@@ -85,6 +94,10 @@ pub fn Ledger.new(terms: Terms) -> Ledger fails Refusal {
     every project: Name { result.funds.accounts.spent(project) == 0 }
   }
 
+  claim if succeeds {
+    every invoice in result.billing.invoices { (invoice?.paid else 0) == 0 }
+  }
+
   check_terms(terms)
   var backers = List<Backer>(), turnover: Amount = 0
   for sponsor in terms.sponsors {
@@ -95,10 +108,12 @@ pub fn Ledger.new(terms: Terms) -> Ledger fails Refusal {
   matching = Matching.new(backers)
   var funds = Funds.new(terms)
   _ = funds.retest_targets(matching)  // A target of nothing is already reached.
+  billing = Billing.new(matching, funds)
   Ledger {
     terms: proof_only(terms),
     matching,
     funds,
+    billing,
     sponsor_keys: Set.of(terms.sponsors.map(sponsor => name_key(sponsor.name))),
     turnover,
   }
@@ -188,6 +203,11 @@ pub fn Ledger.give(edit self, gift: Gift) fails Refusal {
     }
   }
 
+  // A sponsor's credit pays for what falls due, and the rest of its money stays where it is.
+  claim if succeeds {
+    @billing.follows(old @billing) and @billing.has_payments_of(old @billing)
+  }
+
   @check_date(gift.date)
   @check_project(gift.project)
   printed_id = as_printed(gift.id)
@@ -202,7 +222,9 @@ pub fn Ledger.give(edit self, gift: Gift) fails Refusal {
   @latest_date = gift.date
   @gift_positions[printed_id] = @matching.gifts.size
   @matching.add(gift)
+  spec had = @funds
   @funds.receive(@matching, proof_only(was))
+  @billing.receive(@matching, @funds, proof_only(was), proof_only(had))
 }
 
 pub fn Ledger.spend(edit self, spending: Spending) fails Refusal {
@@ -215,7 +237,7 @@ pub fn Ledger.spend(edit self, spending: Spending) fails Refusal {
   }
 
   // It's charged to its own project alone.
-  claim identical(@matching, old @matching)
+  claim identical(@matching, old @matching) and identical(@billing, old @billing)
   claim if succeeds {
     every project: Name {
       @funds.accounts.spent(project) - (old @funds).accounts.spent(project)
@@ -302,6 +324,11 @@ pub fn Ledger.change(edit self, change: Change) -> Outcome fails Refusal {
       }
   }
 
+  // A sponsor's money stays with each match and bonus as far as that's still due.
+  claim if succeeds {
+    @billing.follows(old @billing) and @billing.has_payments_of(old @billing)
+  }
+
   // The outcome tells all that happened.
   claim if succeeds {
     @funds.accounts.differ_by(old @funds.accounts, result.movements) and result.date == change.date
@@ -322,7 +349,9 @@ pub fn Ledger.change(edit self, change: Change) -> Outcome fails Refusal {
   before = @position()
   @latest_date = change.date
   grants = @matching.replace(position, changed)
+  spec had = @funds
   movements = @funds.follow(@matching, position, original, grants, proof_only(was))
+  @billing.follow(@matching, @funds, position, grants, proof_only(was), proof_only(had))
 
   // Each sponsor's match for the gift is in the gift's project alone.
   prove every b, sponsor in @terms.sponsors {
@@ -335,6 +364,90 @@ pub fn Ledger.change(edit self, change: Change) -> Outcome fails Refusal {
 
   effects = Effects.between(before, @position())
   Outcome { date: change.date, original, changed, movements, effects }
+}
+
+// Records a payment from an invoiced sponsor. It goes to its unpaid matches, then to its unpaid
+// bonuses, and the rest is credit.
+pub fn Ledger.pay(edit self, payment: Transfer) fails Refusal {
+  claim if fails { identical(self, old self) }
+  claim if succeeds { @latest_date == payment.date and @turnover == old @turnover }
+  claim identical(@matching, old @matching) and identical(@funds, old @funds)
+
+  // It's accepted as long as the sponsor stays within its cap.
+  claim if succeeds {
+    @terms.sponsors.any(sponsor => sponsor.name == payment.sponsor)
+  }
+
+  claim every b, sponsor in @terms.sponsors {
+    if sponsor.name == payment.sponsor {
+      succeeds
+        == ((old self).can_transfer(payment)
+          and (old @billing).invoices[b] is some(invoice)
+          and invoice.paid + payment.amount <= sponsor.cap)
+    }
+  }
+
+  claim every b, sponsor in @terms.sponsors {
+    if succeeds and sponsor.name == payment.sponsor {
+      @billing.follows(old @billing)
+        and @billing.has_received(old @billing, b, payment.amount.units)
+    }
+  }
+
+  (sponsor, invoice) = @check_transfer(payment)
+  most = invoice.room()
+  if payment.amount > most { fail Refusal.payment_beyond_cap(payment.sponsor, most) }
+  @latest_date = payment.date
+  @billing.pay(sponsor, payment.amount)
+}
+
+// Records a refund to an invoiced sponsor, out of its credit.
+pub fn Ledger.refund(edit self, refund: Transfer) fails Refusal {
+  claim if fails { identical(self, old self) }
+  claim if succeeds { @latest_date == refund.date and @turnover == old @turnover }
+  claim identical(@matching, old @matching) and identical(@funds, old @funds)
+
+  // It's accepted only of money that the sponsor has paid, beyond all that the projects hold from
+  // it.
+  claim if succeeds {
+    @terms.sponsors.any(sponsor => sponsor.name == refund.sponsor)
+  }
+
+  claim every b, sponsor in @terms.sponsors {
+    if sponsor.name == refund.sponsor {
+      succeeds
+        == ((old self).can_transfer(refund)
+          and (old @billing).invoices[b] is some(invoice)
+          and invoice.paid.units - refund.amount.units >= @funds.accounts.total_from(sponsor.name))
+    }
+  }
+
+  claim every b, sponsor in @terms.sponsors {
+    if succeeds and sponsor.name == refund.sponsor {
+      @billing.follows(old @billing)
+        and @billing.has_received(old @billing, b, -refund.amount.units)
+    }
+  }
+
+  (sponsor, invoice) = @check_transfer(refund)
+  most = invoice.credit
+  if refund.amount > most { fail Refusal.refund_beyond_credit(refund.sponsor, most) }
+  @latest_date = refund.date
+  @billing.refund(sponsor, refund.amount)
+}
+
+spec fn Ledger.can_transfer(self, transfer: Transfer) -> Bool {
+  (@latest_date else transfer.date) <= transfer.date and transfer.amount > 0
+}
+
+// Returns the sponsor's position in the terms, and its invoice.
+fn Ledger.check_transfer(self, transfer: Transfer) -> (Size, read Invoice) {
+  @check_date(transfer.date)
+  sponsor = @matching.backers.find_where(backer => backer.sponsor.name == transfer.sponsor)
+    else fail Refusal.unknown_sponsor(transfer.sponsor)
+  invoice = @billing.invoices[sponsor] else fail Refusal.not_invoiced(transfer.sponsor)
+  if transfer.amount == 0 { fail Refusal.zero_amount }
+  (sponsor, invoice)
 }
 
 pub fn Ledger.position(self) -> Position {
@@ -350,6 +463,16 @@ pub fn Ledger.position(self) -> Position {
       and shown.matching.units + shown.bonuses.units == @funds.accounts.total_from(shown.name)
   } by {
     holds_what_is_paid(@funds, @matching, b)
+  }
+
+  // An invoiced sponsor is shown with what it has paid, which is within its cap, and with the
+  // credit that none of its matches and bonuses has.
+  claim every b, shown in result.sponsors {
+    if @billing.invoices[b] is some(invoice) {
+      shown.paid == invoice.paid and invoice.paid <= shown.cap and shown.credit() == invoice.credit
+    } else {
+      shown.paid is none
+    }
   }
 
   // Each project is shown with its own account's totals.
@@ -383,10 +506,14 @@ pub fn Ledger.position(self) -> Position {
     }
   })
 
-  Position { projects, sponsors: @matching.backers.map(backer => @position_of(backer)), appeals }
+  sponsors = List.filled_by(@matching.backers.size, b => {
+    @position_of(@matching.backers[b], @billing.paid(b))
+  })
+
+  Position { projects, sponsors, appeals }
 }
 
-fn Ledger.position_of(self, backer: Backer) -> SponsorPosition {
+fn Ledger.position_of(self, backer: Backer, paid: Amount?) -> SponsorPosition {
   claim result.cap == backer.sponsor.cap and result.matching + result.bonuses <= result.cap
 
   SponsorPosition {
@@ -394,6 +521,7 @@ fn Ledger.position_of(self, backer: Backer) -> SponsorPosition {
     cap: backer.sponsor.cap,
     matching: backer.pool.used,
     bonuses: @funds.bonuses_due(backer.sponsor),
+    paid,
   }
 }
 

@@ -1,5 +1,5 @@
 // Where the projects, sponsors and appeals stand at one moment.
-import ./money { Amount }
+import ./money { Amount, Dollars }
 import ./terms { Name }
 
 // Each list is in the order that the ledger's terms give.
@@ -21,9 +21,25 @@ pub fn ProjectPosition.shortfall(self) -> Amount {
   max(@spent - @funds, 0)
 }
 
-pub data SponsorPosition { name: Name, cap: Amount, matching: Amount, bonuses: Amount }
+pub data SponsorPosition {
+  name: Name,
+  cap: Amount,
+  matching: Amount,
+  bonuses: Amount,
+  // Payments less refunds, or none if the sponsor isn't invoiced.
+  paid: Amount? = none,
+}
 
 // Returns all that the sponsor pays.
 pub fn SponsorPosition.due(self) -> Amount { @matching + @bonuses }
+
+// Returns what the sponsor owes, which is negative if it has credit. One that isn't invoiced is
+// always settled.
+pub fn SponsorPosition.balance(self) -> Dollars { @due() - (@paid else @due()) }
+
+pub fn SponsorPosition.owes(self) -> Amount { max(@balance(), 0) }
+
+// Returns the most that the sponsor can be refunded.
+pub fn SponsorPosition.credit(self) -> Amount { max(-@balance(), 0) }
 
 pub data AppealPosition { name: Name, target: Amount, raised: Amount, is_reached: Bool }

@@ -15,6 +15,11 @@ pub type Refusal =
   | nothing_left(id: Name)
   | not_a_reduction(id: Name, amount: Amount)
   | nothing_changed(id: Name)
+  | unknown_sponsor(Name)
+  | not_invoiced(sponsor: Name)
+  | zero_amount
+  | payment_beyond_cap(sponsor: Name, most: Amount)
+  | refund_beyond_credit(sponsor: Name, most: Amount)
   | out_of_order(date: Date, latest: Date)
   | too_large
 
@@ -35,6 +40,13 @@ Refusal is Shown {
       :not_a_reduction(id, amount) =>
         "gift {id} is only {show(amount)}. Enter any more as a new gift"
       :nothing_changed(id) => "this would leave gift {id} as it is"
+      :unknown_sponsor(name) => "there's no sponsor named {name}"
+      :not_invoiced(sponsor) => "{sponsor} isn't invoiced, so it pays as amounts fall due"
+      :zero_amount => "the amount can't be zero"
+      :payment_beyond_cap(sponsor, most) =>
+        "{sponsor} can pay at most {show(most)} more within its cap"
+      :refund_beyond_credit(sponsor, most) =>
+        "{sponsor} can be refunded at most {show(most)}, which is its credit"
       :out_of_order(date, latest) => "{date} is before the latest entry, on {latest}"
       :too_large => "the amounts add up to more than can be counted"
     }

@@ -1,5 +1,6 @@
 // Short ways to write gifts and sponsors in tests.
 import time { Date }
+import ./ledger { Transfer }
 import ./money { Amount }
 import ./terms { Gift, Name, Pledge, Projects, Scope, Sponsor }
 
@@ -12,4 +13,8 @@ pub fn gift(id: Name, day: Int, project: Name, amount: Amount) -> Gift {
 // A sponsor that matches dollar for dollar.
 pub fn sponsor(name: Name, cap: Amount, projects: Projects) -> Sponsor {
   Sponsor { name, cap, pledges: [Pledge { covers: Scope { projects } }] }
+}
+
+pub fn transfer(sponsor: Name, day: Int, amount: Amount) -> Transfer {
+  Transfer { date: march(day), sponsor, amount }
 }

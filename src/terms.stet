@@ -76,7 +76,14 @@ pub data Appeal { name: Name, covers: Scope, target: Amount, counts_matching: Bo
 pub data Bonus { appeal: Name, project: Name, amount: Amount }
 
 // The cap covers all that the sponsor pays, in matching and in bonuses.
-pub data Sponsor { name: Name, cap: Amount, pledges: List<Pledge> = [], bonuses: List<Bonus> = [] }
+pub data Sponsor {
+  name: Name,
+  cap: Amount,
+  pledges: List<Pledge> = [],
+  bonuses: List<Bonus> = [],
+  // True if its payments and refunds are entered. Otherwise it pays as amounts fall due.
+  is_invoiced: Bool = false,
+}
 
 pub spec fn Sponsor.has_distinct_bonuses(self) -> Bool {
   @bonuses.all_distinct(bonus => (bonus.appeal, bonus.project))

@@ -1,0 +1,134 @@
+// The invoiced sponsors' accounts. They follow the matching and the funds, and never alter either.
+import ./funds { Funds }
+import ./invoice { Invoice }
+import ./matching { Backer, Matching }
+import ./money { Amount }
+import ./pool { Grant }
+import ./terms { Sponsor }
+
+// There's an item for each sponsor, in the order of the terms. It's none if that one isn't
+// invoiced.
+pub type Billing { pub readonly invoices: List<Invoice?> }
+
+// True if each invoiced sponsor is charged just its matches and the bonuses that are earned.
+pub spec fn Billing.agrees_with(self, matching: Matching, funds: Funds) -> Bool {
+  @invoices.size == matching.backers.size and every b, backer in matching.backers {
+    if @invoices[b] is some(invoice) {
+      backer.sponsor.is_invoiced and is_invoice_for(invoice, backer, funds)
+    } else {
+      not backer.sponsor.is_invoiced
+    }
+  }
+}
+
+spec fn is_invoice_for(invoice: Invoice, backer: Backer, funds: Funds) -> Bool {
+  invoice.cap == backer.sponsor.cap
+    and invoice.matches.dues() == backer.pool.shares.map(share => share.granted)
+    and invoice.bonuses.dues() == backer.sponsor.bonuses.map(bonus => funds.earned(bonus))
+}
+
+// True if every sponsor's money has stayed, or moved, as `Invoice.follows` says.
+pub spec fn Billing.follows(self, was: Billing) -> Bool {
+  @invoices.size == was.invoices.size and every b, invoice in @invoices {
+    if invoice is some(now) { was.invoices[b] is some(before) and now.follows(before) }
+  }
+}
+
+// Returns a sponsor's payments less its refunds, or none if it isn't invoiced.
+pub fn Billing.paid(self, sponsor: Size) -> Amount? { @invoices[sponsor]?.paid }
+
+// True if this sponsor has paid so much more than before, and the others just what they had.
+pub spec fn Billing.has_received(self, was: Billing, sponsor: Int, cents: Int) -> Bool {
+  @invoices.size == was.invoices.size and every b, invoice in @invoices {
+    if invoice is some(now) {
+      was.invoices[b] is some(before)
+        and now.paid.units - before.paid.units == if b == sponsor { cents } else { 0 }
+    }
+  }
+}
+
+pub spec fn Billing.has_payments_of(self, was: Billing) -> Bool { @has_received(was, 0, 0) }
+
+pub fn Billing.new(matching: Matching, funds: Funds) -> Billing {
+  proved require matching.gifts.is_empty()
+  claim result.agrees_with(matching, funds)
+  claim every invoice in result.invoices { (invoice?.paid else 0) == 0 }
+
+  invoices = matching.backers.map(backer => {
+    sponsor = backer.sponsor
+    if sponsor.is_invoiced { Invoice.new(sponsor.cap, bonuses_due(sponsor, funds)) } else { none }
+  })
+
+  Billing { invoices }
+}
+
+fn bonuses_due(sponsor: Sponsor, funds: Funds) -> List<Amount> {
+  claim result == sponsor.bonuses.map(bonus => funds.earned(bonus))
+
+  sponsor.bonuses.map(bonus => funds.due(bonus))
+}
+
+// Charges each invoiced sponsor its match for the latest gift, and any bonus that the gift earned.
+pub fn Billing.receive(
+  edit self,
+  matching: Matching,
+  funds: Funds,
+  was: ProofOnly<Matching>,
+  had: ProofOnly<Funds>,
+) {
+  proved require @agrees_with(was, had) and matching.adds_a_gift_to(was)
+  claim @agrees_with(matching, funds)
+  claim @follows(old self) and @has_payments_of(old self)
+
+  for b, backer in matching.backers {
+    if edit @invoices[b] is some(invoice) {
+      invoice.update(backer.pool.shares, [], bonuses_due(backer.sponsor, funds))
+    }
+  }
+}
+
+// Follows a change to the gift at `position`, which passed matching on as `grants` says.
+pub fn Billing.follow(
+  edit self,
+  matching: Matching,
+  funds: Funds,
+  position: Size,
+  grants: [List<Grant>],
+  was: ProofOnly<Matching>,
+  had: ProofOnly<Funds>,
+) {
+  proved require @agrees_with(was, had) and matching.revises(was, position, grants)
+  claim @agrees_with(matching, funds)
+  claim @follows(old self) and @has_payments_of(old self)
+
+  for b, backer in matching.backers {
+    if edit @invoices[b] is some(invoice) {
+      revised = grants[b].map(grant => grant.position) + [position]
+      invoice.update(backer.pool.shares, revised, bonuses_due(backer.sponsor, funds))
+    }
+  }
+}
+
+pub fn Billing.pay(edit self, sponsor: Size, amount: Amount) {
+  claim @follows(old self) and @has_received(old self, sponsor, amount.units)
+  claim @has_dues_of(old self)
+
+  edit invoice = @invoices[sponsor] else panic("a ledger checks that the sponsor is invoiced")
+  invoice.pay(amount)
+}
+
+pub fn Billing.refund(edit self, sponsor: Size, amount: Amount) {
+  claim @follows(old self) and @has_received(old self, sponsor, -amount.units)
+  claim @has_dues_of(old self)
+
+  edit invoice = @invoices[sponsor] else panic("a ledger checks that the sponsor is invoiced")
+  invoice.refund(amount)
+}
+
+spec fn Billing.has_dues_of(self, was: Billing) -> Bool {
+  every matching: Matching {
+    every funds: Funds {
+      if was.agrees_with(matching, funds) { @agrees_with(matching, funds) }
+    }
+  }
+}
