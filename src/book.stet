@@ -3,7 +3,7 @@ import format
 import json { Json }
 import time { Date }
 import ./change { Change, Outcome }
-import ./ledger { Ledger, Spending }
+import ./ledger { Ledger, Spending, Transfer }
 import ./money { show }
 import ./overall { Overall, compare }
 import ./refusal { Refusal }
@@ -14,6 +14,8 @@ pub data Book {
   gifts: List<Gift> = [],
   spending: List<Spending> = [],
   changes: List<Change> = [],
+  payments: List<Transfer> = [],
+  refunds: List<Transfer> = [],
 }
 
 pub Book is Json
@@ -21,18 +23,26 @@ pub Book is Json
 // An unknown field is refused, since skipping a misspelled one would silently change who gets paid.
 pub fn Book.from_json(source: [u8]) -> Book fails json.Error { json.decode_strict<Book>(source) }
 
-pub type Entry = gift(Gift) | spending(Spending) | change(Change)
+pub type Entry =
+  | gift(Gift)
+  | spending(Spending)
+  | change(Change)
+  | payment(Transfer)
+  | refund(Transfer)
 
 fn Entry.date(self) -> Date {
   // The claims on a book's order are in terms of this.
   claim if self is :gift(gift) { result == gift.date }
   claim if self is :spending(spending) { result == spending.date }
   claim if self is :change(change) { result == change.date }
+  claim if self is :payment(payment) { result == payment.date }
+  claim if self is :refund(refund) { result == refund.date }
 
   match self {
     :gift(gift) => gift.date
     :spending(spending) => spending.date
     :change(change) => change.date
+    :payment(transfer) | :refund(transfer) => transfer.date
   }
 }
 
@@ -46,6 +56,8 @@ Mistake is Shown {
       :gift(gift) => "gift {gift.id}"
       :spending(spending) => "spending of {show(spending.amount)}"
       :change(change) => "the change to {change.gift}"
+      :payment(payment) => "the payment of {show(payment.amount)} from {payment.sponsor}"
+      :refund(refund) => "the refund of {show(refund.amount)} to {refund.sponsor}"
     }
 
     "{subject} on {entry.date()}: {@refusal}"
@@ -69,18 +81,23 @@ pub fn Book.replay(self) -> Replay fails Mistake {
 
   entries = @entries_by_date()
   (ledger, outcomes) = run(@terms.value, entries)
-  (unchanged, _) = run(@terms.value, entries.filter(entry => entry is not :change(_)))
+
+  // Without the changes there may be no credit to refund. Payments and refunds alter nothing that's
+  // compared, so they're left out too.
+  (unchanged, _) = run(@terms.value, entries.filter(entry => entry is :gift(_) | :spending(_)))
   overall = compare(unchanged.position(), ledger.position())
   Replay { ledger, outcomes, overall }
 }
 
-// The sort is stable, so a day's gifts come first, then its spending and then its changes, each in
-// the order that the book lists them.
+// The sort is stable, so a day's gifts come first, then its spending, its changes, its payments and
+// last its refunds, each in the order that the book lists them.
 fn Book.entries_by_date(self) -> List<Entry> {
   claim every i in 1..result.size { result[i - 1].date() <= result[i].date() }
   spec listed = @gifts.map(gift => Entry.gift(gift))
     + @spending.map(spending => Entry.spending(spending))
     + @changes.map(change => Entry.change(change))
+    + @payments.map(payment => Entry.payment(payment))
+    + @refunds.map(refund => Entry.refund(refund))
   claim is_permutation(result, listed)
   claim keeps_ties(result, listed, (a, b) => a.date() < b.date())
   claim result.count(entry => entry is :change(_)) == @changes.size
@@ -88,6 +105,8 @@ fn Book.entries_by_date(self) -> List<Entry> {
   var entries = @gifts.map(gift => Entry.gift(gift))
   entries += @spending.map(spending => Entry.spending(spending))
   entries += @changes.map(change => Entry.change(change))
+  entries += @payments.map(payment => Entry.payment(payment))
+  entries += @refunds.map(refund => Entry.refund(refund))
   prove entries.count(entry => entry is :change(_)) == @changes.size
   entries.sort_by(entry => entry.date())
   entries
@@ -106,6 +125,8 @@ fn run(terms: Terms, entries: [Entry]) -> (Ledger, List<Outcome>) {
         :gift(gift) => ledger.give(gift)
         :spending(spending) => ledger.spend(spending)
         :change(change) => outcomes.push(ledger.change(change))
+        :payment(payment) => ledger.pay(payment)
+        :refund(refund) => ledger.refund(refund)
       }
     } catch refusal {
       fail Mistake { entry, refusal }

@@ -1,4 +1,4 @@
-import ./samples { gift, march, sponsor }
+import ./samples { gift, march, sponsor, transfer }
 
 fn book_of(gifts: List<Gift>, changes: List<Change>) -> Book {
   terms = Terms { projects: ["wetlands"], sponsors: [sponsor("Kea Bank", 100, ["wetlands"])] }
@@ -42,6 +42,25 @@ test "a change can't come before its gift" {
   book =
     book_of([gift("G1", 2, "wetlands", 50)], [Change { date: march(1), gift: "G1", reduce_to: 0 }])
   expect book.replay() fails Mistake { entry: some(:change(_)), refusal: :unknown_gift("G1") }
+}
+
+test "a day's payments follow its changes, and its refunds come last" {
+  var book =
+    book_of([gift("G1", 1, "wetlands", 50)], [Change { date: march(1), gift: "G1", reduce_to: 10 }])
+  book.terms.value.sponsors[0].is_invoiced = true
+  book.payments = [transfer("Kea Bank", 1, 100)]
+  book.refunds = [transfer("Kea Bank", 1, 90)]
+  expect book.replay().ledger.position().sponsors[0].paid == 10
+
+  // So a refund makes no room for a payment until the next day.
+  book.payments.push(transfer("Kea Bank", 1, 5))
+  expect book.replay() fails Mistake {
+    entry: some(:payment(_)),
+    refusal: :payment_beyond_cap(_, 0),
+  }
+
+  book.payments[1].date = march(2)
+  expect book.replay().ledger.position().sponsors[0].paid == 15
 }
 
 const small_book = `{"projects":["wetlands"],"sponsors":[{"name":"Kea Bank","cap":100,"pledges":[{"covers":{"projects":["wetlands"]}}]}],"gifts":[{"id":"G1","donor":"Aroha","date":"2027-03-01","project":"wetlands","amount":19.99}]}`

@@ -187,3 +187,77 @@ test "a damaged book is reported or refused, with no panic" (position: u16, new_
   expect report_changes(replay).contains("Overspent")
   expect report_sources(replay.ledger).contains("has received")
 }
+
+fn transfer(sponsor: Str, day: Str, amount: Str) -> Text {
+  `{"date": "2027-` + day + `", "sponsor": "` + sponsor + `", "amount": ` + amount + "}"
+}
+
+// The example, with Kea Bank and Moa Foods invoiced, and a payment of $5,000 from Kea Bank.
+fn book_a(more_payments: List<Text> = [], refunds: List<Text> = []) -> Text {
+  payments = [transfer("Kea Bank", "03-10", "5000")] + more_payments
+  lists = `"payments": [` + payments.join(",") + `], "refunds": [` + refunds.join(",") + "], "
+  example()
+    .replace(`"cap": 10000`, `"is_invoiced": true, "cap": 10000`)
+    .replace(`"cap": 5000`, `"is_invoiced": true, "cap": 5000`)
+    .replace(`"changes"`, lists + `"changes"`)
+}
+
+fn full_refund() -> List<Text> { [transfer("Kea Bank", "03-27", "2249.50")] }
+
+fn run_book(book: Str) -> CommandResult { run_command("-", input: book) }
+
+// Returns the overall section and the three tables after it.
+fn example_ending() -> Text {
+  report = expected_report.utf8_lossy()
+  "Overall" + (report.cut_text("Overall").1 else panic("the example has changes"))
+}
+
+test "payments and refunds alter neither the overall section nor the first three tables"
+    with scenarios {
+  with_tool(() => {
+    expect run_book(book_a()).stdout.contains(example_ending())
+    expect run_book(book_a(refunds: full_refund())).stdout.contains(example_ending())
+  })
+}
+
+test "a refund beyond the credit is a mistake, which gives the most that was allowed"
+    with scenarios {
+  with_tool(() => {
+    expect run_book(book_a(refunds: [transfer("Kea Bank", "03-27", "2249.51")])) == refused(
+      "the refund of $2,249.51 to Kea Bank on 2027-03-27: Kea Bank can be refunded at most "
+        + "$2,249.50, which is its credit"
+    )
+    expect run_book(book_a(refunds: [transfer("Kea Bank", "03-26", "1")])) == refused(
+      "the refund of $1.00 to Kea Bank on 2027-03-26: Kea Bank can be refunded at most $0.00, "
+        + "which is its credit"
+    )
+    expect run_book(book_a(refunds: [transfer("Moa Foods", "03-27", "5000")])) == refused(
+      "the refund of $5,000.00 to Moa Foods on 2027-03-27: Moa Foods can be refunded at most "
+        + "$0.00, which is its credit"
+    )
+  })
+}
+
+test "a payment beyond the cap is a mistake, which gives the most that was allowed" with scenarios {
+  with_tool(() => {
+    expect run_book(book_a([transfer("Kea Bank", "03-28", "7249.50")], full_refund())).exit_code
+      == 0
+    expect run_book(book_a([transfer("Kea Bank", "03-28", "7249.51")], full_refund())) == refused(
+      "the payment of $7,249.51 from Kea Bank on 2027-03-28: Kea Bank can pay at most $7,249.50 "
+        + "more within its cap"
+    )
+  })
+}
+
+test "a payment has to be of something, from an invoiced sponsor" with scenarios {
+  with_tool(() => {
+    expect run_book(book_a([transfer("Tūī Trust", "03-28", "1")])) == refused(
+      "the payment of $1.00 from Tūī Trust on 2027-03-28: Tūī Trust isn't invoiced, so it pays as "
+        + "amounts fall due"
+    )
+    expect run_book(book_a([transfer("Kea", "03-28", "1")]))
+      == refused("the payment of $1.00 from Kea on 2027-03-28: there's no sponsor named Kea")
+    expect run_book(book_a([transfer("Kea Bank", "03-28", "0")]))
+      == refused("the payment of $0.00 from Kea Bank on 2027-03-28: the amount can't be zero")
+  })
+}
