@@ -36,6 +36,7 @@ pub type Movement = accounts.Movement
 pub type Effects = effects.Effects
 pub type ProjectEffect = effects.ProjectEffect
 pub type SponsorEffect = effects.SponsorEffect
+pub type InvoiceEffect = effects.InvoiceEffect
 pub type AppealEffect = effects.AppealEffect
 
 // Where things stand.

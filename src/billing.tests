@@ -1,4 +1,5 @@
 import ./change { Change }
+import ./effects { InvoiceEffect, SponsorEffect }
 import ./ledger { Ledger }
 import ./money { Dollars }
 import ./samples { gift, march, sponsor, transfer }
@@ -32,6 +33,16 @@ test "only what's paid and is no longer due can be refunded" {
   expect ledger.refund(transfer("Kea Bank", 4, 20.01)) fails :refund_beyond_credit("Kea Bank", 20)
   ledger.refund(transfer("Kea Bank", 4, 20))
   expect ledger.balances() == [0, 0]
+}
+
+test "a change asks for no refund to an invoiced sponsor" {
+  var ledger = owing()
+  effects = ledger.change(Change { date: march(4), gift: "G1", reduce_to: 60 }).effects
+  invoiced = InvoiceEffect { difference: -240, balance: 60 }
+  expect effects.sponsors == [
+    SponsorEffect { name: "Tūī Trust", refund: 40, extra: 0 },
+    SponsorEffect { name: "Kea Bank", refund: 0, extra: 0, invoiced },
+  ]
 }
 
 test "credit that a later gift has taken up can't be refunded" {

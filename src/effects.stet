@@ -13,8 +13,18 @@ pub data Effects {
 // A loss is a negative gain.
 pub data ProjectEffect { name: Name, gain: Dollars, shortfall_before: Amount, shortfall: Amount }
 
-// A sponsor gets a refund, or pays extra, or neither.
-pub data SponsorEffect { name: Name, refund: Amount, extra: Amount }
+// A sponsor gets a refund, or pays extra, or neither. For an invoiced sponsor it's always neither,
+// since it may not have paid what's no longer due, and `invoiced` says what happened.
+pub data SponsorEffect {
+  name: Name,
+  refund: Amount,
+  extra: Amount,
+  invoiced: InvoiceEffect? = none,
+}
+
+// The difference is negative if less is due than before. The balance is what the sponsor now owes,
+// and is negative if it has credit.
+pub data InvoiceEffect { difference: Dollars, balance: Dollars }
 
 pub data AppealEffect {
   name: Name,
@@ -51,13 +61,29 @@ pub fn Effects.between(before: Position, after: Position) -> Effects {
       and effect.is_reached == now.is_reached
   }
 
-  // A sponsor is never refunded more than it had paid, and ends up having paid what's now due.
+  // A sponsor that pays as amounts fall due is never refunded more than it had paid, and ends up
+  // having paid what's now due.
   claim result.sponsors.size == after.sponsors.size
   claim every i, effect in result.sponsors {
     spec paid = before.sponsors[i].matching + before.sponsors[i].bonuses
-    effect.refund <= paid
-      and paid - effect.refund + effect.extra
-        == after.sponsors[i].matching + after.sponsors[i].bonuses
+    if after.sponsors[i].paid is none {
+      effect.invoiced is none
+        and effect.refund <= paid
+        and paid - effect.refund + effect.extra
+          == after.sponsors[i].matching + after.sponsors[i].bonuses
+    }
+  }
+
+  // An invoiced sponsor is neither refunded nor asked for more. Only its balance changes.
+  claim every i, effect in result.sponsors {
+    spec due = after.sponsors[i].matching + after.sponsors[i].bonuses
+    if after.sponsors[i].paid is some(paid) {
+      effect.refund == 0
+        and effect.extra == 0
+        and effect.invoiced is some(invoiced)
+        and before.sponsors[i].matching + before.sponsors[i].bonuses + invoiced.difference == due
+        and invoiced.balance == due - paid
+    }
   }
 
   // No sponsor is both refunded and asked for more.
@@ -77,8 +103,14 @@ pub fn Effects.between(before: Position, after: Position) -> Effects {
   })
 
   sponsors = List.filled_by(after.sponsors.size, i => {
-    fall = before.sponsors[i].due() - after.sponsors[i].due()
-    SponsorEffect { name: after.sponsors[i].name, refund: max(fall, 0), extra: max(-fall, 0) }
+    now = after.sponsors[i]
+    fall = before.sponsors[i].due() - now.due()
+    if now.paid is none {
+      SponsorEffect { name: now.name, refund: max(fall, 0), extra: max(-fall, 0) }
+    } else {
+      invoiced = InvoiceEffect { difference: -fall, balance: now.balance() }
+      SponsorEffect { name: now.name, refund: 0, extra: 0, invoiced }
+    }
   })
 
   appeals = List.filled_by(after.appeals.size, i => {

@@ -19,7 +19,8 @@ pub data SponsorDifference { name: Name, difference: Dollars }
 pub fn compare(unchanged: Position, actual: Position) -> Overall {
   Effects { projects, sponsors, appeals } = Effects.between(unchanged, actual)
   differences = sponsors.map(sponsor => {
-    SponsorDifference { name: sponsor.name, difference: sponsor.extra - sponsor.refund }
+    difference = sponsor.invoiced?.difference else (sponsor.extra - sponsor.refund)
+    SponsorDifference { name: sponsor.name, difference }
   })
 
   Overall { projects, sponsors: differences, appeals }

@@ -5,7 +5,7 @@ import ./book { Replay }
 import ./change { Outcome }
 import ./effects { AppealEffect, Effects, ProjectEffect }
 import ./ledger { Ledger }
-import ./money { show }
+import ./money { Dollars, show }
 import ./overall { Overall, SponsorDifference }
 import ./position { Position }
 
@@ -77,9 +77,29 @@ fn describe_effects(effects: Effects) -> Text {
     if sponsor.extra > 0 {
       lines.push("Collect {show(sponsor.extra)} more from {sponsor.name}")
     }
+
+    if sponsor.invoiced is some(invoiced) and invoiced.difference != 0 {
+      pays = describe_difference(invoiced.difference)
+      lines.push("{sponsor.name} {pays}, and {standing(invoiced.balance)}")
+    }
   }
 
   summary(lines)
+}
+
+fn describe_difference(difference: Dollars) -> Text {
+  direction = if difference > 0 { "more" } else { "less" }
+  "pays {show(difference.abs())} {direction}"
+}
+
+fn standing(balance: Dollars) -> Text {
+  if balance > 0 {
+    "owes {show(balance)}"
+  } else if balance < 0 {
+    "can be refunded {show(-balance)}"
+  } else {
+    "is settled"
+  }
 }
 
 fn summary(lines: [Text]) -> Text {
@@ -143,8 +163,7 @@ fn compare_project(project: ProjectEffect) -> Text? {
 
 fn compare_sponsor(sponsor: SponsorDifference) -> Text? {
   if sponsor.difference == 0 { return none }
-  direction = if sponsor.difference > 0 { "more" } else { "less" }
-  "{sponsor.name} pays {show(sponsor.difference.abs())} {direction}"
+  "{sponsor.name} {describe_difference(sponsor.difference)}"
 }
 
 fn position_tables(position: Position) -> List<Text> {

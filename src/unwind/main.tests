@@ -261,3 +261,49 @@ test "a payment has to be of something, from an invoiced sponsor" with scenarios
       == refused("the payment of $0.00 from Kea Bank on 2027-03-28: the amount can't be zero")
   })
 }
+
+// Kea Bank's $400 pays G1's match and half of the bonus, before G2's match falls due.
+fn book_b(change: Str = "") -> Text {
+  changes = if change == "" { "" } else { `{"date": "2027-09-04", "gift": "G1", ` + change + "}" }
+  `
+    {"projects": ["Wetlands", "Seabirds"],
+    "appeals": [{"name": "Spring", "target": 100, "covers": {"projects": ["Wetlands"]}}],
+    "sponsors": [{"name": "Kea Bank", "is_invoiced": true, "cap": 1000,
+      "pledges": [{"covers": {"projects": ["Wetlands", "Seabirds"]}}],
+      "bonuses": [{"appeal": "Spring", "project": "Wetlands", "amount": 200}]}],
+    "gifts": [
+      {"id": "G1", "donor": "Mei", "date": "2027-09-01", "project": "Wetlands", "amount": 300},
+      {"id": "G2", "donor": "Ben", "date": "2027-09-03", "project": "Seabirds", "amount": 150}],
+    "payments": [{"date": "2027-09-02", "sponsor": "Kea Bank", "amount": 400}],
+    "changes": [CHANGES]}
+    `.replace("CHANGES", changes)
+}
+
+const reduced = `"reduce_to": 200`
+const redirected = `"redirect_to": "Seabirds"`
+
+test "a change gives an invoiced sponsor's standing, in place of a refund" with scenarios {
+  with_tool(() => {
+    expected = expected_report.utf8_lossy()
+      .replace(
+        "Refund $7,249.50 to Kea Bank",
+        "Kea Bank pays $7,249.50 less, and can be refunded $2,249.50",
+      )
+      .replace("Refund $5,000.00 to Moa Foods", "Moa Foods pays $5,000.00 less, and is settled")
+    expect run_book(book_a()).stdout.starts_with(expected)
+    expect run_book(book_a(refunds: full_refund())).stdout.starts_with(expected)
+    expect run_book(book_b(reduced)).stdout
+      .contains("  Kea Bank pays $100.00 less, and owes $150.00\n")
+    expect run_book(book_b(redirected)).stdout
+      .contains("  Kea Bank pays $200.00 less, and owes $50.00\n")
+  })
+}
+
+test "a change gives an invoiced sponsor's standing, in place of collecting from it"
+    with scenarios {
+  with_tool(() => {
+    printed = run_edited(`"cap": 3000`, `"is_invoiced": true, "cap": 3000`).stdout
+    expect printed.contains("  Tūī Trust pays $3,000.00 more, and owes $3,000.00\n")
+    expect not printed.contains("Collect")
+  })
+}
