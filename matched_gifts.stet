@@ -4,6 +4,7 @@ pub module
 
 import ./src/accounts
 import ./src/book
+import ./src/cash
 import ./src/change
 import ./src/effects
 import ./src/ledger
@@ -46,6 +47,8 @@ pub type SponsorPosition = position.SponsorPosition
 pub type AppealPosition = position.AppealPosition
 pub type Holding = accounts.Holding
 pub type Source = accounts.Source
+pub type Awaited = cash.Awaited
+pub type ProjectCash = cash.ProjectCash
 
 // A whole book, whose entries may be in any order.
 pub type Book = book.Book

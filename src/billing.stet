@@ -1,4 +1,5 @@
 // The invoiced sponsors' accounts. They follow the matching and the funds, and never alter either.
+import ./cash { Awaited }
 import ./funds { Funds }
 import ./invoice { Invoice }
 import ./matching { Backer, Matching }
@@ -123,6 +124,31 @@ pub fn Billing.refund(edit self, sponsor: Size, amount: Amount) {
 
   edit invoice = @invoices[sponsor] else panic("a ledger checks that the sponsor is invoiced")
   invoice.refund(amount)
+}
+
+// Lists what's unpaid, sponsor by sponsor. A match is awaited by the project that its gift is now
+// for.
+pub fn Billing.awaited(self, matching: Matching) -> List<Awaited> {
+  var awaited = List<Awaited>()
+  for b, backer in matching.backers {
+    invoice = @invoices[b] else continue
+    name = backer.sponsor.name
+    for i, gift in matching.gifts {
+      amount = invoice.matches.items[i].unpaid()
+      if amount > 0 {
+        awaited.push(Awaited { project: gift.project, source: :matching(name, gift.id), amount })
+      }
+    }
+
+    for k, bonus in backer.sponsor.bonuses {
+      amount = invoice.bonuses.items[k].unpaid()
+      if amount > 0 {
+        awaited.push(Awaited { project: bonus.project, source: :bonus(name, bonus.appeal), amount })
+      }
+    }
+  }
+
+  awaited
 }
 
 spec fn Billing.has_dues_of(self, was: Billing) -> Bool {

@@ -8,6 +8,8 @@ pub data Charge { due: Amount, paid: Amount } where paid <= due
 
 pub fn Charge.is_paid(self) -> Bool { @paid == @due }
 
+pub fn Charge.unpaid(self) -> Amount { @due - @paid }
+
 pub type Charges {
   pub readonly items: List<Charge> = [],
   // The positions of the charges that aren't paid in full.
@@ -76,7 +78,7 @@ pub fn Charges.pay(edit self, amount: Amount) -> Amount {
   while left > 0 {
     earliest = @unpaid.first()?.key else break
     edit charge = @items[earliest]
-    part = min(charge.due - charge.paid, left)
+    part = min(charge.unpaid(), left)
     charge.paid += part
     left -= part
     if charge.is_paid() { _ = @unpaid.remove(earliest) }

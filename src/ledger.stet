@@ -3,6 +3,7 @@
 import time { Date }
 import ./accounts { Holding }
 import ./billing { Billing }
+import ./cash { Awaited, ProjectCash, cash_of }
 import ./change { Change, Outcome }
 import ./effects { Effects }
 import ./funds { Funds, holds_what_is_paid, raised_for }
@@ -538,3 +539,9 @@ pub fn Ledger.holdings(self, project: Name) -> List<Holding>? {
 
   (try @funds.accounts.by_project.get(project)).holdings()
 }
+
+// Lists the unpaid part of each match and bonus from an invoiced sponsor.
+pub fn Ledger.awaited(self) -> List<Awaited> { @billing.awaited(@matching) }
+
+// Gives what each project awaits, and its cash, in the order of the terms.
+pub fn Ledger.cash(self) -> List<ProjectCash> { cash_of(@position().projects, @awaited()) }

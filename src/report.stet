@@ -1,32 +1,45 @@
 // Writes a replayed book for the treasurer to read.
 import unicode
-import ./accounts { Movement, Source }
+import ./accounts { Holding, Movement, Source }
 import ./book { Replay }
 import ./change { Outcome }
 import ./effects { AppealEffect, Effects, ProjectEffect }
 import ./ledger { Ledger }
-import ./money { Dollars, show }
+import ./money { Amount, Dollars, show }
 import ./overall { Overall, SponsorDifference }
 import ./position { Position }
+import ./terms { Name }
 
 // Reports each change, what they come to together, and where everything now stands.
 pub fn changes(replay: Replay) -> Text {
   var sections = replay.outcomes.map(outcome => describe_outcome(outcome))
   if not replay.outcomes.is_empty() { sections.push(describe_overall(replay.overall)) }
 
-  (sections + position_tables(replay.ledger.position())).join("\n")
+  (sections + position_tables(replay.ledger.position()) + invoice_tables(replay.ledger)).join("\n")
 }
 
 // Lists every project's funds by source.
 pub fn sources(ledger: Ledger) -> Text {
+  var awaited = Map<Name, Map<Source, Amount>>()
+  for item in ledger.awaited() {
+    awaited.get_or_insert(item.project, Map())[item.source] = item.amount
+  }
+
   sections = ledger.position().projects.map(project => {
     holdings = ledger.holdings(project.name) else panic("a position lists the ledger's projects")
-    rows = holdings.map(holding => row([show(holding.amount), describe_source(holding.source)]))
+    unpaid = awaited.get(project.name)
+    rows = holdings.map(holding => holding_row(holding, unpaid?.get(holding.source)))
     "{project.name} has received {show(project.funds)}\n"
       + indented(unicode.format_table(rows, [:right]))
   })
 
   sections.join("\n")
+}
+
+fn holding_row(holding: Holding, awaited: Amount?) -> List<Text> {
+  var source = describe_source(holding.source)
+  if awaited is some(amount) { source += " ({show(amount)} awaited)" }
+  [show(holding.amount), source]
 }
 
 fn row(take cells: List<Text>) -> List<Text> { cells }
@@ -197,6 +210,28 @@ fn position_tables(position: Position) -> List<Text> {
   add_table(edit tables, ["Project", "Received", "Spent", "Left", "Overspent"], projects)
   add_table(edit tables, ["Sponsor", "Matching", "Bonuses", "Total", "Cap"], sponsors)
   add_table(edit tables, ["Appeal", "Raised", "Target", "Reached"], appeals)
+  tables
+}
+
+// There are none unless a sponsor is invoiced.
+fn invoice_tables(ledger: Ledger) -> List<Text> {
+  accounts = ledger.position().sponsors.filter_map(sponsor => {
+    paid = try sponsor.paid
+    row([
+      sponsor.name,
+      show(sponsor.due()),
+      show(paid),
+      show(sponsor.owes()),
+      show(sponsor.credit()),
+    ])
+  })
+
+  if accounts.is_empty() { return [] }
+  cash =
+    ledger.cash().map(project => row([project.name, show(project.awaited), show(project.cash)]))
+  var tables = List<Text>()
+  add_table(edit tables, ["Account", "Due", "Paid", "Owes", "Credit"], accounts)
+  add_table(edit tables, ["Project", "Awaited", "Cash"], cash)
   tables
 }
 

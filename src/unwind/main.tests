@@ -307,3 +307,101 @@ test "a change gives an invoiced sponsor's standing, in place of collecting from
     expect not printed.contains("Collect")
   })
 }
+
+test "two tables end the report if a sponsor is invoiced" with scenarios {
+  tables = """
+
+    Account          Due       Paid   Owes     Credit
+    Kea Bank   $2,750.50  $5,000.00  $0.00  $2,249.50
+    Moa Foods      $0.00      $0.00  $0.00      $0.00
+
+    Project   Awaited        Cash
+    Wetlands    $0.00  -$9,499.00
+    Seabirds    $0.00  $11,000.00
+    Kauri       $0.00     $500.00
+
+    """
+  with_tool(() => {
+    expect run_book(book_a()).stdout.ends_with(example_ending() + tables)
+  })
+}
+
+// Returns the rows of the report's last two tables, with one space between words.
+fn last_rows(book: Str) -> List<Text> {
+  tables = run_book(book).stdout.cut_text("Credit\n").1 else panic("a sponsor is invoiced")
+  tables.lines()
+    .filter(line => line != "" and not line.ends_with("Cash"))
+    .map(line => line.words().list().join(" "))
+}
+
+test "a project that isn't overspent can still be short of cash" with scenarios {
+  book = book_a()
+    .replace(",\n    " + `{"date": "2027-03-27", "gift": "G1", "redirect_to": "Seabirds"}`, "")
+  sources = """
+    Wetlands has received $22,750.50
+      $8,000.00  gift G1 from Aroha Ngata
+      $8,000.00  match for G1 from Kea Bank ($3,000.00 awaited)
+      $1,250.50  gift G3 from Mei Chen
+      $5,000.00  bonus for Autumn Appeal from Moa Foods ($5,000.00 awaited)
+        $500.00  match for G3 from Kea Bank ($500.00 awaited)
+
+    Seabirds has received $0.00
+
+    Kauri has received $3,000.00
+      $1,500.00  gift G2 from Ben Carter
+      $1,500.00  match for G2 from Kea Bank ($1,500.00 awaited)
+
+    """
+  with_tool(() => {
+    expect last_rows(book) == [
+      "Kea Bank $10,000.00 $5,000.00 $5,000.00 $0.00",
+      "Moa Foods $5,000.00 $0.00 $5,000.00 $0.00",
+      "Wetlands $8,500.00 $2,250.50",
+      "Seabirds $0.00 $0.00",
+      "Kauri $1,500.00 -$1,000.00",
+    ]
+    expect run_book(book).stdout
+      .contains("Kauri      $3,000.00   $2,500.00     $500.00          -\n")
+    expect run_command("- --sources", input: book) == CommandResult { stdout: sources }
+  })
+}
+
+fn with_later_gift(book: Str) -> Text {
+  gift =
+    `{"id": "G4", "donor": "Sam Reid", "date": "2027-04-02", "project": "Kauri", "amount": 3000}`
+  book.replace(`"gifts": [`, `"gifts": [` + gift + ",")
+}
+
+test "credit pays part of a later match, unless it was refunded" with scenarios {
+  with_tool(() => {
+    kept = last_rows(with_later_gift(book_a()))
+    expect kept[0] == "Kea Bank $5,750.50 $5,000.00 $750.50 $0.00"
+    expect kept[4] == "Kauri $750.50 $5,749.50"
+
+    refunded = last_rows(with_later_gift(book_a(refunds: full_refund())))
+    expect refunded[0] == "Kea Bank $5,750.50 $2,750.50 $3,000.00 $0.00"
+    expect refunded[4] == "Kauri $3,000.00 $3,500.00"
+  })
+}
+
+test "a payment ahead is all credit, which belongs to no project" with scenarios {
+  with_tool(() => {
+    rows = last_rows(book_a([transfer("Kea Bank", "03-28", "7249.50")], full_refund()))
+    expect rows[0] == "Kea Bank $2,750.50 $10,000.00 $0.00 $7,249.50"
+    expect rows[2..] == last_rows(book_a())[2..]
+  })
+}
+
+test "money stays with its match or bonus until that falls, and follows a redirected match"
+    with scenarios {
+  with_tool(() => {
+    expect last_rows(book_b())[1..] == ["Wetlands $100.00 $700.00", "Seabirds $150.00 $150.00"]
+    expect last_rows(book_b(reduced))[1..]
+      == ["Wetlands $100.00 $500.00", "Seabirds $50.00 $250.00"]
+    expect last_rows(book_b(redirected))[1..] == ["Wetlands $0.00 $0.00", "Seabirds $50.00 $850.00"]
+
+    sources = run_command("- --sources", input: book_b(redirected)).stdout
+    expect sources.contains("match for G1 from Kea Bank\n")
+    expect sources.contains("match for G2 from Kea Bank ($50.00 awaited)\n")
+  })
+}
