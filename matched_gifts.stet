@@ -13,6 +13,7 @@ import ./src/overall
 import ./src/position
 import ./src/refusal
 import ./src/report
+import ./src/statement
 import ./src/terms
 
 // What's agreed before the first gift.
@@ -50,6 +51,11 @@ pub type Source = accounts.Source
 pub type Awaited = cash.Awaited
 pub type ProjectCash = cash.ProjectCash
 
+// An invoiced sponsor's history.
+pub type Statement = statement.Statement
+pub type StatementLine = statement.StatementLine
+pub type Reason = statement.Reason
+
 // A whole book, whose entries may be in any order.
 pub type Book = book.Book
 pub type Entry = book.Entry
@@ -73,3 +79,6 @@ pub fn report_changes(replay: Replay) -> Text { report.changes(replay) }
 
 // Lists every project's funds by source.
 pub fn report_sources(ledger: Ledger) -> Text { report.sources(ledger) }
+
+// Lists all that has changed an invoiced sponsor's balance, and says where it now stands.
+pub fn report_statement(statement: Statement) -> Text { report.sponsor_statement(statement) }

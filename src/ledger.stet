@@ -12,6 +12,7 @@ import ./matching { Backer, Matching }
 import ./money { Amount }
 import ./position { AppealPosition, Position, ProjectPosition, SponsorPosition }
 import ./refusal { Refusal }
+import ./statement { History, Statement }
 import ./terms { Gift, Name, Sponsor, Terms, as_printed, name_key }
 
 pub data Spending { date: Date, project: Name, amount: Amount }
@@ -24,6 +25,7 @@ pub type Ledger {
   matching: Matching,
   funds: Funds,
   billing: Billing,
+  history: History,
   // The keys are the ids as they print, so that no gift can be entered twice under one of them.
   gift_positions: Map<Text, Size> = Map(),
   sponsor_keys: Set<Text>,
@@ -108,13 +110,16 @@ pub fn Ledger.new(terms: Terms) -> Ledger fails Refusal {
 
   matching = Matching.new(backers)
   var funds = Funds.new(terms)
-  _ = funds.retest_targets(matching)  // A target of nothing is already reached.
+  bonuses = funds.retest_targets(matching)  // A target of nothing is already reached.
   billing = Billing.new(matching, funds)
+  var history = History.new(terms.sponsors)
+  history.add_movements(none, bonuses)
   Ledger {
     terms: proof_only(terms),
     matching,
     funds,
     billing,
+    history,
     sponsor_keys: Set.of(terms.sponsors.map(sponsor => name_key(sponsor.name))),
     turnover,
   }
@@ -224,8 +229,9 @@ pub fn Ledger.give(edit self, gift: Gift) fails Refusal {
   @gift_positions[printed_id] = @matching.gifts.size
   @matching.add(gift)
   spec had = @funds
-  @funds.receive(@matching, proof_only(was))
+  movements = @funds.receive(@matching, proof_only(was))
   @billing.receive(@matching, @funds, proof_only(was), proof_only(had))
+  @history.add_movements(gift.date, movements)
 }
 
 pub fn Ledger.spend(edit self, spending: Spending) fails Refusal {
@@ -353,6 +359,7 @@ pub fn Ledger.change(edit self, change: Change) -> Outcome fails Refusal {
   spec had = @funds
   movements = @funds.follow(@matching, position, original, grants, proof_only(was))
   @billing.follow(@matching, @funds, position, grants, proof_only(was), proof_only(had))
+  @history.add_movements(change.date, movements)
 
   // Each sponsor's match for the gift is in the gift's project alone.
   prove every b, sponsor in @terms.sponsors {
@@ -400,6 +407,7 @@ pub fn Ledger.pay(edit self, payment: Transfer) fails Refusal {
   if payment.amount > most { fail Refusal.payment_beyond_cap(payment.sponsor, most) }
   @latest_date = payment.date
   @billing.pay(sponsor, payment.amount)
+  @history.add(payment.sponsor, payment.date, -payment.amount, :payment)
 }
 
 // Records a refund to an invoiced sponsor, out of its credit.
@@ -435,6 +443,7 @@ pub fn Ledger.refund(edit self, refund: Transfer) fails Refusal {
   if refund.amount > most { fail Refusal.refund_beyond_credit(refund.sponsor, most) }
   @latest_date = refund.date
   @billing.refund(sponsor, refund.amount)
+  @history.add(refund.sponsor, refund.date, refund.amount, :refund)
 }
 
 spec fn Ledger.can_transfer(self, transfer: Transfer) -> Bool {
@@ -545,3 +554,11 @@ pub fn Ledger.awaited(self) -> List<Awaited> { @billing.awaited(@matching) }
 
 // Gives what each project awaits, and its cash, in the order of the terms.
 pub fn Ledger.cash(self) -> List<ProjectCash> { cash_of(@position().projects, @awaited()) }
+
+// Returns a sponsor's statement, or none if no invoiced sponsor has just that name.
+pub fn Ledger.statement(self, name: Str) -> Statement? {
+  sponsors = @position().sponsors
+  sponsor = try sponsors.first_where(sponsor => sponsor.name == name)
+  lines = try @history.lines(sponsor.name)
+  Statement { sponsor: sponsor.name, lines, balance: sponsor.balance() }
+}

@@ -8,6 +8,7 @@ import ./ledger { Ledger }
 import ./money { Amount, Dollars, show }
 import ./overall { Overall, SponsorDifference }
 import ./position { Position }
+import ./statement { Reason, Statement }
 import ./terms { Name }
 
 // Reports each change, what they come to together, and where everything now stands.
@@ -34,6 +35,27 @@ pub fn sources(ledger: Ledger) -> Text {
   })
 
   sections.join("\n")
+}
+
+// Lists all that has changed an invoiced sponsor's balance, and says where it now stands.
+pub fn sponsor_statement(statement: Statement) -> Text {
+  rows = statement.lines.map(line => {
+    date = if line.date is some(date) { "{date}" } else { "start" }
+    row([date, signed(line.amount), show(line.balance), describe_reason(line.reason)])
+  })
+
+  "Statement for {statement.sponsor}\n"
+    + indented(unicode.format_table(rows, [:left, :right, :right]))
+    + "{statement.sponsor} {standing(statement.balance)}\n"
+}
+
+fn describe_reason(reason: Reason) -> Text {
+  match reason {
+    :payment => "payment"
+    :refund => "refund"
+    :matching(gift, project) => "match for {gift}, to {project}"
+    :bonus(appeal, project) => "bonus for {appeal}, to {project}"
+  }
 }
 
 fn holding_row(holding: Holding, awaited: Amount?) -> List<Text> {
@@ -67,8 +89,11 @@ fn headline(outcome: Outcome) -> Text {
 }
 
 fn movement_row(movement: Movement) -> List<Text> {
-  sign = if movement.amount > 0 { "+" } else { "" }
-  [movement.project, "{sign}{show(movement.amount)}", describe_source(movement.source)]
+  [movement.project, signed(movement.amount), describe_source(movement.source)]
+}
+
+fn signed(amount: Dollars) -> Text {
+  if amount > 0 { "+{show(amount)}" } else { show(amount) }
 }
 
 fn describe_source(source: Source) -> Text {

@@ -405,3 +405,78 @@ test "money stays with its match or bonus until that falls, and follows a redire
     expect sources.contains("match for G2 from Kea Bank ($50.00 awaited)\n")
   })
 }
+
+fn run_statement(book: Str, name: Str) -> CommandResult {
+  run_command("- --statement '{name}'", input: book)
+}
+
+test "a statement lists each payment and refund, and each rise or fall in what's due"
+    with scenarios {
+  expected = """
+    Statement for Kea Bank
+      2027-03-01  +$8,000.00   $8,000.00  match for G1, to Wetlands
+      2027-03-03  +$2,000.00  $10,000.00  match for G2, to Kauri
+      2027-03-10  -$5,000.00   $5,000.00  payment
+      2027-03-20    -$500.00   $4,500.00  match for G2, to Kauri
+      2027-03-20    +$500.00   $5,000.00  match for G3, to Wetlands
+      2027-03-27  -$8,000.00  -$3,000.00  match for G1, to Wetlands
+      2027-03-27    +$750.50  -$2,249.50  match for G3, to Wetlands
+      2027-03-27  +$2,249.50       $0.00  refund
+    Kea Bank is settled
+
+    """
+  with_tool(() => {
+    expect run_statement(book_a(refunds: full_refund()), "Kea Bank")
+      == CommandResult { stdout: expected }
+    expect run_statement(book_a(), "Kea Bank").stdout
+      .ends_with("Kea Bank can be refunded $2,249.50\n")
+  })
+}
+
+test "a statement has a match before its bonus, and both sides of a redirected match"
+    with scenarios {
+  expected = """
+    Statement for Kea Bank
+      2027-09-01  +$300.00  $300.00  match for G1, to Wetlands
+      2027-09-01  +$200.00  $500.00  bonus for Spring, to Wetlands
+      2027-09-02  -$400.00  $100.00  payment
+      2027-09-03  +$150.00  $250.00  match for G2, to Seabirds
+      2027-09-04  -$300.00  -$50.00  match for G1, to Wetlands
+      2027-09-04  +$300.00  $250.00  match for G1, to Seabirds
+      2027-09-04  -$200.00   $50.00  bonus for Spring, to Wetlands
+    Kea Bank owes $50.00
+
+    """
+  with_tool(() => {
+    expect run_statement(book_b(redirected), "Kea Bank") == CommandResult { stdout: expected }
+  })
+}
+
+test "a statement begins with a bonus that's due from the start, and may have no lines"
+    with scenarios {
+  expected = """
+    Statement for Kea Bank
+      start       +$200.00  $200.00  bonus for Spring, to Wetlands
+      2027-09-01  +$300.00  $500.00  match for G1, to Wetlands
+
+    """
+  with_tool(() => {
+    expect run_statement(book_b().replace(`"target": 100`, `"target": 0`), "Kea Bank").stdout
+      .starts_with(expected)
+    expect run_statement(book_a().replace(`"target": 9000`, `"target": 90000`), "Moa Foods")
+      == CommandResult { stdout: "Statement for Moa Foods\nMoa Foods is settled\n" }
+  })
+}
+
+test "a statement for any but an invoiced sponsor, or with --sources, exits with 2" with scenarios {
+  with_tool(() => {
+    for name in ["Tūī Trust", "kea bank", "Aroha Ngata", ""] {
+      stderr = "unwind: --statement: there's no invoiced sponsor named {name}\n"
+      expect run_statement(book_a(), name) == CommandResult { exit_code: 2, stderr }
+    }
+
+    both = run_command("- --sources --statement 'Kea Bank'", input: book_a())
+    expect both.exit_code == 2 and both.stdout == "" and both.stderr.contains("--sources")
+    expect run_statement(book_a([transfer("Kea", "03-28", "1")]), "Kea").exit_code == 1
+  })
+}
