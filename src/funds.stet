@@ -99,7 +99,7 @@ fn Funds.move(
 }
 
 // Enters the latest gift and each sponsor's match for it, and pays any bonus that it earns. Returns
-// the movements of the matches, and then of the bonuses.
+// the movements of those bonuses.
 pub fn Funds.receive(edit self, matching: Matching, was: ProofOnly<Matching>) -> List<Movement> {
   proved require @agrees_with(was) and matching.adds_a_gift_to(was)
   claim @agrees_with(matching)
@@ -107,7 +107,6 @@ pub fn Funds.receive(edit self, matching: Matching, was: ProofOnly<Matching>) ->
   position = matching.gifts.size - 1
   gift = matching.gifts[position]
   _ = @hold(gift, :gift(gift.id, gift.donor), gift.amount)
-  var movements = List<Movement>()
   for index, backer in matching.backers {
     invariant @holds_gifts(matching.gifts)
     invariant @holds_nothing_else(matching.gifts, matching.backers)
@@ -121,12 +120,12 @@ pub fn Funds.receive(edit self, matching: Matching, was: ProofOnly<Matching>) ->
       @raised(appeal) == raised_midway(appeal, was, matching, index)
     }
 
-    movements += @hold(gift, :matching(backer.sponsor.name, gift.id), backer.granted(position))
+    _ = @hold(gift, :matching(backer.sponsor.name, gift.id), backer.granted(position))
     proof after_next_backer(@appeals(), was, matching, index)
     proof after_one_more_gift(@appeals(), matching.gifts, backer.pool.shares)
   }
 
-  movements + @retest_targets(matching)
+  @retest_targets(matching)
 }
 
 // Follows a change to the gift at `position`. Returns the movements in the order that one leads to

@@ -229,9 +229,9 @@ pub fn Ledger.give(edit self, gift: Gift) fails Refusal {
   @gift_positions[printed_id] = @matching.gifts.size
   @matching.add(gift)
   spec had = @funds
-  movements = @funds.receive(@matching, proof_only(was))
+  bonuses = @funds.receive(@matching, proof_only(was))
   @billing.receive(@matching, @funds, proof_only(was), proof_only(had))
-  @history.add_movements(gift.date, movements)
+  @history.add_gift(@matching, bonuses)
 }
 
 pub fn Ledger.spend(edit self, spending: Spending) fails Refusal {

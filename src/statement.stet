@@ -1,6 +1,7 @@
 // Each invoiced sponsor's history, in the order that things happened.
 import time { Date }
 import ./accounts { Movement }
+import ./matching { Matching }
 import ./money { Dollars }
 import ./terms { Name, Sponsor }
 
@@ -29,6 +30,21 @@ pub fn History.add(edit self, sponsor: Name, date: Date?, amount: Dollars, take 
   edit lines = @by_sponsor.get(sponsor) else return
   balance = (lines.last()?.balance else 0) + amount
   lines.push(StatementLine { date, amount, balance, reason })
+}
+
+// Adds each match for the latest gift, and then the bonuses that it earned.
+pub fn History.add_gift(edit self, matching: Matching, bonuses: [Movement]) {
+  if @by_sponsor.is_empty() { return }
+  position = matching.gifts.size - 1
+  gift = matching.gifts[position]
+  for backer in matching.backers {
+    amount = backer.granted(position)
+    if amount > 0 {
+      @add(backer.sponsor.name, gift.date, amount, :matching(gift.id, gift.project))
+    }
+  }
+
+  @add_movements(gift.date, bonuses)
 }
 
 pub fn History.add_movements(edit self, date: Date?, movements: [Movement]) {
