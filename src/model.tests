@@ -1,16 +1,17 @@
-// Compares the ledger, and a book's replay, with a slow model, which hands out matching a cent at a
-// time and adds up every total afresh. The amounts are a few cents, so that caps and targets are
-// often met exactly.
+// Compares the ledger, and a book's replay, with a slow model, which hands out matching and
+// payments a cent at a time and adds up every total afresh. The amounts are a few cents, so that
+// caps and targets are often met exactly.
 import format
 import ./accounts { Source }
 import ./book { Book }
 import ./change { Change, Outcome }
 import ./effects { AppealEffect, Effects, ProjectEffect }
-import ./ledger { Ledger, Spending }
+import ./ledger { Ledger, Spending, Transfer }
 import ./money { Amount, Dollars, show }
 import ./overall { Overall }
 import ./report
 import ./samples { march }
+import ./statement { Reason, StatementLine }
 import ./terms { Appeal, Bonus, Gift, Name, Pledge, Scope, Sponsor, Terms }
 
 type Cents = Int where 0 <= it <= 12
@@ -18,13 +19,14 @@ type Total = Int where 0 <= it <= 30
 type Small = Int where 1 <= it <= 3
 type Day = Int where 1 <= it <= 4
 type Place = wetlands | seabirds | kauri
+type Who = Int where 0 <= it <= 2
 type Season = autumn | spring
 
 // A pledge or an appeal covers every project but `without`, on the days from `opens` to `closes`.
 data Reach { without: Place?, opens: Small, closes: Day? }
 data Offer { reach: Reach, pays: Small, for_every: Small, per_gift: Cents? }
 data Prize { drive: Season, place: Place, cents: Cents }
-data Patron { limit: Total, offers: (Offer?, Offer?), prizes: [Prize?; 3] }
+data Patron { limit: Total, offers: (Offer?, Offer?), prizes: [Prize?; 3], is_invoiced: Bool }
 data Drive { reach: Reach, target: Total, counts_matching: Bool }
 
 // There's a drive for each season, and any patron may have prizes for either or both.
@@ -38,6 +40,8 @@ type Step =
   | give(Place, Cents)
   | give_privately(Place, Cents)
   | spend(Place, Total)
+  | pay(Who, Cents)
+  | refund(Who, Cents)
   | next_day
 
 data Model {
@@ -47,7 +51,18 @@ data Model {
   // For each patron, the cents of matching that each gift has.
   matched: [List<Int>; 3] = [[], [], []],
   spent: List<(Place, Int)> = [],
+  purses: [Purse; 3] = [Purse {}, Purse {}, Purse {}],
 }
+
+// Where an invoiced patron's money is, in cents, and the lines of its statement.
+data Purse {
+  in_matches: List<Int> = [],
+  in_prizes: List<Int> = [0, 0, 0],
+  credit: Int = 0,
+  lines: List<(Day?, Int, Reason)> = [],
+}
+
+fn Purse.paid(self) -> Int { @in_matches.sum() + @in_prizes.sum() + @credit }
 
 fn Reach.last_day(self) -> Int? { max(try @closes, @opens) }
 
@@ -67,6 +82,17 @@ fn Patron.would_pay(self, gift: Donation) -> Int {
   offer = @all_offers().filter(offer => offer.reach.includes(gift)).first() else return 0
   cents = gift.cents * offer.pays / offer.for_every
   if offer.per_gift is some(most) and cents > most { most } else { cents }
+}
+
+fn Patron.cap(self) -> Int { @limit + @all_prizes().sum(prize => Int(prize.cents)) }
+
+fn Model.new(world: World) -> Model {
+  var model = Model { world }
+  for p, patron in world.patrons {
+    for prize in patron.all_prizes() { model.add_line(p, none, model.won(prize), prize.reason()) }
+  }
+
+  model
 }
 
 fn Model.rematch(edit self) {
@@ -99,7 +125,7 @@ fn Model.won(self, prize: Prize) -> Int {
 
 fn Model.bonuses(self, p: Size) -> Int { @world.patrons[p].all_prizes().sum(prize => @won(prize)) }
 
-fn Model.paid(self, p: Size) -> Int { @matched[p].sum() + @bonuses(p) }
+fn Model.due(self, p: Size) -> Int { @matched[p].sum() + @bonuses(p) }
 
 fn Model.sources(self, place: Place) -> Map<Source, Int> {
   var sources = Map<Source, Int>()
@@ -123,6 +149,86 @@ fn Model.funds(self, place: Place) -> Int { @sources(place).values().sum() }
 
 fn Model.shortfall(self, place: Place) -> Int {
   max(0, @spent.filter(entry => entry.0 == place).sum(entry => entry.1) - @funds(place))
+}
+
+// Takes back each cent that's no longer due, and then hands out every free one.
+fn Model.settle(edit self) {
+  for p, patron in @world.patrons {
+    won = patron.all_prizes().map(prize => @won(prize))
+    var purse = copy @purses[p]
+    purse.in_matches.grow_to(@gifts.size, 0)
+    take_back(edit purse.in_matches, @matched[p], edit purse.credit)
+    take_back(edit purse.in_prizes, won, edit purse.credit)
+    hand_out(edit purse.in_matches, @matched[p], edit purse.credit)
+    hand_out(edit purse.in_prizes, won, edit purse.credit)
+    @purses[p] = purse
+  }
+}
+
+fn take_back(edit paid: List<Int>, dues: [Int], edit credit: Int) {
+  for i, due in dues {
+    while paid[i] > due {
+      paid[i] -= 1
+      credit += 1
+    }
+  }
+}
+
+fn hand_out(edit paid: List<Int>, dues: [Int], edit credit: Int) {
+  for i, due in dues {
+    while paid[i] < due and credit > 0 {
+      paid[i] += 1
+      credit -= 1
+    }
+  }
+}
+
+fn Model.awaited(self, place: Place) -> Map<Source, Int> {
+  var awaited = Map<Source, Int>()
+  for p, patron in @world.patrons {
+    if not patron.is_invoiced { continue }
+    for i, gift in @gifts {
+      if gift.place != place { continue }
+      awaited[:matching("S{p}", "G{i}")] = @matched[p][i] - @purses[p].in_matches[i]
+    }
+
+    for k, prize in patron.all_prizes() {
+      if prize.place != place { continue }
+      awaited[:bonus("S{p}", prize.drive.appeal())] = @won(prize) - @purses[p].in_prizes[k]
+    }
+  }
+
+  awaited.retain((_, cents) => cents != 0)
+  awaited
+}
+
+fn Prize.reason(self) -> Reason { :bonus(@drive.appeal(), @place.project()) }
+
+fn Model.add_line(edit self, p: Size, day: Day?, cents: Int, reason: Reason) {
+  if cents != 0 { @purses[p].lines.push((day, cents, reason)) }
+}
+
+// Works out all that follows from making or changing one gift. On a statement, that gift's match
+// comes first, then the other gifts' and then the bonuses.
+fn Model.follow(edit self, before: Model, which: Size) {
+  @rematch()
+  @settle()
+  for p, patron in before.world.patrons {
+    for i in [which] + List.filled_by(@gifts.size, i => i).filter(i => i != which) {
+      place = @gifts[i].place
+      var had = before.matched[p].get(i) else 0
+      if before.gifts.get(i) is some(was) and was.place != place {
+        @add_line(p, @day, -had, :matching("G{i}", was.place.project()))
+        had = 0
+      }
+
+      @add_line(p, @day, @matched[p][i] - had, :matching("G{i}", place.project()))
+    }
+
+    for prize in patron.all_prizes() {
+      @add_line(p, @day, @won(prize) - before.won(prize), prize.reason())
+    }
+  }
 }
 
 fn Reach.scope(self) -> Scope {
@@ -150,8 +256,14 @@ fn World.terms(self) -> Terms {
       amount: Amount.units(prize.cents),
     })
 
-    cap = Amount.units(patron.limit + patron.all_prizes().sum(prize => Int(prize.cents)))
-    terms.sponsors.push(Sponsor { name: "S{p}", cap, pledges, bonuses })
+    cap = Amount.units(patron.cap())
+    terms.sponsors.push(Sponsor {
+      name: "S{p}",
+      cap,
+      pledges,
+      bonuses,
+      is_invoiced: patron.is_invoiced,
+    })
   }
 
   for d, drive in @drives {
@@ -166,11 +278,12 @@ fn World.terms(self) -> Terms {
   terms
 }
 
-// Each of these three takes a step in the model, and returns the entry for a ledger to take.
+// Each of these four takes a step in the model, and returns the entry for a ledger to take.
 fn Model.give(edit self, place: Place, cents: Cents, is_public: Bool) -> Gift {
   i = @gifts.size
+  before = copy self
   @gifts.push(Donation { day: @day, place, cents, is_public })
-  @rematch()
+  @follow(before, i)
   amount = Amount.units(cents)
   Gift { id: "G{i}", donor: "D{i}", date: march(@day), project: place.project(), amount, is_public }
 }
@@ -193,9 +306,39 @@ fn Model.change(edit self, which: u8, to: Place?, by: Int) -> (Change, Bool) {
   }
 
   if was.cents == 0 or now == was { return (entry, false) }
+  before = copy self
   @gifts[i] = now
-  @rematch()
+  @follow(before, i)
   (entry, true)
+}
+
+// Also returns false if the payment or the refund should be refused.
+fn Model.transfer(edit self, p: Who, cents: Cents, is_refund: Bool) -> (Transfer, Bool) {
+  entry = Transfer { date: march(@day), sponsor: "S{p}", amount: Amount.units(cents) }
+  patron = @world.patrons[p]
+  most = if is_refund { @purses[p].credit } else { patron.cap() - @purses[p].paid() }
+  if not patron.is_invoiced or cents == 0 or cents > most { return (entry, false) }
+  paid = if is_refund { -cents } else { cents }
+  @purses[p].credit += paid
+  @settle()
+  @add_line(p, @day, -paid, if is_refund { :refund } else { :payment })
+  (entry, true)
+}
+
+fn transfer(edit ledger: Ledger, edit model: Model, p: Who, cents: Cents, is_refund: Bool) {
+  (entry, is_valid) = model.transfer(p, cents, is_refund)
+  match (is_refund, is_valid) {
+    (false, true) => ledger.pay(entry)
+    (true, true) => ledger.refund(entry)
+    (false, false) => {
+      expect ledger.pay(entry) fails :not_invoiced(_) | :zero_amount | :payment_beyond_cap(_, _)
+    }
+    (true, false) => {
+      expect ledger.refund(entry) fails :not_invoiced(_)
+        | :zero_amount
+        | :refund_beyond_credit(_, _)
+    }
+  }
 }
 
 fn change(edit ledger: Ledger, edit model: Model, which: u8, to: Place?, by: Int) {
@@ -226,9 +369,17 @@ fn expect_outcome(outcome: Outcome, before: Model, after: Model) {
 fn expect_effects(effects: Effects, before: Model, after: Model) {
   expect_projects(effects.projects, before, after)
   expect_appeals(effects.appeals, before, after)
-  for p in 0..after.world.patrons.size {
-    expect effects.sponsors[p].refund.units == max(0, before.paid(p) - after.paid(p))
-    expect effects.sponsors[p].extra.units == max(0, after.paid(p) - before.paid(p))
+  for p, patron in after.world.patrons {
+    effect = effects.sponsors[p]
+    rise = after.due(p) - before.due(p)
+    if patron.is_invoiced {
+      expect effect.refund == 0 and effect.extra == 0
+      expect effect.invoiced?.difference == Dollars.units(rise)
+      expect effect.invoiced?.balance == Dollars.units(after.due(p) - after.purses[p].paid())
+    } else {
+      expect effect.refund.units == max(0, -rise) and effect.extra.units == max(0, rise)
+      expect effect.invoiced is none
+    }
   }
 }
 
@@ -236,7 +387,7 @@ fn expect_overall(overall: Overall, unchanged: Model, actual: Model) {
   expect_projects(overall.projects, unchanged, actual)
   expect_appeals(overall.appeals, unchanged, actual)
   for p in 0..actual.world.patrons.size {
-    expect overall.sponsors[p].difference.units == actual.paid(p) - unchanged.paid(p)
+    expect overall.sponsors[p].difference.units == actual.due(p) - unchanged.due(p)
   }
 }
 
@@ -267,12 +418,50 @@ fn expect_same(ledger: Ledger, model: Model) {
   }
 
   for p in 0..model.world.patrons.size {
-    expect position.sponsors[p].due().units == model.paid(p)
+    expect position.sponsors[p].due().units == model.due(p)
     expect position.sponsors[p].bonuses.units == model.bonuses(p)
   }
 
   for d, drive in model.world.drives {
     expect position.appeals[d].raised.units == model.raised(drive)
+  }
+
+  expect_same_cash(ledger, model)
+  expect_same_accounts(ledger, model)
+}
+
+fn expect_same_cash(ledger: Ledger, model: Model) {
+  for i, place in Place.all {
+    awaited = ledger.awaited().filter(item => item.project == place.name)
+    expect Map.of(awaited, item => (item.source, item.amount.units)) == model.awaited(place)
+
+    total = model.awaited(place).values().sum()
+    spent = model.spent.filter(entry => entry.0 == place).sum(entry => entry.1)
+    shown = ledger.cash()[i]
+    expect shown.awaited.units == total and shown.cash.units == model.funds(place) - total - spent
+  }
+}
+
+fn expect_same_accounts(ledger: Ledger, model: Model) {
+  for p, shown in ledger.position().sponsors {
+    if not model.world.patrons[p].is_invoiced {
+      expect shown.paid is none and ledger.statement("S{p}") is none
+      continue
+    }
+
+    purse = model.purses[p]
+    expect shown.paid == Amount.units(purse.paid()) and shown.credit().units == purse.credit
+    expect shown.owes().units == model.due(p) - purse.in_matches.sum() - purse.in_prizes.sum()
+
+    var lines = List<StatementLine>(), balance: Dollars = 0
+    for (day, cents, reason) in purse.lines {
+      amount = Dollars.units(cents)
+      balance += amount
+      lines.push(StatementLine { date: day.map(number => march(number)), amount, balance, reason })
+    }
+
+    statement = ledger.statement("S{p}") else panic("an invoiced sponsor has a statement")
+    expect statement.lines == lines and statement.balance == balance
   }
 }
 
@@ -281,7 +470,7 @@ test "the ledger agrees with the model after every step" (
   first_gifts: [(Place, Cents); 4],
   steps: List<Step>,
 ) {
-  var ledger = Ledger.new(world.terms()), model = Model { world }
+  var ledger = Ledger.new(world.terms()), model = Model.new(world)
   for i, (place, cents) in first_gifts {
     model.day = 1 + i / 2
     ledger.give(model.give(place, cents, true))
@@ -294,6 +483,8 @@ test "the ledger agrees with the model after every step" (
       :give(place, cents) => ledger.give(model.give(place, cents, true))
       :give_privately(place, cents) => ledger.give(model.give(place, cents, false))
       :spend(place, cents) => ledger.spend(model.spend(place, cents))
+      :pay(p, cents) => transfer(edit ledger, edit model, p, cents, false)
+      :refund(p, cents) => transfer(edit ledger, edit model, p, cents, true)
       :next_day => model.day = min(model.day + 1, 4)
     }
 
@@ -303,6 +494,7 @@ test "the ledger agrees with the model after every step" (
 
 data Cost { day: Day, place: Place, cents: Total }
 data Request { day: Day, which: u8, to: Place?, by: Cents }
+data Cheque { day: Day, who: Who, cents: Cents }
 
 // The model goes through the days in turn, and sorts nothing. The book lists each entry wherever it
 // was generated, so its dates are in any order.
@@ -312,9 +504,12 @@ test "a book's replay agrees with the model" (
   more_gifts: List<Donation>,
   costs: List<Cost>,
   requests: List<Request>,
+  cheques_in: List<Cheque>,
+  cheques_out: List<Cheque>,
 ) {
   var gifts = Map<Int, Gift>(), spending = Map<Int, Spending>(), changes = Map<Int, Change>()
-  var model = Model { world }, unchanged = Model { world }
+  var payments = Map<Int, Transfer>(), refunds = Map<Int, Transfer>()
+  var model = Model.new(world), unchanged = Model.new(world)
   var steps = List<(Model, Model)>()
   donations = first_gifts.map(gift => Donation { ..gift, is_public: true }) + more_gifts
   for day in 1..=4 {
@@ -340,6 +535,16 @@ test "a book's replay agrees with the model" (
       changes[i] = entry
       steps.push((before, model))
     }
+
+    for i, cheque in cheques_in {
+      if cheque.day != day { continue }
+      if model.transfer(cheque.who, cheque.cents, false) is (entry, true) { payments[i] = entry }
+    }
+
+    for i, cheque in cheques_out {
+      if cheque.day != day { continue }
+      if model.transfer(cheque.who, cheque.cents, true) is (entry, true) { refunds[i] = entry }
+    }
   }
 
   book = Book {
@@ -347,6 +552,8 @@ test "a book's replay agrees with the model" (
     gifts: as_listed(gifts),
     spending: as_listed(spending),
     changes: as_listed(changes),
+    payments: as_listed(payments),
+    refunds: as_listed(refunds),
   }
 
   replay = book.replay()
@@ -362,8 +569,13 @@ test "a book's replay agrees with the model" (
 fn expect_only_what_happened(printed: Str, steps: [(Model, Model)]) {
   var payments = List<Text>(), targets_lost = 0, shortfalls_cleared = 0
   for (before, after) in steps {
-    for p in 0..after.world.patrons.size {
-      rise = Dollars.units(after.paid(p) - before.paid(p))
+    for p, patron in after.world.patrons {
+      rise = Dollars.units(after.due(p) - before.due(p))
+      if patron.is_invoiced {
+        if rise != 0 { payments.push(standing_line(p, rise, after)) }
+        continue
+      }
+
       if rise < 0 { payments.push("Refund {show(-rise)} to S{p}") }
       if rise > 0 { payments.push("Collect {show(rise)} more from S{p}") }
     }
@@ -377,9 +589,25 @@ fn expect_only_what_happened(printed: Str, steps: [(Model, Model)]) {
   }
 
   lines = printed.lines().map(line => Text(line.trim()))
-  expect lines.filter(line => line.contains("Refund") or line.contains("Collect")) == payments
+  asked = lines.filter(line => {
+    ["Refund", "Collect", "less, and", "more, and"].any(words => line.contains(words))
+  })
+
+  expect asked == payments
   expect printed.count("falls below") == targets_lost
   expect printed.count("no longer overspent") == shortfalls_cleared
+}
+
+fn standing_line(p: Size, rise: Dollars, after: Model) -> Text {
+  purse = after.purses[p]
+  unpaid = after.due(p) - purse.in_matches.sum() - purse.in_prizes.sum()
+  standing = match (unpaid, purse.credit) {
+    (0, 0) => "is settled"
+    (0, credit) => "can be refunded {show(Dollars.units(credit))}"
+    else => "owes {show(Dollars.units(unpaid))}"
+  }
+
+  "S{p} pays {show(rise.abs())} {if rise > 0 { "more" } else { "less" }}, and {standing}"
 }
 
 fn as_listed<T: Copy>(entries: Map<Int, T>) -> List<T> {
