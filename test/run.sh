@@ -59,3 +59,39 @@ test "$(grep -c 'Refund\| pays ' out)" = 0
 test "$(grep -c 'match for' out)" = 500000
 test "$(grep -c 'match for G119999 ' out)" = 5
 test "$(grep -c 'match for G120000 ' out)" = 0
+
+# There are 100,000 gifts of $10, and five invoiced sponsors that match them all. Each pays for the
+# first half, in 2,000 payments. The first 10,000 gifts are then refunded, so that their money passes
+# on to the next 10,000 unpaid matches.
+awk 'BEGIN {
+  printf "{\"projects\": [\"Wetlands\"], \"sponsors\": ["
+  for (i = 0; i < 5; i++) {
+    printf "%s{\"name\": \"S%d\", \"cap\": 1000000, \"is_invoiced\": true, ", i ? "," : "", i
+    print "\"pledges\": [{\"covers\": {\"projects\": [\"Wetlands\"]}}]}"
+  }
+  printf "], \"gifts\": ["
+  for (i = 0; i < 100000; i++) {
+    printf "%s{\"id\": \"G%d\", \"donor\": \"D%d\", \"date\": \"2027-03-01\", ", i ? "," : "", i, i
+    print "\"project\": \"Wetlands\", \"amount\": 10}"
+  }
+  printf "], \"payments\": ["
+  for (i = 0; i < 10000; i++) {
+    printf "%s{\"date\": \"2027-03-02\", \"sponsor\": \"S%d\", \"amount\": 250}\n", i ? "," : "", i % 5
+  }
+  printf "], \"changes\": ["
+  for (i = 0; i < 10000; i++) {
+    printf "%s{\"date\": \"2027-03-03\", \"gift\": \"G%d\", \"reduce_to\": 0}\n", i ? "," : "", i
+  }
+  print "]}"
+}' > invoiced.json
+"$PROGRAM" invoiced.json > out
+test "$(grep -c 'pays $10.00 less, and owes' out)" = 50000
+grep -qxF 'S4       $900,000.00  $500,000.00  $400,000.00   $0.00' out
+grep -qxF 'Wetlands  $2,000,000.00  $3,400,000.00' out
+"$PROGRAM" invoiced.json --sources > out
+test "$(grep -c 'awaited)$' out)" = 200000
+grep -qxF '  $10.00  match for G59999 from S0' out
+grep -qxF '  $10.00  match for G60000 from S0 ($10.00 awaited)' out
+"$PROGRAM" invoiced.json --statement S0 > out
+test "$(wc -l < out)" -eq 112002
+test "$(tail -n 1 out)" = 'S0 owes $400,000.00'
