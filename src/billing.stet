@@ -28,6 +28,22 @@ spec fn is_invoice_for(invoice: Invoice, backer: Backer, funds: Funds) -> Bool {
     and invoice.bonuses.dues() == backer.sponsor.bonuses.map(bonus => funds.earned(bonus))
 }
 
+// An invoice's credit is just what its sponsor has paid beyond its matches and earned bonuses.
+pub proof fn credit_is_beyond_what_is_due(
+  billing: Billing,
+  matching: Matching,
+  funds: Funds,
+  b: Int,
+) {
+  require billing.agrees_with(matching, funds) and 0 <= b < matching.backers.size
+
+  spec backer = matching.backers[b]
+  spec due = backer.pool.used.units + backer.sponsor.bonuses.sum(bonus => funds.earned(bonus).units)
+  claim if billing.invoices[b] is some(invoice) {
+    invoice.credit.units == max(invoice.paid.units - due, 0)
+  }
+}
+
 // True if every sponsor's money has stayed, or moved, as `Invoice.follows` says.
 pub spec fn Billing.follows(self, was: Billing) -> Bool {
   @invoices.size == was.invoices.size and every b, invoice in @invoices {
@@ -82,6 +98,10 @@ pub fn Billing.receive(
   claim @follows(old self) and @has_payments_of(old self)
 
   for b, backer in matching.backers {
+    invariant every later in b..@invoices.size {
+      identical(@invoices[later], (old @invoices)[later])
+    }
+
     if edit @invoices[b] is some(invoice) {
       invoice.update(backer.pool.shares, [], bonuses_due(backer.sponsor, funds))
     }
@@ -103,6 +123,10 @@ pub fn Billing.follow(
   claim @follows(old self) and @has_payments_of(old self)
 
   for b, backer in matching.backers {
+    invariant every later in b..@invoices.size {
+      identical(@invoices[later], (old @invoices)[later])
+    }
+
     if edit @invoices[b] is some(invoice) {
       revised = grants[b].map(grant => grant.position) + [position]
       invoice.update(backer.pool.shares, revised, bonuses_due(backer.sponsor, funds))

@@ -19,7 +19,14 @@ pub fn cash_of(projects: [ProjectPosition], unpaid: [Awaited]) -> List<ProjectCa
   }
 
   var totals = Map<Name, Amount>()
-  for item in unpaid { totals.get_or_insert(item.project, 0) += item.amount }
+  for done, item in unpaid {
+    invariant every project: Name {
+      (totals.get(project) else 0).units == awaited_by(project, unpaid[..done])
+    }
+
+    totals.get_or_insert(item.project, 0) += item.amount
+  }
+
   projects.map(project => {
     awaited = totals.get(project.name) else 0
     ProjectCash { name: project.name, awaited, cash: project.funds - awaited - project.spent }

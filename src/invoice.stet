@@ -38,6 +38,10 @@ spec fn pays_in_order(charges: [Charge], were: [Charge]) -> Bool {
   }
 }
 
+spec fn keep_their_money(charges: [Charge], were: [Charge]) -> Bool {
+  every i, charge in charges { charge.paid == kept(charge, i, were) }
+}
+
 // Returns how much of the money that a charge had is still due for it.
 spec fn kept(charge: Charge, position: Int, were: [Charge]) -> Amount {
   if were.get(position) is some(was) { min(was.paid, charge.due) } else { 0 }
@@ -94,8 +98,32 @@ pub fn Invoice.update(edit self, shares: [Share], revised: [Size], bonuses_due: 
 
   // Nothing is paid until every fall is known, since a lost bonus may free money for a match.
   var free = @credit
-  for position in revised { free += @matches.revise(position, shares[position].granted) }
-  for share in shares[@matches.items.size..] { @matches.add(share.granted) }
-  for position, due in bonuses_due { free += @bonuses.revise(position, due) }
+  for done, position in revised {
+    invariant keep_their_money(@matches.items, (old @matches).items)
+    invariant every i, charge in @matches.items {
+      charge.due == shares[i].granted
+        or (charge == (old @matches).items[i] and any k in done..revised.size { revised[k] == i })
+    }
+
+    free += @matches.revise(position, shares[position].granted)
+  }
+
+  for position in @matches.items.size..shares.size {
+    invariant @matches.items.size == position
+    invariant keep_their_money(@matches.items, (old @matches).items)
+    invariant every i, charge in @matches.items { charge.due == shares[i].granted }
+
+    @matches.add(shares[position].granted)
+  }
+
+  for position, due in bonuses_due {
+    invariant keep_their_money(@bonuses.items, (old @bonuses).items)
+    invariant every k, charge in @bonuses.items {
+      if k < position { charge.due == bonuses_due[k] } else { charge == (old @bonuses).items[k] }
+    }
+
+    free += @bonuses.revise(position, due)
+  }
+
   @credit = @bonuses.pay(@matches.pay(free))
 }

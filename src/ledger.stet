@@ -2,7 +2,7 @@
 // entry that it refuses changes nothing.
 import time { Date }
 import ./accounts { Holding }
-import ./billing { Billing }
+import ./billing { Billing, credit_is_beyond_what_is_due }
 import ./cash { Awaited, ProjectCash, cash_of }
 import ./change { Change, Outcome }
 import ./effects { Effects }
@@ -439,6 +439,8 @@ pub fn Ledger.refund(edit self, refund: Transfer) fails Refusal {
   }
 
   (sponsor, invoice) = @check_transfer(refund)
+  proof holds_what_is_paid(@funds, @matching, sponsor)
+  proof credit_is_beyond_what_is_due(@billing, @matching, @funds, sponsor)
   most = invoice.credit
   if refund.amount > most { fail Refusal.refund_beyond_credit(refund.sponsor, most) }
   @latest_date = refund.date

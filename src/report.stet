@@ -28,7 +28,7 @@ pub fn sources(ledger: Ledger) -> Text {
 
   sections = ledger.position().projects.map(project => {
     holdings = ledger.holdings(project.name) else panic("a position lists the ledger's projects")
-    unpaid = awaited.get(project.name)
+    unpaid: read Map<Source, Amount>? = awaited.get(project.name)
     rows = holdings.map(holding => holding_row(holding, unpaid?.get(holding.source)))
     "{project.name} has received {show(project.funds)}\n"
       + indented(unicode.format_table(rows, [:right]))
