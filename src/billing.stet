@@ -1,5 +1,6 @@
 // The invoiced sponsors' accounts. They follow the matching and the funds, and never alter either.
 import ./cash { Awaited }
+import ./charges { Charge }
 import ./funds { Funds }
 import ./invoice { Invoice }
 import ./matching { Backer, Matching }
@@ -152,19 +153,35 @@ pub fn Billing.refund(edit self, sponsor: Size, amount: Amount) {
 
 // Lists what's unpaid, sponsor by sponsor. A match is awaited by the project that its gift is now
 // for.
-pub fn Billing.awaited(self, matching: Matching) -> List<Awaited> {
+pub fn Billing.awaited(self, matching: Matching, funds: ProofOnly<Funds>) -> List<Awaited> {
+  proved require @agrees_with(matching, funds) and funds.agrees_with(matching)
+  claim are_held(result, funds)
+  claim total_of(result) == @invoices.sum(invoice => unpaid_on(invoice))
+
   var awaited = List<Awaited>()
   for b, backer in matching.backers {
+    invariant are_held(awaited, funds)
+    invariant total_of(awaited) == @invoices[..b].sum(invoice => unpaid_on(invoice))
+
     invoice = @invoices[b] else continue
     name = backer.sponsor.name
+    prove funds.holds_matches(backer, matching.gifts) and funds.holds_bonuses(backer.sponsor)
+    spec before_matches = total_of(awaited)
     for i, gift in matching.gifts {
+      invariant are_held(awaited, funds)
+      invariant total_of(awaited) == before_matches + total_unpaid(invoice.matches.items[..i])
+
       amount = invoice.matches.items[i].unpaid()
       if amount > 0 {
         awaited.push(Awaited { project: gift.project, source: :matching(name, gift.id), amount })
       }
     }
 
+    spec before_bonuses = total_of(awaited)
     for k, bonus in backer.sponsor.bonuses {
+      invariant are_held(awaited, funds)
+      invariant total_of(awaited) == before_bonuses + total_unpaid(invoice.bonuses.items[..k])
+
       amount = invoice.bonuses.items[k].unpaid()
       if amount > 0 {
         awaited.push(Awaited { project: bonus.project, source: :bonus(name, bonus.appeal), amount })
@@ -173,6 +190,23 @@ pub fn Billing.awaited(self, matching: Matching) -> List<Awaited> {
   }
 
   awaited
+}
+
+pub spec fn unpaid_on(invoice: Invoice?) -> Int {
+  found = invoice else return 0
+  total_unpaid(found.matches.items) + total_unpaid(found.bonuses.items)
+}
+
+spec fn total_unpaid(charges: [Charge]) -> Int {
+  charges.sum(charge => charge.due.units - charge.paid.units)
+}
+
+spec fn total_of(awaited: [Awaited]) -> Int { awaited.sum(item => item.amount.units) }
+
+spec fn are_held(awaited: [Awaited], funds: Funds) -> Bool {
+  every item in awaited {
+    0 < item.amount <= funds.accounts.held(item.project, item.source)
+  }
 }
 
 spec fn Billing.has_dues_of(self, was: Billing) -> Bool {

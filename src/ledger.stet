@@ -2,7 +2,7 @@
 // entry that it refuses changes nothing.
 import time { Date }
 import ./accounts { Holding }
-import ./billing { Billing, credit_is_beyond_what_is_due }
+import ./billing { Billing, credit_is_beyond_what_is_due, unpaid_on }
 import ./cash { Awaited, ProjectCash, cash_of }
 import ./change { Change, Outcome }
 import ./effects { Effects }
@@ -552,7 +552,18 @@ pub fn Ledger.holdings(self, project: Name) -> List<Holding>? {
 }
 
 // Lists the unpaid part of each match and bonus from an invoiced sponsor.
-pub fn Ledger.awaited(self) -> List<Awaited> { @billing.awaited(@matching) }
+pub fn Ledger.awaited(self) -> List<Awaited> {
+  // A project never awaits more from a source than it's shown to have received from it.
+  claim every item in result {
+    0 < item.amount <= @funds.accounts.held(item.project, item.source)
+  }
+
+  // Together they come to all that's unpaid.
+  claim result.sum(item => item.amount.units)
+    == @billing.invoices.sum(invoice => unpaid_on(invoice))
+
+  @billing.awaited(@matching, proof_only(@funds))
+}
 
 // Gives what each project awaits, and its cash, in the order of the terms.
 pub fn Ledger.cash(self) -> List<ProjectCash> { cash_of(@position().projects, @awaited()) }
