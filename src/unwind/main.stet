@@ -12,7 +12,7 @@ data Options {
   statement: Text?,      // print this invoiced sponsor's statement, in place of the changes
 }
 
-Options is cli.Cli { book as "BOOK" }
+Options is cli.Cli { book as "BOOK", statement as "--statement NAME" }
 
 // Prints the message on standard error, with any control characters escaped, and returns the code.
 fn report_error(exit_code: u8, message: Str) -> u8 {
