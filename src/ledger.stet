@@ -566,7 +566,13 @@ pub fn Ledger.awaited(self) -> List<Awaited> {
 }
 
 // Gives what each project awaits, and its cash, in the order of the terms.
-pub fn Ledger.cash(self) -> List<ProjectCash> { cash_of(@position().projects, @awaited()) }
+pub fn Ledger.cash(self) -> List<ProjectCash> {
+  claim if @position() returns position and @awaited() returns unpaid {
+    if cash_of(position.projects, unpaid) returns shown { result == shown }
+  }
+
+  cash_of(@position().projects, @awaited())
+}
 
 // Returns a sponsor's statement, or none if no invoiced sponsor has just that name.
 pub fn Ledger.statement(self, name: Str) -> Statement? {
