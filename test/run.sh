@@ -61,8 +61,8 @@ test "$(grep -c 'match for G119999 ' out)" = 5
 test "$(grep -c 'match for G120000 ' out)" = 0
 
 # There are 100,000 gifts of $10, and five invoiced sponsors that match them all. Each pays for the
-# first half, in 2,000 payments. The first 10,000 gifts are then refunded, so that their money passes
-# on to the next 10,000 unpaid matches.
+# first half, in 2,000 payments. The first 10,000 gifts are then refunded, so that their money
+# passes on to the next 10,000 unpaid matches.
 awk 'BEGIN {
   printf "{\"projects\": [\"Wetlands\"], \"sponsors\": ["
   for (i = 0; i < 5; i++) {
@@ -76,7 +76,8 @@ awk 'BEGIN {
   }
   printf "], \"payments\": ["
   for (i = 0; i < 10000; i++) {
-    printf "%s{\"date\": \"2027-03-02\", \"sponsor\": \"S%d\", \"amount\": 250}\n", i ? "," : "", i % 5
+    printf "%s{\"date\": \"2027-03-02\", \"sponsor\": \"S%d\", ", i ? "," : "", i % 5
+    print "\"amount\": 250}"
   }
   printf "], \"changes\": ["
   for (i = 0; i < 10000; i++) {
