@@ -21,7 +21,7 @@
 
 ## Other rules
 - A sponsor's bonuses are set aside from its cap first, and the rest is for matching. A bonus that
-  isn't earned stays set aside, so a sponsor can be refunded a bonus while a gift lacks its matching.
+  isn't earned stays set aside, so a sponsor can get a bonus back while a gift lacks its matching.
 - A sponsor's pledges share one cap, so matching that's released from one can go to a gift under
   another. To keep two apart, enter the sponsor twice under different names.
 - A changed gift keeps its original date. So it can be redirected into a pledge or an appeal that

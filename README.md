@@ -2,13 +2,15 @@
 
 A library that follows a refunded or redirected donation through sponsors' matching pledges and
 challenge targets. It shows which conservation projects gain or lose money, which are now
-overspent, and what each sponsor should get back. A small command drives it.
+overspent, and what each sponsor should get back. For a sponsor that's invoiced, it also keeps an
+account of what has really been paid. A small command drives it.
 
 ## The command
 
     stet build src/unwind/main.stet -o tmp/unwind
     tmp/unwind examples/autumn.json             # what each change does, and where things stand
     tmp/unwind examples/autumn.json --sources   # each project's money, by source
+    tmp/unwind BOOK --statement "Kea Bank"      # an invoiced sponsor's statement
 
 Here is part of [the first report](examples/autumn.txt):
 
@@ -31,13 +33,43 @@ section after them compares the whole book with the same book without its change
 released matching that later gifts took up, and a bonus that later gifts would have earned. It says
 how much more or less each sponsor pays, and that isn't a refund or a payment.
 
+### Invoiced sponsors
+
+A sponsor is taken to pay as amounts fall due, unless it has `is_invoiced`. Then it has paid just
+the book's `payments` from it, less the `refunds` to it. That money pays its matches, earliest gift
+first, and then its bonuses. Any more is its credit, which belongs to no project and is all that can
+be refunded. A change gives such a sponsor's standing, in place of a Refund or Collect line:
+
+      Kea Bank pays $7,249.50 less, and can be refunded $2,249.50
+
+Two more tables then end the report. A project awaits its unpaid matches and bonuses, and its cash
+is what it has received, less that and its spending.
+
+    Account          Due       Paid   Owes     Credit
+    Kea Bank   $2,750.50  $5,000.00  $0.00  $2,249.50
+    Moa Foods      $0.00      $0.00  $0.00      $0.00
+
+    Project   Awaited        Cash
+    Wetlands    $0.00  -$9,499.00
+    Seabirds    $0.00  $11,000.00
+    Kauri       $0.00     $500.00
+
+In `--sources`, a line with an unpaid part ends as in "($3,000.00 awaited)". `--statement` lists
+each payment, refund, and rise or fall in one sponsor's matches and bonuses, with the balance that
+it then owes. It names no donor. It needs an invoiced sponsor's exact name, and can't go with
+`--sources`.
+
+### Exit codes and speed
+
 The command writes no file. It exits with 0 after a report, even if a project is overspent, with 1
 for a mistake in the book, with 2 for a wrong option or an unreadable file, and with 3 if the output
 was lost, or 141 if its reader closed the pipe.
 
 A book of 100,000 gifts, 10,000 changes and five sponsors takes about a second and 300 MB. The cost
 grows with gifts times sponsors, and with changes times projects. With 200 sponsors, that many gifts
-take about 10 seconds and 1 GB.
+take about 10 seconds and 1 GB. With the five sponsors invoiced and 10,000 payments, it takes just
+over a second and 450 MB. Memory grows with the matches that are granted, so 200 invoiced sponsors
+that each match most of those gifts take about 30 seconds and 10 GB.
 
 ## The book
 
@@ -48,19 +80,26 @@ as `2027-03-01`. Fields in brackets may be left out, and an unknown field is ref
 | List | Each item |
 |-|-|
 | `projects` | A name |
-| `sponsors` | `name`, `cap`, [`pledges`], [`bonuses`]. The cap covers matching and bonuses together |
+| `sponsors` | `name`, `cap`, [`pledges`], [`bonuses`], [`is_invoiced`], which is false by default. The cap covers matching and bonuses together |
 | a sponsor's `pledges` | `covers`, [`pays`], [`for_every`], [`per_gift`]. It pays `pays` dollars for every `for_every` given, both 1 by default, up to `per_gift` for one gift |
 | a sponsor's `bonuses` | `appeal`, `project`, `amount`. The project gets it once the appeal reaches its target |
 | `appeals` | `name`, `covers`, `target`, [`counts_matching`], which is false by default |
 | `gifts` | `id`, `donor`, `date`, `project`, `amount`, [`is_public`] |
 | `spending` | `date`, `project`, `amount` |
 | `changes` | `date`, `gift`, and `reduce_to`, `redirect_to` or both. Reduce to 0 for a full refund |
+| `payments` | `date`, `sponsor`, `amount`, from an invoiced sponsor. Less its refunds, they can't go beyond its cap |
+| `refunds` | `date`, `sponsor`, `amount`, to an invoiced sponsor, up to its credit at that moment |
 
 `covers` says which gifts count, by `projects`, [`opens`] and [`closes`]. Both days are included.
 
 Don't enter a sponsor's matching or bonus as a gift, since those are worked out for you. Set
-`is_public` to false for a sponsor's separate gift, or for matching from elsewhere, such as a donor's
-employer. It then funds its project, but isn't matched and counts towards no target.
+`is_public` to false for a sponsor's separate gift, or for matching from elsewhere, such as a
+donor's employer. It then funds its project, but isn't matched and counts towards no target.
+
+**A sponsor's money that's entered as a gift under another spelling isn't spotted.** A public gift
+from "kea bank" is refused, but one from "Kea Bank Ltd", or from "Tui Trust" for "Tūī Trust", is
+taken as any other donor's. It's then matched, counts towards targets, and pays nothing that the
+sponsor owes. Enter an invoiced sponsor's money under `payments`.
 
 [NOTES.md](NOTES.md) has the choices made where the spec is silent.
 
@@ -76,11 +115,15 @@ DIR is this folder, and write `import charity/matched_gifts`. It does no input o
 | `Ledger.new(terms)` | Starts from the projects, sponsors and appeals |
 | `ledger.give(gift)`, `ledger.spend(spending)` | Take entries, in order of date |
 | `ledger.change(change)` | Returns each movement of money, and the effects on projects, sponsors and appeals. To try a change out, make it on a copy |
+| `ledger.pay(payment)`, `ledger.refund(refund)` | Take an invoiced sponsor's payment, or a refund to it |
 | `ledger.position()`, `ledger.holdings(project)` | Give the totals, and a project's money by source |
+| `ledger.awaited()`, `ledger.cash()`, `ledger.statement(name)` | Give each unpaid match and bonus, each project's cash, and a sponsor's statement |
 | `Book.from_json(bytes)`, `book.replay()` | Read a whole book, and run it through a ledger |
-| `report_changes(replay)`, `report_sources(ledger)` | Return the text that the command prints |
+| `report_changes(replay)`, `report_sources(ledger)`, `report_statement(statement)` | Return the text that the command prints |
 
-A ledger fails with a `Refusal`, and a replay with a `Mistake`, which adds the entry at fault.
+A ledger fails with a `Refusal`, and a replay with a `Mistake`, which adds the entry at fault. In a
+change's effects, an invoiced sponsor's `refund` and `extra` are always 0, and `invoiced` has the
+difference and its balance.
 
 ## What's proved, and what's tested
 
@@ -113,31 +156,51 @@ Projects and appeals:
 - Spending is charged to its own project alone, and nothing else changes what a project has spent.
   Its shortfall is its own spending beyond its own funds.
 
+Invoiced sponsors:
+
+- A sponsor is charged just its matches and its earned bonuses. What it has paid starts at nothing,
+  changes only by its own payments and refunds, and is never beyond its cap.
+- A refund is accepted only if the sponsor will still have paid all that the projects hold under its
+  name. A change's effects never ask for a refund to it, nor for an extra payment.
+- What it has paid, less refunds, equals the paid parts of its matches and bonuses plus its credit.
+  It has no credit while any of those is unpaid, and a position shows that credit.
+- After every entry, each match and bonus keeps its money as far as that's still due. None gains
+  while an earlier one is unpaid, and no bonus gains while a match is.
+- Payments and refunds alter no gift, match, bonus, target or project's account.
+- The amounts that are listed as awaited add up to all that's unpaid, and none is more than its
+  project holds from that source. A project's cash is its funds, less its amounts in that list and
+  its spending.
+
 Entries and results:
 
 - A ledger keeps to the projects, sponsors and appeals that it started from, and a position shows
   each of them with its own totals.
-- A gift, spending or a change is accepted exactly when none of the reasons to refuse it applies.
-  One that's refused changes nothing.
+- A gift, spending, a change, a payment or a refund is accepted exactly when none of the reasons to
+  refuse it applies. One that's refused changes nothing.
 - A change does to its gift just what was asked. Its movements add up to the difference in each
   project's money from each source. Its gains, refunds and targets are the differences between the
-  positions before and after it, so a refund is never more than was due.
+  positions before and after it, so a refund is never more than was due. An invoiced sponsor's
+  balance is what's then due, less what it has paid.
 - A book's entries are sorted by date, with none lost or repeated. Within a day, gifts come first,
-  then spending and then changes, each in the book's order. There's one outcome for each change.
+  then spending, changes, payments and refunds, each in the book's order. There's one outcome for
+  each change.
 
 The ledger's claims are in src/ledger.stet. src/agreement.stet defines what they say of the accounts
-and appeals, and src/proofs/ has their lemmas.
+and appeals, and src/proofs/ has their lemmas. src/billing.stet and src/invoice.stet define what
+they say of invoiced sponsors.
 
 The proofs stop at the ledger and the sorting. These are only tested:
 
 - By examples, and against a slow model on generated books: that valid terms are accepted, that a
-  replay gives each sorted entry to the ledger, and the overall comparison. The model also checks
-  the ledger's totals, sources and outcomes after every step, and that a report asks for just the
-  refunds and payments that the changes caused. It has three projects, three sponsors with up to two
-  pledges and three bonuses each, two appeals, four days and amounts of a few cents.
+  replay gives each sorted entry to the ledger, the overall comparison, a statement's lines, the
+  Owes column, and that each awaited amount is listed under its own match or bonus. The model also
+  checks the ledger's totals, sources and outcomes after every step, and that a report gives just
+  the refunds, payments and standings that the changes caused. It has three projects, three sponsors
+  with up to two pledges and three bonuses each, two appeals, four days and amounts of a few cents.
 - On generated spellings of one name: which of them count as the same name or id.
-- By examples alone: that mistaken terms are refused, which reason a refusal gives, the order of a
-  change's movements, reading a book, the rest of the report's text and the exit codes.
+- By examples alone: that mistaken terms are refused, which reason a refusal gives and the most that
+  it says was allowed, the order of a change's movements, reading a book, the rest of the printed
+  text and the exit codes.
 
 Checked at run time: that the amounts aren't too large to add up, which is refused as a mistake.
 That no total then overflows is only tested. Indexes and arithmetic that aren't proved safe are
