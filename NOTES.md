@@ -1,13 +1,16 @@
 # Notes
 
 ## Open questions
-- **How is a refund recorded if it turns out to have been too large?** A gift that's entered late,
-  under a date before a refund, can use up the credit that was refunded. The refund is then a
-  mistake, and the book is refused until it's lowered, although the money has really gone.
+- **Should kept credit ever be matched?** The ticket doesn't say, and its cases all come after the
+  pledge has closed. Credit is money that was paid for matches and bonuses, so by rule 2 no sponsor
+  matches it, even if it was paid ahead.
+- **Should a book that keeps credit, but has no changes, have an Overall section?** It has none, as
+  for any book with no changes. The library's `overall` still has the comparison.
 
 ## Rules that must always hold
 1. No sponsor pays beyond its cap, counting its matching and its bonuses together.
-2. Matching money never attracts a match itself.
+2. Matching money never attracts a match itself. So a kept gift is never matched, by any sponsor,
+   even after it's redirected.
 3. Released matching goes to the earliest eligible gift still lacking it, and only what no gift
    lacks goes back to the sponsor.
 4. A change to one gift never takes matching away from another.
@@ -16,8 +19,10 @@
 7. Every cent keeps a named source.
 8. An invoiced sponsor is never refunded money that it hasn't paid, or that's still due.
 9. Every cent that an invoiced sponsor has paid is in exactly one place: a named match or bonus, its
-   credit, or a refund. It never has credit while anything of its own is unpaid.
-10. What an invoiced sponsor has paid, less its refunds, never exceeds its cap.
+   credit, a refund or a kept gift. It never has credit while anything of its own is unpaid.
+10. What an invoiced sponsor has paid, less its refunds, kept or not, never exceeds its cap.
+11. Every cent that's kept leaves the sponsor's credit and reaches the chosen project, exactly once.
+12. A book that keeps no credit prints as it did before credit could be kept, and as fast.
 
 ## Other rules
 - A sponsor's bonuses are set aside from its cap first, and the rest is for matching. A bonus that
@@ -63,6 +68,8 @@ Sponsors' payments:
 - A payment or a refund is refused if its sponsor is unknown or isn't invoiced, or if it's of
   nothing. So is a payment that takes paid beyond the cap, and a refund beyond the credit at that
   moment. Those two messages give the most that was allowed.
+- A gift that's entered late, under a date up to a refund's, can use up the credit that was refunded
+  or kept. That book is refused, so such a gift has to be dated after the refund's day.
 - A sponsor's money pays its unpaid matches, earliest gift first, and then its unpaid bonuses as
   they're listed, in part if need be. Credit pays new ones as they fall due.
 - Money stays with its match or bonus until that falls, and goes with a redirected gift's match. A
@@ -72,9 +79,28 @@ Sponsors' payments:
   or fall in what's due, and the sponsor's standing just after it, before that day's payments.
 - A project awaits its unpaid matches and bonuses. Its cash is what it has received, less what it
   awaits and what it has spent, and may be negative.
-- Payments and refunds alter no match, bonus, target, overspending or line of the overall section.
+- Payments, and refunds that aren't kept, alter no match, bonus, target, overspending or line of the
+  overall section.
 - A statement has a line for each payment, refund, and rise or fall in the sponsor's matches and
   bonuses, in the order that they happened. A bonus that's due from the start comes first, a new
   gift's match comes before the bonuses that it earns, and a change's lines are as the report lists
   them. So a match that follows its gift to another project has two lines. No donor is named.
 - A mistake in the book is named ahead of a statement's wrong name.
+
+Kept credit:
+- A refund with `keep_for` and `gift` is kept. For the sponsor's account it's a refund like any
+  other, with the same limits and the same place in the day. So it makes room under the cap too.
+- At that moment it becomes a gift to that project, with the refund's date and the sponsor as its
+  donor. It counts towards each appeal that covers that project and date, even one that doesn't
+  count matching.
+- The credit leaves before the gift earns any bonus. So a sponsor can keep all its credit, and then
+  owe a bonus that its own gift has earned.
+- A change on a later day can reduce or redirect a kept gift. What's taken off it goes back to its
+  donor, as with any gift, and doesn't restore the credit.
+- A refund is refused if it has only one of the two fields, if the project is unknown, or if another
+  gift has that id. A payment is refused if it has either. A null counts as no field.
+- Only a refund can make a kept gift. So to split one between projects, enter two refunds.
+- A statement says "kept as gift K1, for Wetlands" in place of "refund", ahead of any bonus that the
+  gift earns. That line stays as it is if the gift is changed.
+- The entry has no section of its own in the report. The overall section compares with a book that
+  has neither changes nor kept credit.
