@@ -214,6 +214,12 @@ pub fn Ledger.give(edit self, gift: Gift) fails Refusal {
     @billing.follows(old @billing) and @billing.has_payments_of(old @billing)
   }
 
+  printed_id = @check_gift(gift)
+  @enter_gift(gift, printed_id)
+}
+
+// Returns the gift's id as it prints.
+fn Ledger.check_gift(self, gift: Gift) -> Text {
   @check_date(gift.date)
   @check_project(gift.project)
   printed_id = as_printed(gift.id)
@@ -224,9 +230,16 @@ pub fn Ledger.give(edit self, gift: Gift) fails Refusal {
     fail Refusal.gift_from_sponsor(gift.donor)
   }
 
-  @turnover = checked_total(@turnover, gift.amount)
+  _ = checked_total(@turnover, gift.amount)
+  printed_id
+}
+
+// Enters a gift that has passed `check_gift`.
+fn Ledger.enter_gift(edit self, gift: Gift, take printed_id: Text) {
+  @turnover += gift.amount
   @latest_date = gift.date
   @gift_positions[printed_id] = @matching.gifts.size
+  spec was = @matching
   @matching.add(gift)
   spec had = @funds
   bonuses = @funds.receive(@matching, proof_only(was))
