@@ -73,6 +73,7 @@ table Slip          | right: Str      | wrong: Str {
   misspelled_list   | `"gifts"`       | `"gift"`
   misspelled_terms  | `"sponsors"`    | `"sponsor"`
   misspelled_option | `"covers"`      | `"per_gfit":5,"covers"`
+  marked_as_kept    | `"donor"`       | `"is_kept":true,"donor"`
   part_of_a_cent    | "19.99"         | "19.999"
   negative          | "19.99"         | "-19.99"
   huge              | "19.99"         | "1e30"

@@ -12,13 +12,38 @@ import ./matching { Backer, Matching }
 import ./money { Amount }
 import ./position { AppealPosition, Position, ProjectPosition, SponsorPosition }
 import ./refusal { Refusal }
-import ./statement { History, Statement }
+import ./statement { History, Reason, Statement }
 import ./terms { Gift, Name, Sponsor, Terms, as_printed, name_key }
 
 pub data Spending { date: Date, project: Name, amount: Amount }
 
 // A payment from an invoiced sponsor, or a refund to one.
-pub data Transfer { date: Date, sponsor: Name, amount: Amount }
+pub data Transfer {
+  date: Date,
+  sponsor: Name,
+  amount: Amount,
+  // A refund with both of these isn't paid out. It's kept for that project, as a new gift with that
+  // id. A payment can have neither.
+  keep_for: Name? = none,
+  gift: Name? = none,
+}
+
+fn Transfer.is_plain(self) -> Bool { @keep_for is none and @gift is none }
+
+// Returns the gift that a refund becomes, or none if it's paid out.
+fn Transfer.kept_gift(self) -> Gift? fails Refusal {
+  if @is_plain() { return none }
+  (some(project), some(id)) = (@keep_for, @gift) else fail Refusal.half_kept
+  Gift {
+    id,
+    donor: @sponsor,
+    date: @date,
+    project,
+    amount: @amount,
+    is_public: false,
+    is_kept: true,
+  }
+}
 
 pub type Ledger {
   pub readonly terms: ProofOnly<Terms>,
@@ -190,6 +215,7 @@ pub fn Ledger.give(edit self, gift: Gift) fails Refusal {
   claim if fails { identical(self, old self) }
   claim succeeds
     == ((old self).can_enter(gift.date, gift.project, gift.amount)
+      and not gift.is_kept
       and every earlier in old @matching.gifts { as_printed(earlier.id) != as_printed(gift.id) }
       and not (gift.is_public and (old @sponsor_keys).has(name_key(gift.donor))))
   claim if succeeds {
@@ -214,6 +240,7 @@ pub fn Ledger.give(edit self, gift: Gift) fails Refusal {
     @billing.follows(old @billing) and @billing.has_payments_of(old @billing)
   }
 
+  if gift.is_kept { fail Refusal.kept_without_refund }
   printed_id = @check_gift(gift)
   @enter_gift(gift, printed_id)
 }
@@ -403,6 +430,8 @@ pub fn Ledger.pay(edit self, payment: Transfer) fails Refusal {
     if sponsor.name == payment.sponsor {
       succeeds
         == ((old self).can_transfer(payment)
+          and payment.keep_for is none
+          and payment.gift is none
           and (old @billing).invoices[b] is some(invoice)
           and invoice.paid + payment.amount <= sponsor.cap)
     }
@@ -415,6 +444,7 @@ pub fn Ledger.pay(edit self, payment: Transfer) fails Refusal {
     }
   }
 
+  if not payment.is_plain() { fail Refusal.kept_without_refund }
   (sponsor, invoice) = @check_transfer(payment)
   most = invoice.room()
   if payment.amount > most { fail Refusal.payment_beyond_cap(payment.sponsor, most) }
@@ -423,11 +453,15 @@ pub fn Ledger.pay(edit self, payment: Transfer) fails Refusal {
   @history.add(payment.sponsor, payment.date, -payment.amount, :payment)
 }
 
-// Records a refund to an invoiced sponsor, out of its credit.
+// Records a refund to an invoiced sponsor, out of its credit. One that's kept then becomes a gift.
 pub fn Ledger.refund(edit self, refund: Transfer) fails Refusal {
   claim if fails { identical(self, old self) }
-  claim if succeeds { @latest_date == refund.date and @turnover == old @turnover }
-  claim identical(@matching, old @matching) and identical(@funds, old @funds)
+  claim if succeeds { @latest_date == refund.date }
+  claim if refund.keep_for is none {
+    identical(@matching, old @matching)
+      and identical(@funds, old @funds)
+      and @turnover == old @turnover
+  }
 
   // It's accepted only of money that the sponsor has paid, beyond all that the projects hold from
   // it.
@@ -439,8 +473,10 @@ pub fn Ledger.refund(edit self, refund: Transfer) fails Refusal {
     if sponsor.name == refund.sponsor {
       succeeds
         == ((old self).can_transfer(refund)
+          and ((refund.keep_for is none and refund.gift is none) or (old self).can_keep(refund))
           and (old @billing).invoices[b] is some(invoice)
-          and invoice.paid.units - refund.amount.units >= @funds.accounts.total_from(sponsor.name))
+          and invoice.paid.units - refund.amount.units
+            >= (old @funds).accounts.total_from(sponsor.name))
     }
   }
 
@@ -451,14 +487,33 @@ pub fn Ledger.refund(edit self, refund: Transfer) fails Refusal {
     }
   }
 
+  kept = refund.kept_gift()
   (sponsor, invoice) = @check_transfer(refund)
   proof holds_what_is_paid(@funds, @matching, sponsor)
   proof credit_is_beyond_what_is_due(@billing, @matching, @funds, sponsor)
   most = invoice.credit
   if refund.amount > most { fail Refusal.refund_beyond_credit(refund.sponsor, most) }
+  if kept is some(gift) {
+    // The gift is checked before the credit is touched, and is entered once that has left.
+    printed_id = @check_gift(gift)
+    @take_credit(sponsor, refund, :kept(gift.id, gift.project))
+    @enter_gift(gift, printed_id)
+  } else {
+    @take_credit(sponsor, refund, :refund)
+  }
+}
+
+fn Ledger.take_credit(edit self, sponsor: Size, refund: Transfer, take reason: Reason) {
   @latest_date = refund.date
   @billing.refund(sponsor, refund.amount)
-  @history.add(refund.sponsor, refund.date, refund.amount, :refund)
+  @history.add(refund.sponsor, refund.date, refund.amount, reason)
+}
+
+spec fn Ledger.can_keep(self, refund: Transfer) -> Bool {
+  refund.keep_for is some(project)
+    and refund.gift is some(id)
+    and @can_enter(refund.date, project, refund.amount)
+    and every earlier in @matching.gifts { as_printed(earlier.id) != as_printed(id) }
 }
 
 spec fn Ledger.can_transfer(self, transfer: Transfer) -> Bool {

@@ -20,6 +20,8 @@ pub type Refusal =
   | zero_amount
   | payment_beyond_cap(sponsor: Name, most: Amount)
   | refund_beyond_credit(sponsor: Name, most: Amount)
+  | half_kept
+  | kept_without_refund
   | out_of_order(date: Date, latest: Date)
   | too_large
 
@@ -47,6 +49,8 @@ Refusal is Shown {
         "{sponsor} can pay at most {show(most)} more within its cap"
       :refund_beyond_credit(sponsor, most) =>
         "{sponsor} can be refunded at most {show(most)}, which is its credit"
+      :half_kept => "to keep credit, give both keep_for and gift"
+      :kept_without_refund => "only a refund can be kept as a gift"
       :out_of_order(date, latest) => "{date} is before the latest entry, on {latest}"
       :too_large => "the amounts add up to more than can be counted"
     }

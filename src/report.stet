@@ -53,6 +53,7 @@ fn describe_reason(reason: Reason) -> Text {
   match reason {
     :payment => "payment"
     :refund => "refund"
+    :kept(gift, project) => "kept as gift {gift}, for {project}"
     :matching(gift, project) => "match for {gift}, to {project}"
     :bonus(appeal, project) => "bonus for {appeal}, to {project}"
   }

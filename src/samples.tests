@@ -18,3 +18,8 @@ pub fn sponsor(name: Name, cap: Amount, projects: Projects) -> Sponsor {
 pub fn transfer(sponsor: Name, day: Int, amount: Amount) -> Transfer {
   Transfer { date: march(day), sponsor, amount }
 }
+
+// A refund that's kept for a project, as the gift with this id.
+pub fn kept(sponsor: Name, day: Int, amount: Amount, project: Name, id: Name) -> Transfer {
+  Transfer { ..transfer(sponsor, day, amount), keep_for: project, gift: id }
+}

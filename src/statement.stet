@@ -15,6 +15,7 @@ pub data StatementLine { date: Date?, amount: Dollars, balance: Dollars, reason:
 pub type Reason =
   | payment
   | refund
+  | kept(gift: Name, project: Name)
   | matching(gift: Name, project: Name)
   | bonus(appeal: Name, project: Name)
 

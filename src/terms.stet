@@ -1,4 +1,5 @@
 // Gifts, and what sponsors have promised for them.
+import json { Json }
 import time { Date }
 import unicode
 import ./money { Amount, Dollars }
@@ -35,7 +36,12 @@ pub data Gift {
   // False for money that no public donor gave, such as an employer's match for a gift from its
   // staff. It funds its project, but is never matched and counts towards no target.
   is_public: Bool = true,
+  // True for a sponsor's credit that it has left with the project. Only a refund can make such a
+  // gift. It was paid as matching money, so it's never public.
+  is_kept: Bool = false,
 }
+
+pub Gift is Json { skip is_kept }
 
 // True if the two are the same gift, before and after some change.
 pub spec fn Gift.is_version_of(self, other: Gift) -> Bool {

@@ -1,0 +1,87 @@
+// Credit that a sponsor leaves with a project.
+import ./accounts { Holding }
+import ./change { Change }
+import ./ledger { Ledger, Transfer }
+import ./money { Amount }
+import ./samples { gift, kept, march, sponsor, transfer }
+import ./terms { Gift, Name, Sponsor, Terms }
+
+// Both sponsors match any gift to the wetlands, and have plenty left. Kea Bank is invoiced, and has
+// paid for a match that then fell by $300.
+fn in_credit() -> Ledger {
+  bank = Sponsor { ..sponsor("Kea Bank", 5000, ["wetlands"]), is_invoiced: true }
+  sponsors: List<Sponsor> = [bank, sponsor("Tūī Trust", 5000, ["wetlands"])]
+  var ledger = Ledger.new(Terms { projects: ["wetlands", "seabirds"], sponsors })
+  ledger.give(gift("G1", 1, "wetlands", 1000))
+  ledger.pay(transfer("Kea Bank", 2, 1000))
+  _ = ledger.change(Change { date: march(3), gift: "G1", reduce_to: 700 })
+  ledger
+}
+
+fn Ledger.credit(self) -> Amount { @position().sponsors[0].credit() }
+
+fn Ledger.received(self) -> List<Amount> { @position().projects.map(project => project.funds) }
+
+test "kept credit leaves the sponsor, and reaches the project as its gift" {
+  var ledger = in_credit()
+  ledger.refund(kept("Kea Bank", 4, 100, "seabirds", "K1"))
+  expect ledger.credit() == 200 and ledger.position().sponsors[0].paid == 900
+  expect ledger.received() == [2100, 100]
+  expect (ledger.holdings("seabirds") else [])
+    == [Holding { source: :gift("K1", "Kea Bank"), amount: 100 }]
+}
+
+test "a kept gift is never matched, even after it's redirected into a pledge" {
+  var ledger = in_credit()
+  ledger.refund(kept("Kea Bank", 4, 100, "wetlands", "K1"))
+  ledger.refund(kept("Kea Bank", 4, 200, "seabirds", "K2"))
+  _ = ledger.change(Change { date: march(5), gift: "K2", redirect_to: "wetlands" })
+  expect ledger.position().sponsors.map(shown => shown.matching) == [700, 700]
+  expect ledger.received() == [2400, 0]
+}
+
+test "reducing a kept gift doesn't restore the credit" {
+  var ledger = in_credit()
+  ledger.refund(kept("Kea Bank", 4, 300, "seabirds", "K1"))
+  _ = ledger.change(Change { date: march(5), gift: "K1", reduce_to: 0 })
+  expect ledger.credit() == 0 and ledger.received() == [2100, 0]
+}
+
+test "a refused entry leaves the credit as it was" {
+  var ledger = in_credit()
+  entry = kept("Kea Bank", 9, 300, "wetlands", "K1")
+  expect ledger.refund(Transfer { ..entry, amount: 300.01 }) fails :refund_beyond_credit(_, 300)
+  expect ledger.refund(Transfer { ..entry, amount: 0 }) fails :zero_amount
+  expect ledger.refund(Transfer { ..entry, date: march(2) }) fails :out_of_order(_, _)
+  expect ledger.refund(Transfer { ..entry, sponsor: "Tūī Trust" }) fails :not_invoiced(_)
+  expect ledger.refund(Transfer { ..entry, keep_for: "kauri" }) fails :unknown_project("kauri")
+  expect ledger.refund(Transfer { ..entry, gift: "G1" }) fails :repeated_gift("G1")
+  expect ledger.refund(Transfer { ..entry, gift: "G1 " }) fails :repeated_gift("G1 ")
+  expect ledger.refund(Transfer { ..entry, gift: none }) fails :half_kept
+  expect ledger.refund(Transfer { ..entry, keep_for: none }) fails :half_kept
+  expect ledger.credit() == 300 and ledger.position() == in_credit().position()
+  expect ledger.statement("Kea Bank") == in_credit().statement("Kea Bank")
+
+  // Nor have they used up the id, or moved the date on.
+  ledger.refund(Transfer { ..entry, date: march(3) })
+  expect ledger.credit() == 0
+}
+
+test "kept credit that can't be added up is refused, and stays as credit" {
+  var ledger = in_credit()
+  ledger.give(gift("G2", 3, "seabirds", Amount.units(Int.max_value()) - 11_100))
+  expect ledger.refund(kept("Kea Bank", 4, 100.01, "seabirds", "K1")) fails :too_large
+  expect ledger.credit() == 300
+  ledger.refund(kept("Kea Bank", 4, 100, "seabirds", "K1"))
+}
+
+test "neither a payment nor a gift can pass for kept credit" {
+  var ledger = in_credit()
+  payment = transfer("Kea Bank", 4, 1)
+  expect ledger.pay(Transfer { ..payment, keep_for: "wetlands" }) fails :kept_without_refund
+  expect ledger.pay(Transfer { ..payment, gift: "K1" }) fails :kept_without_refund
+  expect ledger.pay(kept("Kea Bank", 4, 1, "wetlands", "K1")) fails :kept_without_refund
+
+  forged = Gift { ..gift("K1", 4, "wetlands", 1), is_public: each(true, false), is_kept: true }
+  expect ledger.give(forged) fails :kept_without_refund
+}
