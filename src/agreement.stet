@@ -69,13 +69,13 @@ pub spec fn is_known(project: Name, source: Source, gifts: [Gift], backers: [Bac
   }
 }
 
-// An appeal has raised the gifts that it covers, and their matching too if it says so.
+// An appeal has raised the gifts that it counts, and their matching too if it says so.
 pub spec fn raised_for(appeal: Appeal, gifts: [Gift], backers: [Backer]) -> Int {
   given_for(appeal, gifts) + backers.sum(backer => matched_for(appeal, gifts, backer.pool.shares))
 }
 
 pub spec fn given_for(appeal: Appeal, gifts: [Gift]) -> Int {
-  gifts.sum(gift => if appeal.covers.covers(gift) { gift.amount.units } else { 0 })
+  gifts.sum(gift => if appeal.counts(gift) { gift.amount.units } else { 0 })
 }
 
 pub spec fn matched_for(appeal: Appeal, gifts: [Gift], shares: [Share]) -> Int {
@@ -84,7 +84,7 @@ pub spec fn matched_for(appeal: Appeal, gifts: [Gift], shares: [Share]) -> Int {
 }
 
 pub spec fn match_for(appeal: Appeal, gift: Gift, share: Share) -> Int {
-  if appeal.counts_matching and appeal.covers.covers(gift) { share.granted.units } else { 0 }
+  if appeal.counts_matching and appeal.counts(gift) { share.granted.units } else { 0 }
 }
 
 // Returns what the appeal's tally shows.

@@ -235,8 +235,8 @@ fn Funds.move_matches(
 // A bonus never counts, so it can't keep itself or another bonus above a target.
 fn counts_towards(appeal: Appeal, gift: Gift, source: Source) -> Bool {
   match source {
-    :gift(_, _) => appeal.covers.covers(gift)
-    :matching(_, _) => appeal.counts_matching and appeal.covers.covers(gift)
+    :gift(_, _) => appeal.counts(gift)
+    :matching(_, _) => appeal.counts_matching and appeal.counts(gift)
     :bonus(_, _) => false
   }
 }

@@ -4,7 +4,7 @@ import ./change { Change }
 import ./ledger { Ledger, Transfer }
 import ./money { Amount }
 import ./samples { gift, kept, march, sponsor, transfer }
-import ./terms { Gift, Name, Sponsor, Terms }
+import ./terms { Appeal, Bonus, Gift, Scope, Sponsor, Terms }
 
 // Both sponsors match any gift to the wetlands, and have plenty left. Kea Bank is invoiced, and has
 // paid for a match that then fell by $300.
@@ -84,4 +84,49 @@ test "neither a payment nor a gift can pass for kept credit" {
 
   forged = Gift { ..gift("K1", 4, "wetlands", 1), is_public: each(true, false), is_kept: true }
   expect ledger.give(forged) fails :kept_without_refund
+}
+
+// Kea Bank has paid $500 ahead. That's its bonus for raising $300 for the wetlands, from the 5th to
+// the 7th.
+fn paid_ahead() -> Ledger {
+  covers = Scope { projects: ["wetlands"], opens: march(5), closes: march(7) }
+  bonus = Bonus { appeal: "Autumn", project: "wetlands", amount: 500 }
+  var ledger = Ledger.new(Terms {
+    projects: ["wetlands", "seabirds"],
+    sponsors: [Sponsor { name: "Kea Bank", cap: 500, bonuses: [bonus], is_invoiced: true }],
+    appeals: [Appeal { name: "Autumn", covers, target: 300 }],
+  })
+
+  ledger.pay(transfer("Kea Bank", 1, 500))
+  ledger
+}
+
+fn raised_by(entry: Transfer) -> Amount {
+  var ledger = paid_ahead()
+  ledger.refund(entry)
+  ledger.position().appeals[0].raised
+}
+
+test "a kept gift counts towards an appeal for its project, from the first day to the last" {
+  expect raised_by(kept("Kea Bank", each(5, 7), 20, "wetlands", "K1")) == 20
+  expect raised_by(kept("Kea Bank", each(4, 8), 20, "wetlands", "K1")) == 0
+  expect raised_by(kept("Kea Bank", 6, 20, "seabirds", "K1")) == 0
+}
+
+test "a kept gift that's redirected into an appeal counts by its own date" {
+  var ledger = paid_ahead()
+  ledger.refund(kept("Kea Bank", 6, 20, "seabirds", "K1"))
+  _ = ledger.change(Change { date: march(30), gift: "K1", redirect_to: "wetlands" })
+  expect ledger.position().appeals[0].raised == 20
+}
+
+test "credit that's kept can't also pay the bonus that it earns" {
+  var ledger = paid_ahead()
+  ledger.refund(kept("Kea Bank", 6, 300, "wetlands", "K1"))
+  expect ledger.received() == [800, 0] and ledger.cash()[0].cash == 500
+  expect ledger.credit() == 0 and ledger.position().sponsors[0].owes() == 300
+
+  // When the bonus is lost, only the $200 that paid for it is credit again.
+  _ = ledger.change(Change { date: march(7), gift: "K1", reduce_to: 299.99 })
+  expect ledger.received() == [299.99, 0] and ledger.credit() == 200
 }

@@ -34,7 +34,8 @@ pub data Gift {
   project: Name,
   amount: Amount,
   // False for money that no public donor gave, such as an employer's match for a gift from its
-  // staff. It funds its project, but is never matched and counts towards no target.
+  // staff. It funds its project, but is never matched, and counts towards no target unless it's
+  // kept.
   is_public: Bool = true,
   // True for a sponsor's credit that it has left with the project. Only a refund can make such a
   // gift. It was paid as matching money, so it's never public.
@@ -48,7 +49,7 @@ pub spec fn Gift.is_version_of(self, other: Gift) -> Bool {
   self == Gift { ..other, amount: @amount, project: @project }
 }
 
-// The public gifts that a pledge or an appeal is about. Both dates are included.
+// The gifts that a pledge or an appeal is about. Both dates are included.
 pub data Scope { projects: Projects, opens: Date? = none, closes: Date? = none }
   where is_in_order(opens, closes), "closes before it opens"
 
@@ -65,9 +66,14 @@ pub fn Scope.covers(self, gift: Gift) -> Bool {
       and @projects.has(gift.project)
       and (@opens else gift.date) <= gift.date <= (@closes else gift.date))
 
+  gift.is_public and @includes(gift)
+}
+
+// True if the gift is for one of these projects on one of these days, whoever gave it.
+fn Scope.includes(self, gift: Gift) -> Bool {
   if @opens is some(first) and gift.date < first { return false }
   if @closes is some(last) and gift.date > last { return false }
-  gift.is_public and @projects.has(gift.project)
+  @projects.has(gift.project)
 }
 
 // A promise to add `pays` dollars for every `for_every` dollars of a gift, up to `per_gift`.
@@ -75,8 +81,18 @@ pub data Pledge { covers: Scope, pays: Ratio = 1, for_every: Ratio = 1, per_gift
 
 pub type Ratio = Int where it >= 1, "must be at least 1"
 
-// An appeal raises the gifts that it covers, and their matching too if `counts_matching` is true.
+// An appeal raises the gifts that it counts, and their matching too if `counts_matching` is true.
 pub data Appeal { name: Name, covers: Scope, target: Amount, counts_matching: Bool = false }
+
+// Unlike a pledge, an appeal counts kept credit as well as public gifts.
+pub fn Appeal.counts(self, gift: Gift) -> Bool {
+  claim result
+    == ((gift.is_public or gift.is_kept)
+      and @covers.projects.has(gift.project)
+      and (@covers.opens else gift.date) <= gift.date <= (@covers.closes else gift.date))
+
+  (gift.is_public or gift.is_kept) and @covers.includes(gift)
+}
 
 // A promise to pay a project once an appeal reaches its target.
 pub data Bonus { appeal: Name, project: Name, amount: Amount }
