@@ -69,8 +69,8 @@ pub data Replay {
   ledger: Ledger,
   // What each change did on its own date, earliest first.
   outcomes: List<Outcome>,
-  // How the book ends, compared with the same book without its changes. Unlike the outcomes, this
-  // counts released matching that a gift took up after the change's date.
+  // How the book ends, compared with the same book without its changes or its kept credit. Unlike
+  // the outcomes, this counts released matching that a gift took up after the change's date.
   overall: Overall,
 }
 
@@ -82,8 +82,8 @@ pub fn Book.replay(self) -> Replay fails Mistake {
   entries = @entries_by_date()
   (ledger, outcomes) = run(@terms.value, entries)
 
-  // Without the changes there may be no credit to refund. Payments and refunds alter nothing that's
-  // compared, so they're left out too.
+  // Without the changes there may be no credit to refund or to keep. Payments, and refunds that
+  // aren't kept, alter nothing that's compared, so they're left out too.
   (unchanged, _) = run(@terms.value, entries.filter(entry => entry is :gift(_) | :spending(_)))
   overall = compare(unchanged.position(), ledger.position())
   Replay { ledger, outcomes, overall }

@@ -1,5 +1,6 @@
-// How a book ends, compared with the same book without its changes. That other book never happened,
-// so nothing here is a refund or a payment. A sponsor may pay less by a bonus that it never owed.
+// How a book ends, compared with the same book without its changes or its kept credit. That other
+// book never happened, so nothing here is a refund or a payment. A sponsor may pay less by a bonus
+// that it never owed.
 import ./effects { AppealEffect, Effects, ProjectEffect }
 import ./money { Dollars }
 import ./position { Position }
