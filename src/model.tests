@@ -32,7 +32,7 @@ data Drive { reach: Reach, target: Total, counts_matching: Bool }
 // There's a drive for each season, and any patron may have prizes for either or both.
 data World { patrons: [Patron; 3], drives: [Drive; 2] }
 
-data Donation { day: Day, place: Place, cents: Cents, is_public: Bool }
+data Donation { day: Day, place: Place, cents: Cents, is_public: Bool, kept_by: Who? = none }
 
 type Step =
   | reduce(which: u8, by: Cents)
@@ -42,6 +42,7 @@ type Step =
   | spend(Place, Total)
   | pay(Who, Cents)
   | refund(Who, Cents)
+  | keep(Who, Cents, Place)
   | next_day
 
 data Model {
@@ -67,7 +68,7 @@ fn Purse.paid(self) -> Int { @in_matches.sum() + @in_prizes.sum() + @credit }
 fn Reach.last_day(self) -> Int? { max(try @closes, @opens) }
 
 fn Reach.includes(self, gift: Donation) -> Bool {
-  gift.is_public and @without != gift.place and @opens <= gift.day <= (@last_day() else 31)
+  @without != gift.place and @opens <= gift.day <= (@last_day() else 31)
 }
 
 fn Patron.all_offers(self) -> List<Offer> { [@offers.0, @offers.1].filter_map(offer => offer) }
@@ -79,6 +80,7 @@ fn Patron.all_prizes(self) -> List<Prize> {
 }
 
 fn Patron.would_pay(self, gift: Donation) -> Int {
+  if not gift.is_public or gift.kept_by is not none { return 0 }
   offer = @all_offers().filter(offer => offer.reach.includes(gift)).first() else return 0
   cents = gift.cents * offer.pays / offer.for_every
   if offer.per_gift is some(most) and cents > most { most } else { cents }
@@ -109,6 +111,7 @@ fn Model.rematch(edit self) {
 fn Model.raised(self, drive: Drive) -> Int {
   var raised = 0
   for i, gift in @gifts {
+    if not gift.is_public and gift.kept_by is none { continue }
     if not drive.reach.includes(gift) { continue }
     raised += gift.cents
     if drive.counts_matching { raised += @matched.sum(matched => matched[i]) }
@@ -137,7 +140,8 @@ fn Model.sources(self, place: Place) -> Map<Source, Int> {
 
   for i, gift in @gifts {
     if gift.place != place { continue }
-    sources[:gift("G{i}", "D{i}")] = gift.cents
+    donor: Name = if gift.kept_by is some(p) { "S{p}" } else { "D{i}" }
+    sources[:gift("G{i}", donor)] = gift.cents
     for p, matched in @matched { sources[:matching("S{p}", "G{i}")] = matched[i] }
   }
 
@@ -278,7 +282,7 @@ fn World.terms(self) -> Terms {
   terms
 }
 
-// Each of these four takes a step in the model, and returns the entry for a ledger to take.
+// Each of these five takes a step in the model, and returns the entry for a ledger to take.
 fn Model.give(edit self, place: Place, cents: Cents, is_public: Bool) -> Gift {
   i = @gifts.size
   before = copy self
@@ -323,6 +327,30 @@ fn Model.transfer(edit self, p: Who, cents: Cents, is_refund: Bool) -> (Transfer
   @settle()
   @add_line(p, @day, -paid, if is_refund { :refund } else { :payment })
   (entry, true)
+}
+
+// Also returns false if the refund should be refused.
+fn Model.keep(edit self, p: Who, cents: Cents, place: Place) -> (Transfer, Bool) {
+  i = @gifts.size
+  (refund, is_valid) = @transfer(p, cents, true)
+  entry = Transfer { ..refund, keep_for: place.project(), gift: "G{i}" }
+  if not is_valid { return (entry, false) }
+  _ = @purses[p].lines.pop()
+  @add_line(p, @day, cents, :kept("G{i}", place.project()))
+
+  before = copy self
+  @gifts.push(Donation { day: @day, place, cents, is_public: false, kept_by: p })
+  @follow(before, i)
+  (entry, true)
+}
+
+fn keep(edit ledger: Ledger, edit model: Model, p: Who, cents: Cents, place: Place) {
+  (entry, is_valid) = model.keep(p, cents, place)
+  if is_valid {
+    ledger.refund(entry)
+  } else {
+    expect ledger.refund(entry) fails :not_invoiced(_) | :zero_amount | :refund_beyond_credit(_, _)
+  }
 }
 
 fn transfer(edit ledger: Ledger, edit model: Model, p: Who, cents: Cents, is_refund: Bool) {
@@ -485,6 +513,7 @@ test "the ledger agrees with the model after every step" (
       :spend(place, cents) => ledger.spend(model.spend(place, cents))
       :pay(p, cents) => transfer(edit ledger, edit model, p, cents, false)
       :refund(p, cents) => transfer(edit ledger, edit model, p, cents, true)
+      :keep(p, cents, place) => keep(edit ledger, edit model, p, cents, place)
       :next_day => model.day = min(model.day + 1, 4)
     }
 
@@ -505,7 +534,7 @@ test "a book's replay agrees with the model" (
   costs: List<Cost>,
   requests: List<Request>,
   cheques_in: List<Cheque>,
-  cheques_out: List<Cheque>,
+  cheques_out: List<(Cheque, Place?)>,
 ) {
   var gifts = Map<Int, Gift>(), spending = Map<Int, Spending>(), changes = Map<Int, Change>()
   var payments = Map<Int, Transfer>(), refunds = Map<Int, Transfer>()
@@ -541,9 +570,14 @@ test "a book's replay agrees with the model" (
       if model.transfer(cheque.who, cheque.cents, false) is (entry, true) { payments[i] = entry }
     }
 
-    for i, cheque in cheques_out {
+    for i, (cheque, keep_for) in cheques_out {
       if cheque.day != day { continue }
-      if model.transfer(cheque.who, cheque.cents, true) is (entry, true) { refunds[i] = entry }
+      (entry, is_valid) = match keep_for {
+        some(place) => model.keep(cheque.who, cheque.cents, place)
+        none => model.transfer(cheque.who, cheque.cents, true)
+      }
+
+      if is_valid { refunds[i] = entry }
     }
   }
 
