@@ -96,3 +96,40 @@ grep -qxF '  $10.00  match for G60000 from S0 ($10.00 awaited)' out
 "$PROGRAM" invoiced.json --statement S0 > out
 test "$(wc -l < out)" -eq 112002
 test "$(tail -n 1 out)" = 'S0 owes $400,000.00'
+
+# Five invoiced sponsors pay $200,000 ahead, and keep all of it, as 100,000 gifts of $10. Each
+# offers to match them. The last gift meets the target, until the first 10,000 are redirected.
+awk 'BEGIN {
+  printf "{\"projects\": [\"Wetlands\", \"Seabirds\"], \"appeals\": [{\"name\": \"Spring\", "
+  printf "\"target\": 1000000, \"covers\": {\"projects\": [\"Wetlands\"]}}], \"sponsors\": ["
+  for (i = 0; i < 5; i++) {
+    printf "%s{\"name\": \"S%d\", \"cap\": 200000, \"is_invoiced\": true, ", i ? "," : "", i
+    printf "\"bonuses\": [{\"appeal\": \"Spring\", \"project\": \"Wetlands\", \"amount\": 500}], "
+    print "\"pledges\": [{\"covers\": {\"projects\": [\"Wetlands\", \"Seabirds\"]}}]}"
+  }
+  printf "], \"payments\": ["
+  for (i = 0; i < 5; i++) {
+    printf "%s{\"date\": \"2027-03-01\", \"sponsor\": \"S%d\", \"amount\": 200000}", i ? "," : "", i
+  }
+  printf "], \"refunds\": ["
+  for (i = 0; i < 100000; i++) {
+    printf "%s{\"date\": \"2027-03-02\", \"sponsor\": \"S%d\", ", i ? "," : "", i % 5
+    printf "\"amount\": 10, \"keep_for\": \"Wetlands\", \"gift\": \"K%d\"}\n", i
+  }
+  printf "], \"changes\": ["
+  for (i = 0; i < 10000; i++) {
+    printf "%s{\"date\": \"2027-03-03\", \"gift\": \"K%d\", ", i ? "," : "", i
+    print "\"redirect_to\": \"Seabirds\"}"
+  }
+  print "]}"
+}' > kept.json
+"$PROGRAM" kept.json > out
+test "$(grep -c 'pays $500.00 less, and is settled' out)" = 5
+grep -qxF '  Wetlands gains $900,000.00' out
+grep -qxF '  Seabirds gains $100,000.00' out
+"$PROGRAM" kept.json --sources > out
+test "$(grep -c 'gift K' out)" = 100000
+test "$(grep -c 'match for' out)" = 0
+"$PROGRAM" kept.json --statement S0 > out
+test "$(grep -c 'kept as gift' out)" = 20000
+test "$(tail -n 1 out)" = 'S0 is settled'
