@@ -69,6 +69,24 @@ pub spec fn is_known(project: Name, source: Source, gifts: [Gift], backers: [Bac
   }
 }
 
+// True if the project has gained this amount from the source, and nothing else has changed but
+// bonuses.
+pub spec fn Funds.has_gained_only(
+  self,
+  was: Funds,
+  project: Name,
+  source: Source,
+  amount: Amount,
+) -> Bool {
+  every holder: Name {
+    every other: Source {
+      other is :bonus(_, _)
+        or @accounts.held(holder, other).units - was.accounts.held(holder, other).units
+          == if holder == project and other == source { amount.units } else { 0 }
+    }
+  }
+}
+
 // An appeal has raised the gifts that it counts, and their matching too if it says so.
 pub spec fn raised_for(appeal: Appeal, gifts: [Gift], backers: [Backer]) -> Int {
   given_for(appeal, gifts) + backers.sum(backer => matched_for(appeal, gifts, backer.pool.shares))

@@ -6,7 +6,7 @@ import ./billing { Billing, credit_is_beyond_what_is_due, unpaid_on }
 import ./cash { Awaited, ProjectCash, cash_of }
 import ./change { Change, Outcome }
 import ./effects { Effects }
-import ./funds { Funds, holds_what_is_paid, raised_for }
+import ./funds { Funds, holds_what_is_paid, only_the_gift_arrives, raised_for }
 import ./invoice { Invoice }
 import ./matching { Backer, Matching }
 import ./money { Amount }
@@ -94,6 +94,12 @@ pub type Ledger {
   claim every gift in @matching.gifts {
     not gift.is_public
       or (name_key(gift.donor) returns _ and not @sponsor_keys.has(name_key(gift.donor)))
+  }
+
+  // Kept credit was paid as matching money, so no sponsor ever matches it.
+  claim every gift in @matching.gifts { not (gift.is_kept and gift.is_public) }
+  claim every backer in @matching.backers {
+    every i, gift in @matching.gifts { not gift.is_kept or backer.granted(i) == 0 }
   }
 
   claim every key, position in @gift_positions {
@@ -247,6 +253,8 @@ pub fn Ledger.give(edit self, gift: Gift) fails Refusal {
 
 // Returns the gift's id as it prints.
 fn Ledger.check_gift(self, gift: Gift) -> Text {
+  claim if succeeds { @can_enter(gift.date, gift.project, gift.amount) }
+
   @check_date(gift.date)
   @check_project(gift.project)
   printed_id = as_printed(gift.id)
@@ -263,6 +271,14 @@ fn Ledger.check_gift(self, gift: Gift) -> Text {
 
 // Enters a gift that has passed `check_gift`.
 fn Ledger.enter_gift(edit self, gift: Gift, take printed_id: Text) {
+  proved require (@latest_date else gift.date) <= gift.date
+  proved require as_printed(gift.id) returns _ and as_printed(gift.id) == printed_id
+  proved require not @gift_positions.has(printed_id)
+  proved require not gift.is_public
+    or (not gift.is_kept
+      and name_key(gift.donor) returns _
+      and not @sponsor_keys.has(name_key(gift.donor)))
+
   @turnover += gift.amount
   @latest_date = gift.date
   @gift_positions[printed_id] = @matching.gifts.size
@@ -487,6 +503,21 @@ pub fn Ledger.refund(edit self, refund: Transfer) fails Refusal {
     }
   }
 
+  // One that's kept becomes one new gift, and the other gifts keep the matching that they have.
+  claim if succeeds and refund.keep_for is some(project) and refund.gift is some(id) {
+    spec gift = @matching.gifts[(old @matching).gifts.size]
+    @matching.adds_a_gift_to(old @matching)
+      and gift.is_kept
+      and (gift.id, gift.donor, gift.date) == (id, refund.sponsor, refund.date)
+      and (gift.project, gift.amount) == (project, refund.amount)
+      and @turnover == old @turnover + refund.amount
+  }
+
+  // Every cent of it reaches the chosen project, once, and no other money moves but bonuses.
+  claim if succeeds and refund.keep_for is some(project) and refund.gift is some(id) {
+    @funds.has_gained_only(old @funds, project, :gift(id, refund.sponsor), refund.amount)
+  }
+
   kept = refund.kept_gift()
   (sponsor, invoice) = @check_transfer(refund)
   proof holds_what_is_paid(@funds, @matching, sponsor)
@@ -498,12 +529,15 @@ pub fn Ledger.refund(edit self, refund: Transfer) fails Refusal {
     printed_id = @check_gift(gift)
     @take_credit(sponsor, refund, :kept(gift.id, gift.project))
     @enter_gift(gift, printed_id)
+    proof only_the_gift_arrives(@funds, @matching, old @funds, old @matching)
   } else {
     @take_credit(sponsor, refund, :refund)
   }
 }
 
 fn Ledger.take_credit(edit self, sponsor: Size, refund: Transfer, take reason: Reason) {
+  proved require (@latest_date else refund.date) <= refund.date
+
   @latest_date = refund.date
   @billing.refund(sponsor, refund.amount)
   @history.add(refund.sponsor, refund.date, refund.amount, reason)
