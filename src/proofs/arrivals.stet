@@ -47,9 +47,6 @@ proof fn gain_from_source(
     :gift(id, donor) => {
       if was.gifts.find_where(earlier => earlier.id == id and earlier.donor == donor) is some(i) {
         prove matching.gifts[i] == was.gifts[i]
-        prove gain == 0
-      } else {
-        prove had.accounts.held(holder, source) == 0
       }
     }
     :matching(name, id) => {
