@@ -29,9 +29,10 @@ Here is part of [the first report](examples/autumn.txt):
       Refund $5,000.00 to Moa Foods
 
 Each change is reported as of its own date, with the refunds that it calls for. The "Overall"
-section after them compares the whole book with the same book without its changes. So it also counts
-released matching that later gifts took up, and a bonus that later gifts would have earned. It says
-how much more or less each sponsor pays, and that isn't a refund or a payment.
+section after them compares the whole book with the same book without its changes or its kept
+credit. So it also counts released matching that later gifts took up, and a bonus that later gifts
+would have earned. It says how much more or less each sponsor pays, and that isn't a refund or a
+payment. A book with no changes has no such section.
 
 ### Invoiced sponsors
 
@@ -59,6 +60,25 @@ each payment, refund, and rise or fall in one sponsor's matches and bonuses, wit
 it then owes. It names no donor. It needs an invoiced sponsor's exact name, and can't go with
 `--sources`.
 
+A gift that's entered late can use up credit that has since been refunded or kept, and the book is
+then refused. **Date such a gift after the refund's day.**
+
+### Kept credit
+
+If a sponsor says to keep its credit for a project, enter a refund with that project and a new
+gift's id:
+
+    {"date": "2027-10-06", "sponsor": "Kea Bank", "amount": 300,
+     "keep_for": "Wetlands", "gift": "K1"}
+
+For the sponsor's account it's a refund like any other, but the money stays, and becomes a gift from
+the sponsor on that date. The gift counts towards each appeal that covers its project and date, so
+it can earn a bonus. **No sponsor matches it,** since matching money never attracts a match. A
+change on a later day can reduce or redirect it, which doesn't restore the credit.
+
+The entry has no section of its own in the report. The statement says "kept as gift K1, for
+Wetlands" in place of "refund", and `--sources` lists "gift K1 from Kea Bank".
+
 ### Exit codes and speed
 
 The command writes no file. It exits with 0 after a report, even if a project is overspent, with 1
@@ -69,7 +89,8 @@ A book of 100,000 gifts, 10,000 changes and five sponsors takes about a second a
 grows with gifts times sponsors, and with changes times projects. With 200 sponsors, that many gifts
 take about 10 seconds and 1 GB. With the five sponsors invoiced and 10,000 payments, it takes just
 over a second and 450 MB. Memory grows with the matches that are granted, so 200 invoiced sponsors
-that each match most of those gifts take about 30 seconds and 10 GB.
+that each match most of those gifts take about 30 seconds and 10 GB. Five sponsors that
+keep their credit as 100,000 gifts take under half a second and 140 MB.
 
 ## The book
 
@@ -88,7 +109,7 @@ as `2027-03-01`. Fields in brackets may be left out, and an unknown field is ref
 | `spending` | `date`, `project`, `amount` |
 | `changes` | `date`, `gift`, and `reduce_to`, `redirect_to` or both. Reduce to 0 for a full refund |
 | `payments` | `date`, `sponsor`, `amount`, from an invoiced sponsor. Less its refunds, they can't go beyond its cap |
-| `refunds` | `date`, `sponsor`, `amount`, to an invoiced sponsor, up to its credit at that moment |
+| `refunds` | `date`, `sponsor`, `amount`, to an invoiced sponsor, up to its credit at that moment. With both [`keep_for`] and [`gift`], it's kept for that project as a new gift with that id |
 
 `covers` says which gifts count, by `projects`, [`opens`] and [`closes`]. Both days are included.
 
@@ -115,7 +136,7 @@ DIR is this folder, and write `import charity/matched_gifts`. It does no input o
 | `Ledger.new(terms)` | Starts from the projects, sponsors and appeals |
 | `ledger.give(gift)`, `ledger.spend(spending)` | Take entries, in order of date |
 | `ledger.change(change)` | Returns each movement of money, and the effects on projects, sponsors and appeals. To try a change out, make it on a copy |
-| `ledger.pay(payment)`, `ledger.refund(refund)` | Take an invoiced sponsor's payment, or a refund to it |
+| `ledger.pay(payment)`, `ledger.refund(refund)` | Take an invoiced sponsor's payment, or a refund to it, which may be kept |
 | `ledger.position()`, `ledger.holdings(project)` | Give the totals, and a project's money by source |
 | `ledger.awaited()`, `ledger.cash()`, `ledger.statement(name)` | Give each unpaid match and bonus, each project's cash, and a sponsor's statement |
 | `Book.from_json(bytes)`, `book.replay()` | Read a whole book, and run it through a ledger |
@@ -123,7 +144,9 @@ DIR is this folder, and write `import charity/matched_gifts`. It does no input o
 
 A ledger fails with a `Refusal`, and a replay with a `Mistake`, which adds the entry at fault. In a
 change's effects, an invoiced sponsor's `refund` and `extra` are always 0, and `invoiced` has the
-difference and its balance.
+difference and its balance. Payments and refunds are both `Transfer`s, but `pay` refuses one with
+`keep_for` or `gift`. A kept gift has `is_kept`, and isn't public. Only `refund` can make one, so
+`give` refuses it.
 
 ## What's proved, and what's tested
 
@@ -132,9 +155,9 @@ These are proved of a ledger, whatever its terms and entries, for every call tha
 Sponsors and matching:
 
 - A sponsor's matching and bonuses together are never beyond its cap.
-- A pledge or an appeal covers just the public gifts to its projects, from its first day to its
-  last. A gift is offered the full rate of the first pledge that covers it, rounded down, up to the
-  limit for one gift and the cap.
+- A pledge covers just the public gifts to its projects, from its first day to its last. So does an
+  appeal, which also covers kept gifts in the same way. A gift is offered the full rate of the first
+  pledge that covers it, rounded down, up to the limit for one gift and the cap.
 - Matching is worked out from the gifts alone, and one that's marked as not public gets none. No
   public gift's donor has a name that counts as a sponsor's.
 - A sponsor's matching is limited to its cap less all its bonuses, earned or not. A new gift gets
@@ -150,7 +173,7 @@ Projects and appeals:
   has earned, each in full and under its own source. So a project that a gift has left keeps none of
   it, nor of its matches.
 - A project's funds are the sum of its named sources, and its holdings list each of those once.
-- What a sponsor is shown to pay equals all that the projects hold under its name.
+- What a sponsor is shown to pay equals all the matches and bonuses that the projects hold from it.
 - An appeal has raised just the gifts that it covers, as they now stand, and their matching if it
   says so. A bonus is earned exactly while that's at or above the target.
 - Spending is charged to its own project alone, and nothing else changes what a project has spent.
@@ -160,16 +183,26 @@ Invoiced sponsors:
 
 - A sponsor is charged just its matches and its earned bonuses. What it has paid starts at nothing,
   changes only by its own payments and refunds, and is never beyond its cap.
-- A refund is accepted only if the sponsor will still have paid all that the projects hold under its
-  name. A change's effects never ask for a refund to it, nor for an extra payment.
+- A refund is accepted only if the sponsor will still have paid all the matches and bonuses that the
+  projects held from it just before. One that's kept may then earn a bonus that the sponsor owes. A
+  change's effects never ask for a refund to it, nor for an extra payment.
 - What it has paid, less refunds, equals the paid parts of its matches and bonuses plus its credit.
   It has no credit while any of those is unpaid, and a position shows that credit.
 - After every entry, each match and bonus keeps its money as far as that's still due. None gains
   while an earlier one is unpaid, and no bonus gains while a match is.
-- Payments and refunds alter no gift, match, bonus, target or project's account.
+- Payments, and refunds that aren't kept, alter no gift, match, bonus, target or project's account.
 - The amounts that are listed as awaited add up to all that's unpaid, and none is more than its
   project holds from that source. A project's cash is its funds, less its amounts in that list and
   its spending.
+
+Kept credit:
+
+- A refund that's kept lowers what its sponsor has paid by just its amount, and makes one new gift,
+  with its id, project, date and amount, and the sponsor as the donor.
+- That project gains just that amount from the gift. No other money comes to or leaves any project,
+  apart from bonuses.
+- No sponsor ever matches a kept gift, and neither a gift nor a payment can be entered as one.
+  Changing one doesn't alter what an invoiced sponsor has paid.
 
 Entries and results:
 
