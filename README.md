@@ -89,8 +89,8 @@ A book of 100,000 gifts, 10,000 changes and five sponsors takes about a second a
 grows with gifts times sponsors, and with changes times projects. With 200 sponsors, that many gifts
 take about 10 seconds and 1 GB. With the five sponsors invoiced and 10,000 payments, it takes just
 over a second and 450 MB. Memory grows with the matches that are granted, so 200 invoiced sponsors
-that each match most of those gifts take about 30 seconds and 10 GB. Five sponsors that
-keep their credit as 100,000 gifts take under half a second and 140 MB.
+that each match most of those gifts take about 30 seconds and 10 GB. Five sponsors that keep their
+credit as 100,000 gifts take under half a second and 140 MB.
 
 ## The book
 
