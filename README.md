@@ -150,18 +150,22 @@ difference and its balance. Payments and refunds are both `Transfer`s, but `pay`
 
 ## What's proved, and what's tested
 
-These are proved of a ledger, whatever its terms and entries, for every call that returns.
+These rules are proved of a ledger, whatever its terms and entries. Reading a book, printing a
+report and never crashing aren't proved. The end of this section lists what's only tested.
 
 Sponsors and matching:
 
-- A sponsor's matching and bonuses together are never beyond its cap.
-- A pledge covers just the public gifts to its projects, from its first day to its last. So does an
-  appeal, which also covers kept gifts in the same way. A gift is offered the full rate of the first
-  pledge that covers it, rounded down, up to the limit for one gift and the cap.
+- A sponsor's matching and bonuses together are never beyond its cap. **Kept credit doesn't count
+  towards the cap,** so a sponsor that keeps $300 can be asked for up to $300 more than its cap in
+  all.
+- A pledge covers just the public gifts to its projects, from its first day to its last. An appeal
+  does the same, and covers kept gifts too.
+- Each sponsor offers a gift the full rate of its first pledge that covers it, rounded down, up to
+  the limit for one gift and the cap.
 - Matching is worked out from the gifts alone, and one that's marked as not public gets none. No
   public gift's donor has a name that counts as a sponsor's.
-- A sponsor's matching is limited to its cap less all its bonuses, earned or not. A new gift gets
-  what each sponsor offers it, as far as that lasts, and none is left over while a gift lacks it.
+- A sponsor's money for matching is its cap less all its bonuses, earned or not. A new gift gets
+  what it's offered while that money lasts, and none of it is left over while a gift lacks matching.
 - In a change, no gift gains matching, not even the changed one, while an earlier gift lacks what
   that sponsor offers it. A sponsor gets matching back only if no gift lacks it.
 - A change leaves every other gift as it was, and takes no matching from it. The changed gift keeps
@@ -181,19 +185,22 @@ Projects and appeals:
 
 Invoiced sponsors:
 
-- A sponsor is charged just its matches and its earned bonuses. What it has paid starts at nothing,
-  changes only by its own payments and refunds, and is never beyond its cap.
-- A refund is accepted only if the sponsor will still have paid all the matches and bonuses that the
-  projects held from it just before. One that's kept may then earn a bonus that the sponsor owes. A
-  change's effects never ask for a refund to it, nor for an extra payment.
-- What it has paid, less refunds, equals the paid parts of its matches and bonuses plus its credit.
-  It has no credit while any of those is unpaid, and a position shows that credit.
-- After every entry, each match and bonus keeps its money as far as that's still due. None gains
-  while an earlier one is unpaid, and no bonus gains while a match is.
+- A sponsor is charged just its matches and its earned bonuses.
+- What it has paid is just its own payments less its refunds, kept or not. That's never beyond its
+  cap.
+- All that it has paid is in its matches, its bonuses or its credit. It has no credit while a match
+  or a bonus is unpaid, and a position shows its credit.
+- A refund is accepted only out of the sponsor's credit at that moment. One that's kept may then
+  earn a bonus that the sponsor owes.
+- A change never asks for a refund to an invoiced sponsor, nor for an extra payment. It gives the
+  sponsor's balance, which is what's then due less what it has paid.
+- Money that has paid a match or a bonus stays with it, as far as it's still due. Other money pays
+  the earliest unpaid match first, and pays no bonus while a match is unpaid.
 - Payments, and refunds that aren't kept, alter no gift, match, bonus, target or project's account.
 - The amounts that are listed as awaited add up to all that's unpaid, and none is more than its
-  project holds from that source. A project's cash is its funds, less its amounts in that list and
-  its spending.
+  project holds from that source. A project's cash is its funds, less what it's listed as awaiting
+  and what it has spent. That each amount is listed under the right project is only tested, and a
+  project's cash depends on that.
 
 Kept credit:
 
@@ -211,9 +218,10 @@ Entries and results:
 - A gift, spending, a change, a payment or a refund is accepted exactly when none of the reasons to
   refuse it applies. One that's refused changes nothing.
 - A change does to its gift just what was asked. Its movements add up to the difference in each
-  project's money from each source. Its gains, refunds and targets are the differences between the
-  positions before and after it, so a refund is never more than was due. An invoiced sponsor's
-  balance is what's then due, less what it has paid.
+  project's money from each source.
+- A change's gains, refunds and targets are the differences from just before it to just after it. So
+  a sponsor is never refunded more than was then due. **A later gift, public or kept, can make that
+  money due again, with no Collect line.** The totals show what's due in the end.
 - A book's entries are sorted by date, with none lost or repeated. Within a day, gifts come first,
   then spending, changes, payments and refunds, each in the book's order. There's one outcome for
   each change.
@@ -225,11 +233,12 @@ they say of invoiced sponsors.
 The proofs stop at the ledger and the sorting. These are only tested:
 
 - By examples, and against a slow model on generated books: that valid terms are accepted, that a
-  replay gives each sorted entry to the ledger, the overall comparison, a statement's lines, the
-  Owes column, and that each awaited amount is listed under its own match or bonus. The model also
-  checks the ledger's totals, sources and outcomes after every step, and that a report gives just
-  the refunds, payments and standings that the changes caused. It has three projects, three sponsors
-  with up to two pledges and three bonuses each, two appeals, four days and amounts of a few cents.
+  replay gives each sorted entry to the ledger, the overall comparison, a statement's lines and
+  closing balance, the Owes column, and that each awaited amount is listed under its own project and
+  source. The model also checks the ledger's totals, sources and outcomes after every step, and that
+  a report gives just the refunds, payments and standings that the changes caused. It has three
+  projects, three sponsors with up to two pledges and three bonuses each, two appeals, four days and
+  amounts of a few cents.
 - On generated spellings of one name: which of them count as the same name or id.
 - By examples alone: that mistaken terms are refused, which reason a refusal gives and the most that
   it says was allowed, the order of a change's movements, reading a book, the rest of the printed
