@@ -686,3 +686,75 @@ test "a late gift that would use up kept credit has to be dated after the refund
       == "Kea Bank $701.00 $700.00 $1.00 $0.00"
   })
 }
+
+fn gift_json(id: Str, donor: Str, day: Str, project: Str, amount: Int) -> Text {
+  "\{\"id\": \"{id}\", \"donor\": \"{donor}\", \"date\": \"2027-{day}\", "
+    + "\"project\": \"{project}\", \"amount\": {amount}}"
+}
+
+const wetlands_pledge = `{"covers": {"projects": ["Wetlands"]}}`
+
+// Kea Bank isn't invoiced here.
+fn book_k(given: Int = 1000, pledges: Str = wetlands_pledge, changes: Str = "") -> Text {
+  `
+    {"projects": ["Wetlands", "Seabirds"],
+    "sponsors": [{"name": "Kea Bank", "cap": 1000, "pledges": [PLEDGES]}],
+    "gifts": [GIFT],
+    "changes": [CHANGES]}
+    `
+    .replace("PLEDGES", pledges)
+    .replace("GIFT", gift_json("G1", "Aroha Ngata", "09-01", "Wetlands", given))
+    .replace("CHANGES", changes)
+}
+
+// Kea Bank is refunded $300, and then Wetlands gets three more gifts.
+fn refunded_book(cap: Int) -> Text {
+  later = [
+    gift_json("G2", "Ben Carter", "10-08", "Wetlands", 200),
+    gift_json("G3", "Sam Reid", "10-09", "Wetlands", 250),
+    gift_json("G4", "Mei Chen", "10-10", "Wetlands", 50),
+  ]
+  book = book_k(changes: `{"date": "2027-10-05", "gift": "G1", "reduce_to": 700}`)
+  with_item(book, "gifts", later.join(",")).replace(`"cap": 1000`, "\"cap\": {cap}")
+}
+
+const ben_gives = "2027-10-08: Ben Carter gives $200.00 to Wetlands, as gift G2\n"
+
+test "refunded matching is collected again as later gifts take it up" with scenarios {
+  with_tool(() => {
+    for cap in [1000, 5000] {
+      sections = report_sections(refunded_book(cap))
+      expect sections[0].ends_with("  Refund $300.00 to Kea Bank")
+      expect sections[1] == ben_gives + "  Collect $200.00 again from Kea Bank"
+      expect sections[2]
+        == "2027-10-09: Sam Reid gives $250.00 to Wetlands, as gift G3\n"
+          + "  Collect $100.00 again from Kea Bank"
+      expect sections[3].starts_with("Overall")
+    }
+  })
+}
+
+test "what a change has collected isn't collected again" with scenarios {
+  book = with_item(refunded_book(5000), "gifts", gift_json("G5", "Tama", "09-02", "Seabirds", 250))
+  change = `{"date": "2027-10-06", "gift": "G5", "redirect_to": "Wetlands"}`
+  with_tool(() => {
+    sections = report_sections(with_item(book, "changes", change))
+    expect sections[1].ends_with("  Collect $250.00 more from Kea Bank")
+    expect sections[2] == ben_gives + "  Collect $50.00 again from Kea Bank"
+    expect sections[3].starts_with("Overall")
+  })
+}
+
+const kept_gift_collects = """
+  2027-10-06: Kea Bank gives $300.00 to Wetlands, as gift K1
+    Collect $500.00 again from Moa Foods
+  """
+
+test "a bonus that a kept gift earns back is collected before it's refunded again" with scenarios {
+  with_tool(() => {
+    sections = report_sections(with_redirection("10-10"))
+    expect sections[0].ends_with("  Refund $500.00 to Moa Foods")
+    expect sections[1] == kept_gift_collects
+    expect sections[2].ends_with("  Refund $500.00 to Moa Foods")
+  })
+}
