@@ -130,6 +130,8 @@ fn Model.bonuses(self, p: Size) -> Int { @world.patrons[p].all_prizes().sum(priz
 
 fn Model.due(self, p: Size) -> Int { @matched[p].sum() + @bonuses(p) }
 
+fn Model.donor(self, i: Size) -> Name { if @gifts[i].kept_by is some(p) { "S{p}" } else { "D{i}" } }
+
 fn Model.sources(self, place: Place) -> Map<Source, Int> {
   var sources = Map<Source, Int>()
   for p, patron in @world.patrons {
@@ -140,8 +142,7 @@ fn Model.sources(self, place: Place) -> Map<Source, Int> {
 
   for i, gift in @gifts {
     if gift.place != place { continue }
-    donor: Name = if gift.kept_by is some(p) { "S{p}" } else { "D{i}" }
-    sources[:gift("G{i}", donor)] = gift.cents
+    sources[:gift("G{i}", @donor(i))] = gift.cents
     for p, matched in @matched { sources[:matching("S{p}", "G{i}")] = matched[i] }
   }
 
@@ -525,6 +526,9 @@ data Cost { day: Day, place: Place, cents: Total }
 data Request { day: Day, which: u8, to: Place?, by: Cents }
 data Cheque { day: Day, who: Who, cents: Cents }
 
+// A new gift, public or kept, or a change to an earlier one.
+data Event { before: Model, after: Model, is_change: Bool }
+
 // The model goes through the days in turn, and sorts nothing. The book lists each entry wherever it
 // was generated, so its dates are in any order.
 test "a book's replay agrees with the model" (
@@ -539,14 +543,16 @@ test "a book's replay agrees with the model" (
   var gifts = Map<Int, Gift>(), spending = Map<Int, Spending>(), changes = Map<Int, Change>()
   var payments = Map<Int, Transfer>(), refunds = Map<Int, Transfer>()
   var model = Model.new(world), unchanged = Model.new(world)
-  var steps = List<(Model, Model)>()
+  var events = List<Event>()
   donations = first_gifts.map(gift => Donation { ..gift, is_public: true }) + more_gifts
   for day in 1..=4 {
     model.day = day
     unchanged.day = day
     for i, gift in donations {
       if gift.day != day { continue }
+      before = copy model
       gifts[i] = model.give(gift.place, gift.cents, gift.is_public)
+      events.push(Event { before, after: model, is_change: false })
       _ = unchanged.give(gift.place, gift.cents, gift.is_public)
     }
 
@@ -562,7 +568,7 @@ test "a book's replay agrees with the model" (
       (entry, is_valid) = model.change(request.which, request.to, request.by)
       if not is_valid { continue }
       changes[i] = entry
-      steps.push((before, model))
+      events.push(Event { before, after: model, is_change: true })
     }
 
     for i, cheque in cheques_in {
@@ -572,12 +578,15 @@ test "a book's replay agrees with the model" (
 
     for i, (cheque, keep_for) in cheques_out {
       if cheque.day != day { continue }
+      before = copy model
       (entry, is_valid) = match keep_for {
         some(place) => model.keep(cheque.who, cheque.cents, place)
         none => model.transfer(cheque.who, cheque.cents, true)
       }
 
-      if is_valid { refunds[i] = entry }
+      if not is_valid { continue }
+      refunds[i] = entry
+      if keep_for is not none { events.push(Event { before, after: model, is_change: false }) }
     }
   }
 
@@ -593,16 +602,24 @@ test "a book's replay agrees with the model" (
   replay = book.replay()
   expect_same(replay.ledger, model)
   expect_overall(replay.overall, unchanged, model)
+  steps = events.filter(event => event.is_change)
   expect replay.outcomes.size == steps.size
-  for i, (before, after) in steps { expect_outcome(replay.outcomes[i], before, after) }
-  expect_only_what_happened(report.changes(replay), steps)
+  for i, step in steps { expect_outcome(replay.outcomes[i], step.before, step.after) }
+  expect_only_what_happened(report.changes(replay), events)
 }
 
-// A treasurer acts on these lines, so each has to tell of something that a change really did, and
-// none may be missing or repeated.
-fn expect_only_what_happened(printed: Str, steps: [(Model, Model)]) {
+// A treasurer acts on these lines, so each has to tell of something that really happened, and none
+// may be missing or repeated.
+fn expect_only_what_happened(printed: Str, events: [Event]) {
   var payments = List<Text>(), targets_lost = 0, shortfalls_cleared = 0
-  for (before, after) in steps {
+  var still_out = [0, 0, 0]
+  for event in events {
+    Event { before, after, is_change } = event
+    if not is_change {
+      payments += gift_section(before, after, edit still_out)
+      continue
+    }
+
     for p, patron in after.world.patrons {
       rise = Dollars.units(after.due(p) - before.due(p))
       if patron.is_invoiced {
@@ -612,6 +629,7 @@ fn expect_only_what_happened(printed: Str, steps: [(Model, Model)]) {
 
       if rise < 0 { payments.push("Refund {show(-rise)} to S{p}") }
       if rise > 0 { payments.push("Collect {show(rise)} more from S{p}") }
+      still_out[p] = max(0, still_out[p] - rise.units)
     }
 
     targets_lost += after.world.drives.count(
@@ -624,12 +642,27 @@ fn expect_only_what_happened(printed: Str, steps: [(Model, Model)]) {
 
   lines = printed.lines().map(line => Text(line.trim()))
   asked = lines.filter(line => {
-    ["Refund", "Collect", "less, and", "more, and"].any(words => line.contains(words))
+    ["Refund", "Collect", " gives ", "less, and", "more, and"].any(words => line.contains(words))
   })
 
   expect asked == payments
   expect printed.count("falls below") == targets_lost
   expect printed.count("no longer overspent") == shortfalls_cleared
+}
+
+fn gift_section(before: Model, after: Model, edit still_out: [Int; 3]) -> List<Text> {
+  var lines = List<Text>()
+  for p in 0..after.world.patrons.size {
+    cents = min(after.due(p) - before.due(p), still_out[p])
+    still_out[p] -= cents
+    if cents != 0 { lines.push("Collect {show(Dollars.units(cents))} again from S{p}") }
+  }
+
+  if lines.is_empty() { return [] }
+  i = before.gifts.size
+  gift = after.gifts[i]
+  given = "{show(Dollars.units(gift.cents))} to {gift.place.project()}"
+  ["{march(gift.day)}: {after.donor(i)} gives {given}, as gift G{i}"] + lines
 }
 
 fn standing_line(p: Size, rise: Dollars, after: Model) -> Text {
