@@ -22,7 +22,9 @@
    credit, a refund or a kept gift. It never has credit while anything of its own is unpaid.
 10. What an invoiced sponsor has paid, less its refunds, kept or not, never exceeds its cap.
 11. Every cent that's kept leaves the sponsor's credit and reaches the chosen project, exactly once.
-12. A book that keeps no credit prints as it did before credit could be kept, and as fast.
+12. The rules for kept credit alter nothing in a book that keeps none, neither its report nor its
+    speed.
+13. When money that the report said to refund falls due again, it says to collect it, exactly once.
 
 ## Other rules
 - A sponsor's bonuses are set aside from its cap first, and the rest is for matching. A bonus that
@@ -60,8 +62,11 @@
 
 Sponsors' payments:
 - A sponsor that isn't invoiced pays as each amount falls due, so a fall in what's due is a refund.
-  That stands even if a later gift takes up the released matching. The sponsor then owes that again,
-  which shows only in the report's overall section and its totals.
+  That stands even if a later gift makes the money due again, and that gift's section collects it.
+  What a new gift makes due beyond the most that ever was has no line in the report.
+- What's still out is one sum for each sponsor. So a refunded bonus can be collected again as a
+  match, and a refunded match as a bonus.
+- A gift's section gives the gift as it was made, even if it's changed later.
 - An invoiced sponsor has paid just its payments less its refunds. What's due is its matching and
   its earned bonuses. What it has paid beyond that is credit, which belongs to no project. It may
   pay ahead.
@@ -102,5 +107,4 @@ Kept credit:
 - Only a refund can make a kept gift. So to split one between projects, enter two refunds.
 - A statement says "kept as gift K1, for Wetlands" in place of "refund", ahead of any bonus that the
   gift earns. That line stays as it is if the gift is changed.
-- The entry has no section of its own in the report. The overall section compares with a book that
-  has neither changes nor kept credit.
+- The overall section compares with a book that has neither changes nor kept credit.

@@ -28,11 +28,19 @@ Here is part of [the first report](examples/autumn.txt):
       Collect $3,000.00 more from Tūī Trust
       Refund $5,000.00 to Moa Foods
 
-Each change is reported as of its own date, with the refunds that it calls for. The "Overall"
-section after them compares the whole book with the same book without its changes or its kept
-credit. So it also counts released matching that later gifts took up, and a bonus that later gifts
-would have earned. It says how much more or less each sponsor pays, and that isn't a refund or a
-payment. A book with no changes has no such section.
+Each change is reported as of its own date, with the refunds that it calls for. If a new gift, public
+or kept, makes refunded money due again, it has a section too, in the order that things happened:
+
+    2027-10-08: Ben Carter gives $200.00 to Wetlands, as gift G2
+      Collect $200.00 again from Kea Bank
+
+That's the rise in what's due from the sponsor, up to what's still out. A Refund line adds to what's
+out, and any Collect line lowers it, as far as zero.
+
+The "Overall" section after them compares the whole book with the same book without its changes or
+its kept credit. So it also counts released matching that later gifts took up, and a bonus that
+later gifts would have earned. It says how much more or less each sponsor pays, and that isn't a
+refund or a payment. A book with no changes has no such section.
 
 ### Invoiced sponsors
 
@@ -76,8 +84,8 @@ the sponsor on that date. The gift counts towards each appeal that covers its pr
 it can earn a bonus. **No sponsor matches it,** since matching money never attracts a match. A
 change on a later day can reduce or redirect it, which doesn't restore the credit.
 
-The entry has no section of its own in the report. The statement says "kept as gift K1, for
-Wetlands" in place of "refund", and `--sources` lists "gift K1 from Kea Bank".
+The entry has a section in the report only if there's money to collect again. The statement says
+"kept as gift K1, for Wetlands" in place of "refund", and `--sources` lists "gift K1 from Kea Bank".
 
 ### Exit codes and speed
 
@@ -139,7 +147,7 @@ DIR is this folder, and write `import charity/matched_gifts`. It does no input o
 | `ledger.pay(payment)`, `ledger.refund(refund)` | Take an invoiced sponsor's payment, or a refund to it, which may be kept |
 | `ledger.position()`, `ledger.holdings(project)` | Give the totals, and a project's money by source |
 | `ledger.awaited()`, `ledger.cash()`, `ledger.statement(name)` | Give each unpaid match and bonus, each project's cash, and a sponsor's statement |
-| `Book.from_json(bytes)`, `book.replay()` | Read a whole book, and run it through a ledger |
+| `Book.from_json(bytes)`, `book.replay()` | Read a whole book, and run it through a ledger. A replay's `outcomes` are the changes', and its `gift_outcomes` say what to collect again |
 | `report_changes(replay)`, `report_sources(ledger)`, `report_statement(statement)` | Return the text that the command prints |
 
 A ledger fails with a `Refusal`, and a replay with a `Mistake`, which adds the entry at fault. In a
@@ -220,8 +228,8 @@ Entries and results:
 - A change does to its gift just what was asked. Its movements add up to the difference in each
   project's money from each source.
 - A change's gains, refunds and targets are the differences from just before it to just after it. So
-  a sponsor is never refunded more than was then due. **A later gift, public or kept, can make that
-  money due again, with no Collect line.** The totals show what's due in the end.
+  a sponsor is never refunded more than was then due. That it's collected again when a later gift
+  makes it due is only tested.
 - A book's entries are sorted by date, with none lost or repeated. Within a day, gifts come first,
   then spending, changes, payments and refunds, each in the book's order. There's one outcome for
   each change.
@@ -236,9 +244,11 @@ The proofs stop at the ledger and the sorting. These are only tested:
   replay gives each sorted entry to the ledger, the overall comparison, a statement's lines and
   closing balance, the Owes column, and that each awaited amount is listed under its own project and
   source. The model also checks the ledger's totals, sources and outcomes after every step, and that
-  a report gives just the refunds, payments and standings that the changes caused. It has three
-  projects, three sponsors with up to two pledges and three bonuses each, two appeals, four days and
-  amounts of a few cents.
+  a report gives just the refunds, payments and standings that the changes and gifts caused. It has
+  three projects, three sponsors with up to two pledges and three bonuses each, two appeals, four
+  days and amounts of a few cents.
+- On generated books of up to 14 entries: that acting on each Refund and Collect line leaves the
+  charity with just what's due from a sponsor that isn't invoiced.
 - On generated spellings of one name: which of them count as the same name or id.
 - By examples alone: that mistaken terms are refused, which reason a refusal gives and the most that
   it says was allowed, the order of a change's movements, reading a book, the rest of the printed

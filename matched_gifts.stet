@@ -11,6 +11,7 @@ import ./src/ledger
 import ./src/money
 import ./src/overall
 import ./src/position
+import ./src/refunded
 import ./src/refusal
 import ./src/report
 import ./src/statement
@@ -40,6 +41,10 @@ pub type ProjectEffect = effects.ProjectEffect
 pub type SponsorEffect = effects.SponsorEffect
 pub type InvoiceEffect = effects.InvoiceEffect
 pub type AppealEffect = effects.AppealEffect
+
+// What a later gift made due again.
+pub type GiftOutcome = refunded.GiftOutcome
+pub type Collection = refunded.Collection
 
 // Where things stand.
 pub type Position = position.Position

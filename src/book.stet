@@ -6,6 +6,7 @@ import ./change { Change, Outcome }
 import ./ledger { Ledger, Spending, Transfer }
 import ./money { show }
 import ./overall { Overall, compare }
+import ./refunded { GiftOutcome, Refunded }
 import ./refusal { Refusal }
 import ./terms { Gift, Terms }
 
@@ -46,6 +47,15 @@ fn Entry.date(self) -> Date {
   }
 }
 
+// Returns the gift that the entry makes, if it makes one.
+fn Entry.new_gift(self) -> Gift? fails Refusal {
+  match self {
+    :gift(gift) => gift
+    :refund(refund) => refund.kept_gift()
+    :spending(_) | :change(_) | :payment(_) => none
+  }
+}
+
 // The first entry that the ledger refused, or none if it refused the terms.
 pub data Mistake { entry: Entry?, refusal: Refusal }
 
@@ -69,6 +79,8 @@ pub data Replay {
   ledger: Ledger,
   // What each change did on its own date, earliest first.
   outcomes: List<Outcome>,
+  // Each new gift that made refunded money due again, earliest first.
+  gift_outcomes: List<GiftOutcome>,
   // How the book ends, compared with the same book without its changes or its kept credit. Unlike
   // the outcomes, this counts released matching that a gift took up after the change's date.
   overall: Overall,
@@ -80,13 +92,13 @@ pub fn Book.replay(self) -> Replay fails Mistake {
   }
 
   entries = @entries_by_date()
-  (ledger, outcomes) = run(@terms.value, entries)
+  (ledger, outcomes, gift_outcomes) = run(@terms.value, entries)
 
   // Without the changes there may be no credit to refund or to keep. Payments, and refunds that
   // aren't kept, alter nothing that's compared, so they're left out too.
-  (unchanged, _) = run(@terms.value, entries.filter(entry => entry is :gift(_) | :spending(_)))
+  (unchanged, _, _) = run(@terms.value, entries.filter(entry => entry is :gift(_) | :spending(_)))
   overall = compare(unchanged.position(), ledger.position())
-  Replay { ledger, outcomes, overall }
+  Replay { ledger, outcomes, gift_outcomes, overall }
 }
 
 // The sort is stable, so a day's gifts come first, then its spending, its changes, its payments and
@@ -112,26 +124,37 @@ fn Book.entries_by_date(self) -> List<Entry> {
   entries
 }
 
-fn run(terms: Terms, entries: [Entry]) -> (Ledger, List<Outcome>) {
+fn run(terms: Terms, entries: [Entry]) -> (Ledger, List<Outcome>, List<GiftOutcome>) {
   claim if succeeds {
     result.0.terms == terms and result.1.size == entries.count(entry => entry is :change(_))
   }
 
   var ledger = Ledger.new(terms) catch refusal { fail Mistake { entry: none, refusal } }
-  var outcomes = List<Outcome>()
+  var outcomes = List<Outcome>(), gift_outcomes = List<GiftOutcome>()
+  var refunded = Refunded.new(terms.sponsors)
   for entry in entries {
     {
       match entry {
         :gift(gift) => ledger.give(gift)
         :spending(spending) => ledger.spend(spending)
-        :change(change) => outcomes.push(ledger.change(change))
+        :change(change) => {
+          outcome = ledger.change(change)
+          refunded.follow(ledger, outcome.effects)
+          outcomes.push(outcome)
+        }
         :payment(payment) => ledger.pay(payment)
         :refund(refund) => ledger.refund(refund)
       }
+
+      if refunded.is_empty() { continue }
+      gift = entry.new_gift() else continue
+      collect_again = refunded.collect(ledger)
+      if collect_again.is_empty() { continue }
+      gift_outcomes.push(GiftOutcome { gift, changes_before: outcomes.size, collect_again })
     } catch refusal {
       fail Mistake { entry, refusal }
     }
   }
 
-  (ledger, outcomes)
+  (ledger, outcomes, gift_outcomes)
 }

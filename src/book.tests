@@ -38,6 +38,21 @@ test "the overall difference leaves out matching that a later gift took up" {
   expect replay.overall.projects[0].gain == -130
 }
 
+test "a replay gives each gift that makes a refund due again, and its place among the changes" {
+  gifts = [
+    gift("G1", 1, "wetlands", 100),
+    gift("G2", 6, "wetlands", 70),
+    gift("G3", 9, "wetlands", 0),
+  ]
+  changes = [
+    Change { date: march(5), gift: "G1", reduce_to: 20 },
+    Change { date: march(6), gift: "G1", reduce_to: 0 },
+  ]
+  [outcome] = book_of(gifts, changes).replay().gift_outcomes else panic("only G2 has one")
+  expect outcome.gift == gifts[1] and outcome.changes_before == 1
+  expect outcome.collect_again.map(item => (item.sponsor, item.amount)) == [("Kea Bank", 70)]
+}
+
 test "a change can't come before its gift" {
   book =
     book_of([gift("G1", 2, "wetlands", 50)], [Change { date: march(1), gift: "G1", reduce_to: 0 }])

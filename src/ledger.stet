@@ -31,7 +31,7 @@ pub data Transfer {
 fn Transfer.is_plain(self) -> Bool { @keep_for is none and @gift is none }
 
 // Returns the gift that a refund becomes, or none if it's paid out.
-fn Transfer.kept_gift(self) -> Gift? fails Refusal {
+internal fn Transfer.kept_gift(self) -> Gift? fails Refusal {
   if @is_plain() { return none }
   (some(project), some(id)) = (@keep_for, @gift) else fail Refusal.half_kept
   Gift {
@@ -637,6 +637,12 @@ fn Ledger.position_of(self, backer: Backer, paid: Amount?) -> SponsorPosition {
     bonuses: @funds.bonuses_due(backer.sponsor),
     paid,
   }
+}
+
+// Returns what's due from the sponsor at this position in the terms.
+internal fn Ledger.due(self, sponsor: Size) -> Amount {
+  backer = @matching.backers[sponsor]
+  backer.pool.used + @funds.bonuses_due(backer.sponsor)
 }
 
 // Lists a project's funds by source, or returns none if there's no such project.

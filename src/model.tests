@@ -130,7 +130,9 @@ fn Model.bonuses(self, p: Size) -> Int { @world.patrons[p].all_prizes().sum(priz
 
 fn Model.due(self, p: Size) -> Int { @matched[p].sum() + @bonuses(p) }
 
-fn Model.donor(self, i: Size) -> Name { if @gifts[i].kept_by is some(p) { "S{p}" } else { "D{i}" } }
+fn Model.donor(self, i: Size) -> Name {
+  if @gifts[i].kept_by is some(p) { "S{p}" } else { "D{i}" }
+}
 
 fn Model.sources(self, place: Place) -> Map<Source, Int> {
   var sources = Map<Source, Int>()
@@ -586,7 +588,9 @@ test "a book's replay agrees with the model" (
 
       if not is_valid { continue }
       refunds[i] = entry
-      if keep_for is not none { events.push(Event { before, after: model, is_change: false }) }
+      if keep_for is not none {
+        events.push(Event { before, after: model, is_change: false })
+      }
     }
   }
 
@@ -655,7 +659,9 @@ fn gift_section(before: Model, after: Model, edit still_out: [Int; 3]) -> List<T
   for p in 0..after.world.patrons.size {
     cents = min(after.due(p) - before.due(p), still_out[p])
     still_out[p] -= cents
-    if cents != 0 { lines.push("Collect {show(Dollars.units(cents))} again from S{p}") }
+    if cents != 0 {
+      lines.push("Collect {show(Dollars.units(cents))} again from S{p}")
+    }
   }
 
   if lines.is_empty() { return [] }

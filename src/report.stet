@@ -8,12 +8,13 @@ import ./ledger { Ledger }
 import ./money { Amount, Dollars, show }
 import ./overall { Overall, SponsorDifference }
 import ./position { Position }
+import ./refunded { GiftOutcome }
 import ./statement { Reason, Statement }
 import ./terms { Name }
 
 // Reports each change, what they come to together, and where everything now stands.
 pub fn changes(replay: Replay) -> Text {
-  var sections = replay.outcomes.map(outcome => describe_outcome(outcome))
+  var sections = describe_events(replay.outcomes, replay.gift_outcomes)
   if not replay.outcomes.is_empty() { sections.push(describe_overall(replay.overall)) }
 
   (sections + position_tables(replay.ledger.position()) + invoice_tables(replay.ledger)).join("\n")
@@ -68,6 +69,25 @@ fn holding_row(holding: Holding, awaited: Amount?) -> List<Text> {
 fn row(take cells: List<Text>) -> List<Text> { cells }
 
 fn indented(text: Str) -> Text { text.lines().map(line => "  {line}\n").join("") }
+
+// Returns a section for each change and each gift, in the order that they happened.
+fn describe_events(outcomes: [Outcome], gifts: [GiftOutcome]) -> List<Text> {
+  var sections = List<Text>(), done = 0
+  for gift in gifts {
+    sections += outcomes[done..gift.changes_before].map(outcome => describe_outcome(outcome))
+    sections.push(describe_gift(gift))
+    done = gift.changes_before
+  }
+
+  sections + outcomes[done..].map(outcome => describe_outcome(outcome))
+}
+
+fn describe_gift(outcome: GiftOutcome) -> Text {
+  gift = outcome.gift
+  lines = outcome.collect_again.map(item => "Collect {show(item.amount)} again from {item.sponsor}")
+  "{gift.date}: {gift.donor} gives {show(gift.amount)} to {gift.project}, as gift {gift.id}\n"
+    + indented(lines.join("\n"))
+}
 
 fn describe_outcome(outcome: Outcome) -> Text {
   rows = outcome.movements.map(movement => movement_row(movement))

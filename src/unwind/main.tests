@@ -541,7 +541,8 @@ test "kept credit funds its project, reaches a target and settles the sponsor" w
       Kea Bank pays $300.00 less
     """
   with_tool(() => {
-    expect report_sections(book_c())[..2] == [report_sections(book_c(""))[0], overall]
+    expect report_sections(book_c())[..3]
+      == [report_sections(book_c(""))[0], kept_gift_collects, overall]
 
     rows = report_rows(book_c())
     expect rows.has("Spring $1,000.00 $1,000.00 yes")
@@ -604,7 +605,7 @@ test "a kept gift is redirected like any other, which leaves the statement alone
     """
   with_tool(() => {
     book = with_redirection("10-10")
-    expect report_sections(book)[1] == section
+    expect report_sections(book)[2] == section
     expect run_statement(book, "Kea Bank") == CommandResult { stdout: kept_statement }
   })
 }
