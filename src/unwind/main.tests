@@ -610,9 +610,14 @@ test "a kept gift is redirected like any other, which leaves the statement alone
   })
 }
 
-test "the rest of a sponsor's credit pays the bonus that its kept gift earns" with scenarios {
-  book = book_c(sponsors: `{"cap": 1500, ` + kea_bank + ", " + spring_bonus + "}")
+// Kea Bank gives the bonus itself, and has paid its whole cap of $1,500.
+fn one_sponsor_book(refunds: Str = entry) -> Text {
+  book_c(refunds, `{"cap": 1500, ` + kea_bank + ", " + spring_bonus + "}")
     .replace(`"Kea Bank", "amount": 1000`, `"Kea Bank", "amount": 1500`)
+}
+
+test "the rest of a sponsor's credit pays the bonus that its kept gift earns" with scenarios {
+  book = one_sponsor_book()
   ending = """
       2027-10-06    +$300.00   -$500.00  kept as gift K1, for Wetlands
       2027-10-06    +$500.00      $0.00  bonus for Spring, to Wetlands
@@ -757,5 +762,128 @@ test "a bonus that a kept gift earns back is collected before it's refunded agai
     expect sections[0].ends_with("  Refund $500.00 to Moa Foods")
     expect sections[1] == kept_gift_collects
     expect sections[2].ends_with("  Refund $500.00 to Moa Foods")
+  })
+}
+
+// Kea Bank has paid its whole cap, and its pledge is still open when G2 arrives.
+fn open_pledge_book(refunds: Str = entry) -> Text {
+  book = book_c(refunds).replace("09-30", "10-31")
+  with_item(book, "gifts", gift_json("G2", "Ben Carter", "10-10", "Wetlands", 300))
+}
+
+// Returns the lines of --sources, with one space between words.
+fn source_rows(book: Str) -> List<Text> {
+  run_command("- --sources", input: book).stdout.lines().map(line => line.words().list().join(" "))
+}
+
+// Returns the amount that --sources gives for one source, or none if it isn't listed.
+fn amount_from(book: Str, source: Str) -> Text? {
+  rows = source_rows(book)
+  expect not rows.is_empty()
+  row = try rows.first_where(row => row.contains(source))
+  Text(row.cut(' ').0)
+}
+
+test "kept credit leaves no matching for a later gift, and no room for a payment" with scenarios {
+  book = open_pledge_book()
+  with_tool(() => {
+    expect amount_from(book, "match for G2") is none
+    expect last_rows(book)[0] == "Kea Bank $700.00 $700.00 $0.00 $0.00"
+    expect report_rows(book).has("Kea Bank $700.00 $0.00 $700.00 $1,000.00")
+    expect source_rows(book)[0] == "Wetlands has received $2,500.00"
+    expect run_book(with_item(book, "payments", transfer("Kea Bank", "10-12", "0.01"))) == refused(
+      "the payment of $0.01 from Kea Bank on 2027-10-12: Kea Bank can pay at most $0.00 more "
+        + "within its cap"
+    )
+  })
+}
+
+fn with_reduction(book: Str, id: Str, day: Str, to: Int) -> Text {
+  change = "\{\"date\": \"2027-{day}\", \"gift\": \"{id}\", \"reduce_to\": {to}}"
+  with_item(book, "changes", change)
+}
+
+test "reducing a kept gift frees none of the cap, though released matching still passes on"
+    with scenarios {
+  book = open_pledge_book()
+  with_tool(() => {
+    expect amount_from(with_reduction(book, "K1", "10-08", 0), "match for G2") is none
+    expect amount_from(with_reduction(book, "G1", "10-12", 600), "match for G2") == "$100.00"
+  })
+}
+
+test "credit that isn't kept is still there for matching" with scenarios {
+  book = open_pledge_book(entry.replace("300", "100"))
+  with_tool(() => {
+    expect amount_from(book, "match for G2") == "$200.00"
+    expect last_rows(book)[0] == "Kea Bank $900.00 $900.00 $0.00 $0.00"
+    sections = report_sections(book)
+    expect sections[1]
+      == "2027-10-10: Ben Carter gives $300.00 to Wetlands, as gift G2\n"
+        + "  Collect $500.00 again from Moa Foods"
+    expect sections[2].starts_with("Overall")
+  })
+}
+
+// Moa Foods is invoiced too. It pays its bonus, which is then lost, and keeps some of that credit.
+fn moa_keeps(amount: Str) -> Text {
+  book = book_c(entry.replace("Kea Bank", "Moa Foods").replace("300", amount))
+    .replace(`"cap": 500`, `"is_invoiced": true, "cap": 500`)
+  with_item(book, "payments", transfer("Moa Foods", "09-10", "500"))
+}
+
+test "a sponsor that keeps its whole cap doesn't owe the bonus that this earns" with scenarios {
+  statement = """
+    Statement for Moa Foods
+      2027-09-01  +$500.00   $500.00  bonus for Spring, to Wetlands
+      2027-09-10  -$500.00     $0.00  payment
+      2027-10-05  -$500.00  -$500.00  bonus for Spring, to Wetlands
+      2027-10-06  +$500.00     $0.00  kept as gift K1, for Wetlands
+    Moa Foods is settled
+
+    """
+  book = moa_keeps("500")
+  with_tool(() => {
+    expect run_statement(book, "Moa Foods") == CommandResult { stdout: statement }
+    expect report_rows(book).has("Spring $1,200.00 $1,000.00 yes")
+    expect source_rows(book)[0] == "Wetlands has received $1,900.00"
+  })
+}
+
+fn is_settled(book: Str, name: Str) -> Bool {
+  run_statement(book, name).stdout.ends_with("{name} is settled\n")
+}
+
+test "a bonus is worth less by the credit that was kept out of it" with scenarios {
+  book = moa_keeps("300")
+  with_tool(() => {
+    expect amount_from(book, "bonus for Spring") == "$200.00" and is_settled(book, "Moa Foods")
+    expect source_rows(book)[0] == "Wetlands has received $1,900.00"
+  })
+}
+
+test "kept credit comes off matching before a bonus that's still open" with scenarios {
+  with_tool(() => {
+    for (amount, bonus) in [("300", some("$500.00")), ("600", some("$200.00")), ("800", none)] {
+      book = one_sponsor_book(entry.replace("300", amount))
+      expect amount_from(book, "bonus for Spring") == bonus and is_settled(book, "Kea Bank")
+      expect source_rows(book)[0] == "Wetlands has received $2,200.00"
+    }
+  })
+}
+
+test "kept credit comes off a bonus first, from the day after its appeal closes" with scenarios {
+  with_tool(() => {
+    for (day, bonus, matched) in [
+      ("10-31", some("$200.00"), none),
+      ("11-01", none, some("$200.00")),
+    ] {
+      never_closing = one_sponsor_book(entry.replace("300", "600").replace("10-06", day))
+        .replace(`, "closes": "2027-09-30"`, "")
+      book = with_item(never_closing, "gifts", gift_json("G2", "Ben", "11-02", "Wetlands", 300))
+      expect amount_from(book, "bonus for Spring") == bonus
+      expect amount_from(book, "match for G2") == matched and is_settled(book, "Kea Bank")
+      expect source_rows(book)[0] == "Wetlands has received $2,500.00"
+    }
   })
 }
