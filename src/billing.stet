@@ -55,22 +55,26 @@ pub spec fn Billing.follows(self, was: Billing) -> Bool {
 // Returns a sponsor's payments less its refunds, or none if it isn't invoiced.
 pub fn Billing.paid(self, sponsor: Size) -> Amount? { @invoices[sponsor]?.paid }
 
-// True if this sponsor has paid so much more than before, and the others just what they had.
-pub spec fn Billing.has_received(self, was: Billing, sponsor: Int, cents: Int) -> Bool {
+pub fn Billing.kept(self, sponsor: Size) -> Amount { @invoices[sponsor]?.kept else 0 }
+
+// True if this sponsor has paid and kept so many more cents than before, and the others just what
+// they had.
+pub spec fn Billing.has_received(self, was: Billing, sponsor: Int, cents: Int, kept: Int) -> Bool {
   @invoices.size == was.invoices.size and every b, invoice in @invoices {
     if invoice is some(now) {
       was.invoices[b] is some(before)
-        and now.paid.units - before.paid.units == if b == sponsor { cents } else { 0 }
+        and now.paid.units - before.paid.units == (if b == sponsor { cents } else { 0 })
+        and now.kept.units - before.kept.units == (if b == sponsor { kept } else { 0 })
     }
   }
 }
 
-pub spec fn Billing.has_payments_of(self, was: Billing) -> Bool { @has_received(was, 0, 0) }
+pub spec fn Billing.has_payments_of(self, was: Billing) -> Bool { @has_received(was, 0, 0, 0) }
 
 pub fn Billing.new(matching: Matching, funds: Funds) -> Billing {
   proved require matching.gifts.is_empty()
   claim result.agrees_with(matching, funds)
-  claim every invoice in result.invoices { (invoice?.paid else 0) == 0 }
+  claim every invoice in result.invoices { (invoice?.paid else 0) == 0 and (invoice?.kept else 0) == 0 }
 
   invoices = matching.backers.map(backer => {
     sponsor = backer.sponsor
@@ -136,19 +140,20 @@ pub fn Billing.follow(
 }
 
 pub fn Billing.pay(edit self, sponsor: Size, amount: Amount) {
-  claim @follows(old self) and @has_received(old self, sponsor, amount.units)
+  claim @follows(old self) and @has_received(old self, sponsor, amount.units, 0)
   claim @has_dues_of(old self)
 
   edit invoice = @invoices[sponsor] else panic("a ledger checks that the sponsor is invoiced")
   invoice.pay(amount)
 }
 
-pub fn Billing.refund(edit self, sponsor: Size, amount: Amount) {
-  claim @follows(old self) and @has_received(old self, sponsor, -amount.units)
+pub fn Billing.refund(edit self, sponsor: Size, amount: Amount, is_kept: Bool) {
+  spec kept = if is_kept { amount.units } else { 0 }
+  claim @follows(old self) and @has_received(old self, sponsor, -amount.units, kept)
   claim @has_dues_of(old self)
 
   edit invoice = @invoices[sponsor] else panic("a ledger checks that the sponsor is invoiced")
-  invoice.refund(amount)
+  invoice.refund(amount, is_kept)
 }
 
 // Lists what's unpaid, sponsor by sponsor. A match is awaited by the project that its gift is now

@@ -6,14 +6,16 @@ import ./pool { Share }
 
 pub type Invoice {
   pub readonly cap: Amount,
-  // Payments less refunds.
+  // Payments less refunds, kept or not.
   pub readonly paid: Amount = 0,
+  // All the credit that the sponsor has left with projects.
+  pub readonly kept: Amount = 0,
   pub readonly credit: Amount = 0,
   // There's a match for every gift, in the order of the gifts, even if nothing is due for it.
   pub readonly matches: Charges,
   pub readonly bonuses: Charges,
 }
-  claim @paid <= @cap
+  claim @paid.units + @kept.units <= @cap.units
   // Every cent that hasn't been refunded is in one match, one bonus or the credit.
   claim @paid.units == @matches.total_paid() + @bonuses.total_paid() + @credit.units
   claim @credit == 0 or (@matches.are_paid() and @bonuses.are_paid())
@@ -26,24 +28,24 @@ pub spec fn Invoice.follows(self, was: Invoice) -> Bool {
   pays_in_order(@matches.items, was.matches.items)
     and pays_in_order(@bonuses.items, was.bonuses.items)
     and every k, bonus in @bonuses.items {
-      bonus.paid == kept(bonus, k, was.bonuses.items) or @matches.are_paid()
+      bonus.paid == retained(bonus, k, was.bonuses.items) or @matches.are_paid()
     }
 }
 
 spec fn pays_in_order(charges: [Charge], were: [Charge]) -> Bool {
   every later, charge in charges {
-    charge.paid == kept(charge, later, were)
-      or (charge.paid > kept(charge, later, were)
+    charge.paid == retained(charge, later, were)
+      or (charge.paid > retained(charge, later, were)
         and every earlier in 0..later { charges[earlier].is_paid() })
   }
 }
 
 spec fn keep_their_money(charges: [Charge], were: [Charge]) -> Bool {
-  every i, charge in charges { charge.paid == kept(charge, i, were) }
+  every i, charge in charges { charge.paid == retained(charge, i, were) }
 }
 
 // Returns how much of the money that a charge had is still due for it.
-spec fn kept(charge: Charge, position: Int, were: [Charge]) -> Amount {
+spec fn retained(charge: Charge, position: Int, were: [Charge]) -> Amount {
   if were.get(position) is some(was) { min(was.paid, charge.due) } else { 0 }
 }
 
@@ -54,7 +56,7 @@ pub spec fn Invoice.has_dues_of(self, was: Invoice) -> Bool {
 
 // Starts with no gifts, and with what's due for each bonus.
 pub fn Invoice.new(cap: Amount, bonuses_due: [Amount]) -> Invoice {
-  claim result.cap == cap and result.paid == 0
+  claim result.cap == cap and result.paid == 0 and result.kept == 0
   claim result.matches.items.is_empty() and result.bonuses.dues() == bonuses_due
 
   var bonuses = Charges.new()
@@ -67,7 +69,7 @@ pub fn Invoice.room(self) -> Amount { @cap - @paid }
 
 pub fn Invoice.pay(edit self, amount: Amount) {
   require amount <= @room()
-  claim @paid == old @paid + amount
+  claim @paid == old @paid + amount and @kept == old @kept
   claim @has_dues_of(old self) and @follows(old self)
 
   @paid += amount
@@ -75,13 +77,15 @@ pub fn Invoice.pay(edit self, amount: Amount) {
 }
 
 // A refund comes out of the credit alone.
-pub fn Invoice.refund(edit self, amount: Amount) {
+pub fn Invoice.refund(edit self, amount: Amount, is_kept: Bool = false) {
   require amount <= @credit
   claim @paid == old @paid - amount
+  claim @kept == old @kept + if is_kept { amount } else { 0 }
   claim @has_dues_of(old self) and @follows(old self)
 
   @paid -= amount
   @credit -= amount
+  if is_kept { @kept += amount }
 }
 
 // Brings what's due up to date. `shares` has the sponsor's match for every gift, including any new
@@ -94,7 +98,7 @@ pub fn Invoice.update(edit self, shares: [Share], revised: [Size], bonuses_due: 
   }
 
   claim @matches.dues() == shares.map(share => share.granted) and @bonuses.dues() == bonuses_due
-  claim @paid == old @paid and @follows(old self)
+  claim @paid == old @paid and @kept == old @kept and @follows(old self)
 
   // Nothing is paid until every fall is known, since a lost bonus may free money for a match.
   var free = @credit

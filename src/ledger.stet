@@ -129,7 +129,7 @@ pub fn Ledger.new(terms: Terms) -> Ledger fails Refusal {
   }
 
   claim if succeeds {
-    every invoice in result.billing.invoices { (invoice?.paid else 0) == 0 }
+    every invoice in result.billing.invoices { (invoice?.paid else 0) == 0 and (invoice?.kept else 0) == 0 }
   }
 
   check_terms(terms)
@@ -456,7 +456,7 @@ pub fn Ledger.pay(edit self, payment: Transfer) fails Refusal {
   claim every b, sponsor in @terms.sponsors {
     if succeeds and sponsor.name == payment.sponsor {
       @billing.follows(old @billing)
-        and @billing.has_received(old @billing, b, payment.amount.units)
+        and @billing.has_received(old @billing, b, payment.amount.units, 0)
     }
   }
 
@@ -498,8 +498,9 @@ pub fn Ledger.refund(edit self, refund: Transfer) fails Refusal {
 
   claim every b, sponsor in @terms.sponsors {
     if succeeds and sponsor.name == refund.sponsor {
+      spec kept_cents = if refund.keep_for is none { 0 } else { refund.amount.units }
       @billing.follows(old @billing)
-        and @billing.has_received(old @billing, b, -refund.amount.units)
+        and @billing.has_received(old @billing, b, -refund.amount.units, kept_cents)
     }
   }
 
@@ -539,7 +540,7 @@ fn Ledger.take_credit(edit self, sponsor: Size, refund: Transfer, take reason: R
   proved require (@latest_date else refund.date) <= refund.date
 
   @latest_date = refund.date
-  @billing.refund(sponsor, refund.amount)
+  @billing.refund(sponsor, refund.amount, reason is :kept(_, _))
   @history.add(refund.sponsor, refund.date, refund.amount, reason)
 }
 
@@ -565,8 +566,9 @@ fn Ledger.check_transfer(self, transfer: Transfer) -> (Size, read Invoice) {
 }
 
 pub fn Ledger.position(self) -> Position {
-  // No sponsor pays beyond its cap.
-  claim every sponsor in result.sponsors { sponsor.matching + sponsor.bonuses <= sponsor.cap }
+  // Neither what's due from a sponsor nor what it has paid is beyond its cap less its kept credit.
+  claim every shown in result.sponsors { shown.matching + shown.bonuses <= shown.cap - shown.kept }
+  claim every shown in result.sponsors { (shown.paid else 0) <= shown.cap - shown.kept }
 
   // Each sponsor is shown to pay just what the projects hold from it.
   claim result.sponsors.size == @terms.sponsors.size
@@ -579,13 +581,13 @@ pub fn Ledger.position(self) -> Position {
     holds_what_is_paid(@funds, @matching, b)
   }
 
-  // An invoiced sponsor is shown with what it has paid, which is within its cap, and with the
-  // credit that none of its matches and bonuses has.
+  // An invoiced sponsor is shown with what it has paid and kept, and with the credit that none of
+  // its matches and bonuses has.
   claim every b, shown in result.sponsors {
     if @billing.invoices[b] is some(invoice) {
-      shown.paid == invoice.paid and invoice.paid <= shown.cap and shown.credit() == invoice.credit
+      shown.paid == invoice.paid and shown.kept == invoice.kept and shown.credit() == invoice.credit
     } else {
-      shown.paid is none
+      shown.paid is none and shown.kept == 0
     }
   }
 
@@ -621,13 +623,13 @@ pub fn Ledger.position(self) -> Position {
   })
 
   sponsors = List.filled_by(@matching.backers.size, b => {
-    @position_of(@matching.backers[b], @billing.paid(b))
+    @position_of(@matching.backers[b], @billing.paid(b), @billing.kept(b))
   })
 
   Position { projects, sponsors, appeals }
 }
 
-fn Ledger.position_of(self, backer: Backer, paid: Amount?) -> SponsorPosition {
+fn Ledger.position_of(self, backer: Backer, paid: Amount?, kept: Amount) -> SponsorPosition {
   claim result.cap == backer.sponsor.cap and result.matching + result.bonuses <= result.cap
 
   SponsorPosition {
@@ -636,6 +638,7 @@ fn Ledger.position_of(self, backer: Backer, paid: Amount?) -> SponsorPosition {
     matching: backer.pool.used,
     bonuses: @funds.bonuses_due(backer.sponsor),
     paid,
+    kept,
   }
 }
 

@@ -60,6 +60,7 @@ data Purse {
   in_matches: List<Int> = [],
   in_prizes: List<Int> = [0, 0, 0],
   credit: Int = 0,
+  kept: Int = 0,
   lines: List<(Day?, Int, Reason)> = [],
 }
 
@@ -86,6 +87,7 @@ fn Patron.would_pay(self, gift: Donation) -> Int {
   if offer.per_gift is some(most) and cents > most { most } else { cents }
 }
 
+// In a model, this falls as credit is kept.
 fn Patron.cap(self) -> Int { @limit + @all_prizes().sum(prize => Int(prize.cents)) }
 
 fn Model.new(world: World) -> Model {
@@ -340,11 +342,31 @@ fn Model.keep(edit self, p: Who, cents: Cents, place: Place) -> (Transfer, Bool)
   if not is_valid { return (entry, false) }
   _ = @purses[p].lines.pop()
   @add_line(p, @day, cents, :kept("G{i}", place.project()))
+  @purses[p].kept += cents
+  for _ in 0..cents { @use_up_a_cent(p) }
 
   before = copy self
   @gifts.push(Donation { day: @day, place, cents, is_public: false, kept_by: p })
   @follow(before, i)
   (entry, true)
+}
+
+fn Model.use_up_a_cent(edit self, p: Who) {
+  var prizes = @world.patrons[p].all_prizes()
+  unearned = prizes.find_where(prize => prize.cents > @won(prize))
+  closed = prizes.find_where(prize => {
+    last_day = @world.drives[Int(prize.drive)].reach.last_day() else 31
+    prize.cents > @won(prize) and last_day < @day
+  })
+
+  if closed is none and @matched[p].sum() < @world.patrons[p].limit {
+    @world.patrons[p].limit -= 1
+    return
+  }
+
+  k = closed else unearned else panic("credit is part of the cap that isn't due")
+  prizes[k].cents -= 1
+  for slot in 0..3 { @world.patrons[p].prizes[slot] = prizes.get(slot) }
 }
 
 fn keep(edit ledger: Ledger, edit model: Model, p: Who, cents: Cents, place: Place) {
@@ -482,6 +504,8 @@ fn expect_same_accounts(ledger: Ledger, model: Model) {
 
     purse = model.purses[p]
     expect shown.paid == Amount.units(purse.paid()) and shown.credit().units == purse.credit
+    expect shown.kept.units == purse.kept
+    expect max(model.due(p), purse.paid()) <= shown.cap.units - purse.kept
     expect shown.owes().units == model.due(p) - purse.in_matches.sum() - purse.in_prizes.sum()
 
     var lines = List<StatementLine>(), balance: Dollars = 0

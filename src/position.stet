@@ -28,6 +28,8 @@ pub data SponsorPosition {
   bonuses: Amount,
   // Payments less refunds, or none if the sponsor isn't invoiced.
   paid: Amount? = none,
+  // All the credit that it has left with projects, whatever has since become of those gifts.
+  kept: Amount = 0,
 }
 
 // Returns all that the sponsor pays.
