@@ -8,19 +8,22 @@
   for any book with no changes. The library's `overall` still has the comparison.
 
 ## Rules that must always hold
-1. No sponsor pays beyond its cap, counting its matching and its bonuses together.
+1. What's due from a sponsor, in matching and bonuses together, never exceeds its cap less its kept
+   credit.
 2. Matching money never attracts a match itself. So a kept gift is never matched, by any sponsor,
    even after it's redirected.
 3. Released matching goes to the earliest eligible gift still lacking it, and only what no gift
    lacks goes back to the sponsor.
 4. A change to one gift never takes matching away from another.
-5. A bonus is due exactly while its appeal is at or above its target.
+5. A bonus, less any kept credit that came off it, is due exactly while its appeal is at or above
+   its target.
 6. Money restricted to one project never covers another's shortfall.
 7. Every cent keeps a named source.
 8. An invoiced sponsor is never refunded money that it hasn't paid, or that's still due.
 9. Every cent that an invoiced sponsor has paid is in exactly one place: a named match or bonus, its
    credit, a refund or a kept gift. It never has credit while anything of its own is unpaid.
-10. What an invoiced sponsor has paid, less its refunds, kept or not, never exceeds its cap.
+10. What an invoiced sponsor has paid, less its refunds, kept or not, never exceeds its cap less its
+    kept credit.
 11. Every cent that's kept leaves the sponsor's credit and reaches the chosen project, exactly once.
 12. The rules for kept credit alter nothing in a book that keeps none, neither its report nor its
     speed.
@@ -71,8 +74,8 @@ Sponsors' payments:
   its earned bonuses. What it has paid beyond that is credit, which belongs to no project. It may
   pay ahead.
 - A payment or a refund is refused if its sponsor is unknown or isn't invoiced, or if it's of
-  nothing. So is a payment that takes paid beyond the cap, and a refund beyond the credit at that
-  moment. Those two messages give the most that was allowed.
+  nothing. So is a payment that takes paid and kept credit together beyond the cap, and a refund
+  beyond the credit at that moment. Those two messages give the most that was allowed.
 - A gift that's entered late, under a date up to a refund's, can use up the credit that was refunded
   or kept. That book is refused, so such a gift has to be dated after the refund's day.
 - A sponsor's money pays its unpaid matches, earliest gift first, and then its unpaid bonuses as
@@ -94,12 +97,15 @@ Sponsors' payments:
 
 Kept credit:
 - A refund with `keep_for` and `gift` is kept. For the sponsor's account it's a refund like any
-  other, with the same limits and the same place in the day. So it makes room under the cap too.
+  other, with the same limits and the same place in the day. But it makes no room under the cap.
 - At that moment it becomes a gift to that project, with the refund's date and the sponsor as its
   donor. It counts towards each appeal that covers that project and date, even one that doesn't
   count matching.
-- The credit leaves before the gift earns any bonus. So a sponsor can keep all its credit, and then
-  owe a bonus that its own gift has earned.
+- The credit leaves, and uses up the cap, before the gift earns any bonus. So a sponsor can keep all
+  its credit, and then owe what's left of a bonus that its own gift has earned.
+- An appeal with no last day never counts as closed. A closed bonus that kept credit came off stays
+  worth less, even if a redirected gift earns it later.
+- Using up the cap adds no line to a statement, since it takes only what isn't due.
 - A change on a later day can reduce or redirect a kept gift. What's taken off it goes back to its
   donor, as with any gift, and doesn't restore the credit.
 - A refund is refused if it has only one of the two fields, if the project is unknown, or if another

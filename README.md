@@ -69,7 +69,8 @@ it then owes. It names no donor. It needs an invoiced sponsor's exact name, and 
 `--sources`.
 
 A gift that's entered late can use up credit that has since been refunded or kept, and the book is
-then refused. **Date such a gift after the refund's day.**
+then refused. **Date such a gift after the refund's day.** It's then matched only if a pledge covers
+that day, and kept credit has left room under the cap.
 
 ### Kept credit
 
@@ -79,10 +80,20 @@ gift's id:
     {"date": "2027-10-06", "sponsor": "Kea Bank", "amount": 300,
      "keep_for": "Wetlands", "gift": "K1"}
 
-For the sponsor's account it's a refund like any other, but the money stays, and becomes a gift from
+It lowers what the sponsor has paid, like any refund, but the money stays, and becomes a gift from
 the sponsor on that date. The gift counts towards each appeal that covers its project and date, so
 it can earn a bonus. **No sponsor matches it,** since matching money never attracts a match. A
-change on a later day can reduce or redirect it, which doesn't restore the credit.
+change on a later day can reduce or redirect it, which restores neither the credit nor the cap.
+
+**Kept credit uses up the sponsor's cap, for good.** Before the gift counts towards anything, its
+amount comes off:
+
+1. the sponsor's unearned bonuses whose appeals closed before that day
+2. what it has left for matching
+3. its other unearned bonuses.
+
+Bonuses go as they're listed, and are worth that much less from then on. The Cap column still gives
+the whole cap, and Paid is still payments less refunds, kept or not.
 
 The entry has a section in the report only if there's money to collect again. The statement says
 "kept as gift K1, for Wetlands" in place of "refund", and `--sources` lists "gift K1 from Kea Bank".
@@ -109,14 +120,14 @@ as `2027-03-01`. Fields in brackets may be left out, and an unknown field is ref
 | List | Each item |
 |-|-|
 | `projects` | A name |
-| `sponsors` | `name`, `cap`, [`pledges`], [`bonuses`], [`is_invoiced`], which is false by default. The cap covers matching and bonuses together |
+| `sponsors` | `name`, `cap`, [`pledges`], [`bonuses`], [`is_invoiced`], which is false by default. The cap covers matching, bonuses and kept credit together |
 | a sponsor's `pledges` | `covers`, [`pays`], [`for_every`], [`per_gift`]. It pays `pays` dollars for every `for_every` given, both 1 by default, up to `per_gift` for one gift |
 | a sponsor's `bonuses` | `appeal`, `project`, `amount`. The project gets it once the appeal reaches its target |
 | `appeals` | `name`, `covers`, `target`, [`counts_matching`], which is false by default |
 | `gifts` | `id`, `donor`, `date`, `project`, `amount`, [`is_public`] |
 | `spending` | `date`, `project`, `amount` |
 | `changes` | `date`, `gift`, and `reduce_to`, `redirect_to` or both. Reduce to 0 for a full refund |
-| `payments` | `date`, `sponsor`, `amount`, from an invoiced sponsor. Less its refunds, they can't go beyond its cap |
+| `payments` | `date`, `sponsor`, `amount`, from an invoiced sponsor. Less the refunds that aren't kept, they can't go beyond its cap |
 | `refunds` | `date`, `sponsor`, `amount`, to an invoiced sponsor, up to its credit at that moment. With both [`keep_for`] and [`gift`], it's kept for that project as a new gift with that id |
 
 `covers` says which gifts count, by `projects`, [`opens`] and [`closes`]. Both days are included.

@@ -55,8 +55,6 @@ pub spec fn Billing.follows(self, was: Billing) -> Bool {
 // Returns a sponsor's payments less its refunds, or none if it isn't invoiced.
 pub fn Billing.paid(self, sponsor: Size) -> Amount? { @invoices[sponsor]?.paid }
 
-pub fn Billing.kept(self, sponsor: Size) -> Amount { @invoices[sponsor]?.kept else 0 }
-
 // True if this sponsor has paid and kept so many more cents than before, and the others just what
 // they had.
 pub spec fn Billing.has_received(self, was: Billing, sponsor: Int, cents: Int, kept: Int) -> Bool {
@@ -74,7 +72,9 @@ pub spec fn Billing.has_payments_of(self, was: Billing) -> Bool { @has_received(
 pub fn Billing.new(matching: Matching, funds: Funds) -> Billing {
   proved require matching.gifts.is_empty()
   claim result.agrees_with(matching, funds)
-  claim every invoice in result.invoices { (invoice?.paid else 0) == 0 and (invoice?.kept else 0) == 0 }
+  claim every invoice in result.invoices {
+    (invoice?.paid else 0) == 0 and (invoice?.kept else 0) == 0
+  }
 
   invoices = matching.backers.map(backer => {
     sponsor = backer.sponsor

@@ -1,11 +1,12 @@
 // The projects' accounts, with what each appeal has raised and the bonuses that depend on it.
 part agreement, proofs/arrivals, proofs/payments, proofs/tallies
 
+import time { Date }
 import ./accounts { Accounts, Movement, Source, total_of_items }
 import ./matching { Backer, Matching }
 import ./money { Amount }
 import ./pool { Grant, Share }
-import ./terms { Appeal, Bonus, Gift, Name, Sponsor, Terms }
+import ./terms { Appeal, Bonus, Gift, Name, Prospect, Sponsor, Terms }
 
 pub data Tally { appeal: Appeal, raised: Amount = 0 }
 
@@ -241,9 +242,18 @@ fn counts_towards(appeal: Appeal, gift: Gift, source: Source) -> Bool {
   }
 }
 
+fn Funds.tally_for(self, bonus: Bonus) -> read Tally {
+  @tallies.get(bonus.appeal) else panic("a ledger checks that each bonus has an appeal")
+}
+
 pub fn Funds.due(self, bonus: Bonus) -> Amount {
-  tally = @tallies.get(bonus.appeal) else panic("a ledger checks that each bonus has an appeal")
-  if tally.is_reached() { bonus.amount } else { 0 }
+  if @tally_for(bonus).is_reached() { bonus.amount } else { 0 }
+}
+
+pub fn Funds.prospect(self, bonus: Bonus, date: Date) -> Prospect {
+  tally = @tally_for(bonus)
+  if tally.is_reached() { return :earned }
+  if tally.appeal.covers.is_closed_before(date) { :closed } else { :open }
 }
 
 pub fn Funds.bonuses_due(self, sponsor: Sponsor) -> Amount {

@@ -65,7 +65,7 @@ pub fn Invoice.new(cap: Amount, bonuses_due: [Amount]) -> Invoice {
 }
 
 // Returns the largest payment that the cap allows.
-pub fn Invoice.room(self) -> Amount { @cap - @paid }
+pub fn Invoice.room(self) -> Amount { @cap - @kept - @paid }
 
 pub fn Invoice.pay(edit self, amount: Amount) {
   require amount <= @room()

@@ -4,7 +4,7 @@ import ./change { Change }
 import ./ledger { Ledger, Transfer }
 import ./money { Amount }
 import ./samples { gift, kept, march, sponsor, transfer }
-import ./terms { Appeal, Bonus, Gift, Scope, Sponsor, Terms }
+import ./terms { Appeal, Bonus, Gift, Name, Scope, Sponsor, Terms }
 
 // Both sponsors match any gift to the wetlands, and have plenty left. Kea Bank is invoiced, and has
 // paid for a match that then fell by $300.
@@ -87,13 +87,13 @@ test "neither a payment nor a gift can pass for kept credit" {
 }
 
 // Kea Bank has paid $500 ahead. That's its bonus for raising $300 for the wetlands, from the 5th to
-// the 7th.
+// the 7th. Its cap has room for $300 of kept credit as well.
 fn paid_ahead() -> Ledger {
   covers = Scope { projects: ["wetlands"], opens: march(5), closes: march(7) }
   bonus = Bonus { appeal: "Autumn", project: "wetlands", amount: 500 }
   var ledger = Ledger.new(Terms {
     projects: ["wetlands", "seabirds"],
-    sponsors: [Sponsor { name: "Kea Bank", cap: 500, bonuses: [bonus], is_invoiced: true }],
+    sponsors: [Sponsor { name: "Kea Bank", cap: 800, bonuses: [bonus], is_invoiced: true }],
     appeals: [Appeal { name: "Autumn", covers, target: 300 }],
   })
 
@@ -129,4 +129,48 @@ test "credit that's kept can't also pay the bonus that it earns" {
   // When the bonus is lost, only the $200 that paid for it is credit again.
   _ = ledger.change(Change { date: march(7), gift: "K1", reduce_to: 299.99 })
   expect ledger.received() == [299.99, 0] and ledger.credit() == 200
+}
+
+// Kea Bank has paid its whole cap of $600. That's $100 for matching, and five bonuses of $100 for
+// the wetlands. "Won" is earned, the two that start with "Shut" closed on the 2nd, and the others
+// are open. A gift of $1 to the seabirds on the 1st would earn them all.
+fn five_bonuses() -> Ledger {
+  names: List<Name> = ["Open A", "Won", "Shut A", "Open B", "Shut B"]
+  appeals = names.map(name => {
+    closes = if name.starts_with("Open") { none } else { march(2) }
+    target: Amount = if name == "Won" { 0 } else { 1 }
+    Appeal { name, covers: Scope { projects: ["seabirds"], closes }, target }
+  })
+
+  bonuses = names.map(appeal => Bonus { appeal, project: "wetlands", amount: 100 })
+  bank = Sponsor { ..sponsor("Kea Bank", 600, ["kauri"]), bonuses, is_invoiced: true }
+  projects: List<Name> = ["wetlands", "seabirds", "kauri", "dunes"]
+  var ledger = Ledger.new(Terms { projects, sponsors: [bank], appeals })
+  ledger.give(gift("G1", 1, "dunes", 1))
+  ledger.pay(transfer("Kea Bank", 1, 600))
+  ledger
+}
+
+// Keeps each of these amounts, and then makes all that's left of the cap fall due. Returns the
+// matching, and then each bonus as it's listed.
+fn left_after(amounts: [Amount]) -> List<Amount> {
+  var ledger = five_bonuses()
+  for i, amount in amounts { ledger.refund(kept("Kea Bank", 3, amount, "dunes", "K{i}")) }
+  ledger.give(gift("G2", 4, "kauri", 1000))
+  _ = ledger.change(Change { date: march(4), gift: "G1", redirect_to: "seabirds" })
+  position = ledger.position()
+  holdings = ledger.holdings("wetlands") else []
+  [position.sponsors[0].matching] + position.appeals.map(appeal => {
+    holdings.first_where(held => held.source == :bonus("Kea Bank", appeal.name))?.amount else 0
+  })
+}
+
+test "kept credit comes off closed bonuses, then matching, then open bonuses, each as listed" {
+  expect left_after([30]) == [100, 100, 100, 70, 100, 100]
+  expect left_after([130]) == [100, 100, 100, 0, 100, 70]
+  expect left_after([230]) == [70, 100, 100, 0, 100, 0]
+  expect left_after([330]) == [0, 70, 100, 0, 100, 0]
+  expect left_after([430]) == [0, 0, 100, 0, 70, 0]
+  expect left_after([500]) == [0, 0, 100, 0, 0, 0]
+  expect left_after([150, 130, 150]) == left_after([430])
 }

@@ -12,7 +12,7 @@ import ./matching { Backer, Matching }
 import ./money { Amount }
 import ./position { AppealPosition, Position, ProjectPosition, SponsorPosition }
 import ./refusal { Refusal }
-import ./statement { History, Reason, Statement }
+import ./statement { History, Statement }
 import ./terms { Gift, Name, Sponsor, Terms, as_printed, name_key }
 
 pub data Spending { date: Date, project: Name, amount: Amount }
@@ -129,7 +129,9 @@ pub fn Ledger.new(terms: Terms) -> Ledger fails Refusal {
   }
 
   claim if succeeds {
-    every invoice in result.billing.invoices { (invoice?.paid else 0) == 0 and (invoice?.kept else 0) == 0 }
+    every invoice in result.billing.invoices {
+      (invoice?.paid else 0) == 0 and (invoice?.kept else 0) == 0
+    }
   }
 
   check_terms(terms)
@@ -437,7 +439,8 @@ pub fn Ledger.pay(edit self, payment: Transfer) fails Refusal {
   claim if succeeds { @latest_date == payment.date and @turnover == old @turnover }
   claim identical(@matching, old @matching) and identical(@funds, old @funds)
 
-  // It's accepted as long as the sponsor stays within its cap.
+  // It's accepted as long as the sponsor stays within its cap, counting the credit that it has
+  // kept.
   claim if succeeds {
     @terms.sponsors.any(sponsor => sponsor.name == payment.sponsor)
   }
@@ -449,7 +452,7 @@ pub fn Ledger.pay(edit self, payment: Transfer) fails Refusal {
           and payment.keep_for is none
           and payment.gift is none
           and (old @billing).invoices[b] is some(invoice)
-          and invoice.paid + payment.amount <= sponsor.cap)
+          and invoice.paid + payment.amount <= sponsor.cap - invoice.kept)
     }
   }
 
@@ -526,22 +529,26 @@ pub fn Ledger.refund(edit self, refund: Transfer) fails Refusal {
   most = invoice.credit
   if refund.amount > most { fail Refusal.refund_beyond_credit(refund.sponsor, most) }
   if kept is some(gift) {
-    // The gift is checked before the credit is touched, and is entered once that has left.
+    // The gift is checked before the credit is touched. It's entered once that has left and has
+    // used up the cap, so it can't earn a bonus that the cap has no room for.
     printed_id = @check_gift(gift)
-    @take_credit(sponsor, refund, :kept(gift.id, gift.project))
+    @keep_credit(sponsor, gift)
     @enter_gift(gift, printed_id)
     proof only_the_gift_arrives(@funds, @matching, old @funds, old @matching)
   } else {
-    @take_credit(sponsor, refund, :refund)
+    @latest_date = refund.date
+    @billing.refund(sponsor, refund.amount, is_kept: false)
+    @history.add(refund.sponsor, refund.date, refund.amount, :refund)
   }
 }
 
-fn Ledger.take_credit(edit self, sponsor: Size, refund: Transfer, take reason: Reason) {
-  proved require (@latest_date else refund.date) <= refund.date
-
-  @latest_date = refund.date
-  @billing.refund(sponsor, refund.amount, reason is :kept(_, _))
-  @history.add(refund.sponsor, refund.date, refund.amount, reason)
+// Takes the amount of a gift that's about to be entered off its sponsor's credit and its cap.
+fn Ledger.keep_credit(edit self, sponsor: Size, gift: Gift) {
+  bonuses = @matching.backers[sponsor].sponsor.bonuses
+  prospects = bonuses.map(bonus => @funds.prospect(bonus, gift.date))
+  @matching.keep(sponsor, gift.amount, prospects)
+  @billing.refund(sponsor, gift.amount, is_kept: true)
+  @history.add(gift.donor, gift.date, gift.amount, :kept(gift.id, gift.project))
 }
 
 spec fn Ledger.can_keep(self, refund: Transfer) -> Bool {
@@ -623,13 +630,13 @@ pub fn Ledger.position(self) -> Position {
   })
 
   sponsors = List.filled_by(@matching.backers.size, b => {
-    @position_of(@matching.backers[b], @billing.paid(b), @billing.kept(b))
+    @position_of(@matching.backers[b], @billing.paid(b))
   })
 
   Position { projects, sponsors, appeals }
 }
 
-fn Ledger.position_of(self, backer: Backer, paid: Amount?, kept: Amount) -> SponsorPosition {
+fn Ledger.position_of(self, backer: Backer, paid: Amount?) -> SponsorPosition {
   claim result.cap == backer.sponsor.cap and result.matching + result.bonuses <= result.cap
 
   SponsorPosition {
@@ -638,7 +645,7 @@ fn Ledger.position_of(self, backer: Backer, paid: Amount?, kept: Amount) -> Spon
     matching: backer.pool.used,
     bonuses: @funds.bonuses_due(backer.sponsor),
     paid,
-    kept,
+    kept: backer.kept,
   }
 }
 

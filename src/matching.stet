@@ -2,13 +2,20 @@
 // from the gifts, and is worked out only from them, so it can't attract a match itself.
 import ./money { Amount }
 import ./pool { Grant, Pool }
-import ./terms { Gift, Sponsor }
+import ./terms { Bonus, Gift, Prospect, Sponsor, are_lowered }
 
-// A sponsor, with the part of its cap that's for matching.
-pub type Backer { pub readonly sponsor: Sponsor, pub readonly pool: Pool }
+// A sponsor, with its cap divided among its bonuses, its matching and the credit that it has kept.
+pub type Backer {
+  // Each of its bonuses has what kept credit has left of it.
+  pub readonly sponsor: Sponsor,
+  pub readonly pool: Pool,
+  pub readonly kept: Amount = 0,
+}
   // There's always room under the cap for every bonus.
-  claim @pool.used.units + @sponsor.bonuses.sum(bonus => bonus.amount.units) <= @sponsor.cap.units
-  claim @pool.limit.units + @sponsor.bonuses.sum(bonus => bonus.amount.units) == @sponsor.cap.units
+  claim @pool.used.units + worth(@sponsor.bonuses) <= @sponsor.cap.units - @kept.units
+  claim @pool.limit.units + worth(@sponsor.bonuses) == @sponsor.cap.units - @kept.units
+
+spec fn worth(bonuses: [Bonus]) -> Int { bonuses.sum(bonus => bonus.amount.units) }
 
 // Returns none if the sponsor's bonuses alone are beyond its cap.
 pub fn Backer.of(take sponsor: Sponsor) -> Backer? {
@@ -24,6 +31,33 @@ pub fn Backer.granted(self, position: Size) -> Amount {
   require position < @pool.shares.size
 
   @pool.shares[position].granted
+}
+
+// Uses up some of the cap for good. `prospects` has an item for each bonus.
+fn Backer.keep(edit self, amount: Amount, prospects: [Prospect]) {
+  var left = lower_bonuses(edit @sponsor.bonuses, prospects, :closed, amount)
+  left = @pool.give_up(left)
+  _ = lower_bonuses(edit @sponsor.bonuses, prospects, :open, left)
+  @kept += amount
+}
+
+// Takes the amount off the bonuses with this prospect, as they're listed. Returns what they can't
+// cover.
+fn lower_bonuses(
+  edit bonuses: List<Bonus>,
+  prospects: [Prospect],
+  prospect: Prospect,
+  amount: Amount,
+) -> Amount {
+  var left = amount
+  for k, edit bonus in bonuses {
+    if prospects[k] != prospect { continue }
+    part = min(bonus.amount, left)
+    bonus.amount -= part
+    left -= part
+  }
+
+  left
 }
 
 spec fn Backer.has_offers_for(self, gifts: [Gift]) -> Bool {
@@ -103,6 +137,11 @@ pub fn Matching.add(edit self, take gift: Gift) {
 
   for edit backer in @backers { _ = backer.pool.add(backer.sponsor.offer(gift)) }
   @gifts.push(gift)
+}
+
+// Takes credit that the sponsor at this position has kept off what isn't due of its cap.
+pub fn Matching.keep(edit self, sponsor: Size, amount: Amount, prospects: [Prospect]) {
+  @backers[sponsor].keep(amount, prospects)
 }
 
 // Puts a changed gift in place of the original. Returns the matching that was passed on to other

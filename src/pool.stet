@@ -45,6 +45,16 @@ pub fn Pool.add(edit self, offered: Amount) -> Amount {
   granted
 }
 
+// Gives up as much of this amount as no gift has, for good. Returns the rest of the amount.
+pub fn Pool.give_up(edit self, amount: Amount) -> Amount {
+  claim @limit == max(old @limit - amount, @used) and result == amount - (old @limit - @limit)
+  claim @shares == old @shares and @used == old @used
+
+  part = min(amount, @limit - @used)
+  @limit -= part
+  amount - part
+}
+
 // Changes what one gift is offered. Any matching that this releases goes to the earliest gifts that
 // lack it, and the result lists those.
 pub fn Pool.revise(edit self, position: Size, offered: Amount) -> List<Grant> {

@@ -69,6 +69,8 @@ pub fn Scope.covers(self, gift: Gift) -> Bool {
   gift.is_public and @includes(gift)
 }
 
+pub fn Scope.is_closed_before(self, date: Date) -> Bool { @closes is some(last) and last < date }
+
 // True if the gift is for one of these projects on one of these days, whoever gave it.
 fn Scope.includes(self, gift: Gift) -> Bool {
   if @opens is some(first) and gift.date < first { return false }
@@ -97,7 +99,11 @@ pub fn Appeal.counts(self, gift: Gift) -> Bool {
 // A promise to pay a project once an appeal reaches its target.
 pub data Bonus { appeal: Name, project: Name, amount: Amount }
 
-// The cap covers all that the sponsor pays, in matching and in bonuses.
+// Where a bonus stands on some day. One that isn't earned is `closed` once its appeal's last day
+// has passed, though a redirected gift could still earn it.
+pub type Prospect = earned | open | closed
+
+// The cap covers all that the sponsor pays, in matching, in bonuses and in credit that it keeps.
 pub data Sponsor {
   name: Name,
   cap: Amount,
@@ -109,6 +115,19 @@ pub data Sponsor {
 
 pub spec fn Sponsor.has_distinct_bonuses(self) -> Bool {
   @bonuses.all_distinct(bonus => (bonus.appeal, bonus.project))
+}
+
+// True if the two are the same, except that this one's bonuses may be worth less.
+pub spec fn Sponsor.is_version_of(self, other: Sponsor) -> Bool {
+  self == Sponsor { ..other, bonuses: @bonuses } and are_lowered(@bonuses, other.bonuses)
+}
+
+pub spec fn are_lowered(bonuses: [Bonus], were: [Bonus]) -> Bool {
+  bonuses.size == were.size and every k, bonus in bonuses {
+    bonus.appeal == were[k].appeal
+      and bonus.project == were[k].project
+      and bonus.amount <= were[k].amount
+  }
 }
 
 // Returns what the cap leaves for matching, or none if the bonuses alone are beyond it.

@@ -97,13 +97,13 @@ grep -qxF '  $10.00  match for G60000 from S0 ($10.00 awaited)' out
 test "$(wc -l < out)" -eq 112002
 test "$(tail -n 1 out)" = 'S0 owes $400,000.00'
 
-# Five invoiced sponsors pay $200,000 ahead, and keep all of it, as 100,000 gifts of $10. Each
+# Five invoiced sponsors pay half their caps ahead, and keep all of it, as 100,000 gifts of $10. Each
 # offers to match them. The last gift meets the target, until the first 10,000 are redirected.
 awk 'BEGIN {
   printf "{\"projects\": [\"Wetlands\", \"Seabirds\"], \"appeals\": [{\"name\": \"Spring\", "
   printf "\"target\": 1000000, \"covers\": {\"projects\": [\"Wetlands\"]}}], \"sponsors\": ["
   for (i = 0; i < 5; i++) {
-    printf "%s{\"name\": \"S%d\", \"cap\": 200000, \"is_invoiced\": true, ", i ? "," : "", i
+    printf "%s{\"name\": \"S%d\", \"cap\": 400000, \"is_invoiced\": true, ", i ? "," : "", i
     printf "\"bonuses\": [{\"appeal\": \"Spring\", \"project\": \"Wetlands\", \"amount\": 500}], "
     print "\"pledges\": [{\"covers\": {\"projects\": [\"Wetlands\", \"Seabirds\"]}}]}"
   }
@@ -133,3 +133,8 @@ test "$(grep -c 'match for' out)" = 0
 "$PROGRAM" kept.json --statement S0 > out
 test "$(grep -c 'kept as gift' out)" = 20000
 test "$(tail -n 1 out)" = 'S0 is settled'
+
+# If that was their whole caps, nothing is left of the bonuses.
+sed 's/"cap": 400000/"cap": 200000/' kept.json | "$PROGRAM" - > out
+test "$(grep -c 'falls below' out)" = 1
+test "$(grep -c 'bonus for\| pays ' out)" = 0

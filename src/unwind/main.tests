@@ -688,7 +688,11 @@ test "a late gift that would use up kept credit has to be dated after the refund
       "the refund of $300.00 to Kea Bank on 2027-10-06: Kea Bank can be refunded at most $299.00, "
         + "which is its credit"
     )
-    expect last_rows(with_gift("G2", "10-07").replace("09-30", "10-31"))[0]
+
+    // It's then matched only as far as the kept credit has left room under the cap.
+    redated = with_gift("G2", "10-07").replace("09-30", "10-31")
+    expect last_rows(redated)[0] == "Kea Bank $700.00 $700.00 $0.00 $0.00"
+    expect last_rows(redated.replace(`"cap": 1000`, `"cap": 1001`))[0]
       == "Kea Bank $701.00 $700.00 $1.00 $0.00"
   })
 }
