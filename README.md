@@ -165,7 +165,7 @@ A ledger fails with a `Refusal`, and a replay with a `Mistake`, which adds the e
 change's effects, an invoiced sponsor's `refund` and `extra` are always 0, and `invoiced` has the
 difference and its balance. Payments and refunds are both `Transfer`s, but `pay` refuses one with
 `keep_for` or `gift`. A kept gift has `is_kept`, and isn't public. Only `refund` can make one, so
-`give` refuses it.
+`give` refuses it. A position gives each sponsor's whole `cap`, and all that it has `kept`.
 
 ## What's proved, and what's tested
 
@@ -174,17 +174,16 @@ report and never crashing aren't proved. The end of this section lists what's on
 
 Sponsors and matching:
 
-- A sponsor's matching and bonuses together are never beyond its cap. **Kept credit doesn't count
-  towards the cap,** so a sponsor that keeps $300 can be asked for up to $300 more than its cap in
-  all.
+- A sponsor's matching and bonuses together are never beyond its cap less its kept credit.
 - A pledge covers just the public gifts to its projects, from its first day to its last. An appeal
   does the same, and covers kept gifts too.
 - Each sponsor offers a gift the full rate of its first pledge that covers it, rounded down, up to
   the limit for one gift and the cap.
 - Matching is worked out from the gifts alone, and one that's marked as not public gets none. No
   public gift's donor has a name that counts as a sponsor's.
-- A sponsor's money for matching is its cap less all its bonuses, earned or not. A new gift gets
-  what it's offered while that money lasts, and none of it is left over while a gift lacks matching.
+- A sponsor's money for matching is its cap, less its kept credit and what's left of all its
+  bonuses, earned or not. A new gift gets what it's offered while that money lasts, and none of it
+  is left over while a gift lacks matching.
 - In a change, no gift gains matching, not even the changed one, while an earlier gift lacks what
   that sponsor offers it. A sponsor gets matching back only if no gift lacks it.
 - A change leaves every other gift as it was, and takes no matching from it. The changed gift keeps
@@ -206,7 +205,7 @@ Invoiced sponsors:
 
 - A sponsor is charged just its matches and its earned bonuses.
 - What it has paid is just its own payments less its refunds, kept or not. That's never beyond its
-  cap.
+  cap less its kept credit.
 - All that it has paid is in its matches, its bonuses or its credit. It has no credit while a match
   or a bonus is unpaid, and a position shows its credit.
 - A refund is accepted only out of the sponsor's credit at that moment. One that's kept may then
@@ -227,13 +226,16 @@ Kept credit:
   with its id, project, date and amount, and the sponsor as the donor.
 - That project gains just that amount from the gift. No other money comes to or leaves any project,
   apart from bonuses.
+- Just that amount comes off that sponsor's cap, in the order given above, and never off a match or
+  an earned bonus. Nothing else alters a sponsor's kept credit or what its bonuses are worth, not
+  even a change to the kept gift.
 - No sponsor ever matches a kept gift, and neither a gift nor a payment can be entered as one.
   Changing one doesn't alter what an invoiced sponsor has paid.
 
 Entries and results:
 
-- A ledger keeps to the projects, sponsors and appeals that it started from, and a position shows
-  each of them with its own totals.
+- A ledger keeps to the projects, sponsors and appeals that it started from, apart from the bonuses
+  that kept credit lowers. A position shows each of them with its own totals.
 - A gift, spending, a change, a payment or a refund is accepted exactly when none of the reasons to
   refuse it applies. One that's refused changes nothing.
 - A change does to its gift just what was asked. Its movements add up to the difference in each

@@ -47,6 +47,21 @@ pub spec fn Funds.earned(self, bonus: Bonus) -> Amount {
   }
 }
 
+pub spec fn Funds.prospect_of(self, bonus: Bonus, date: Date) -> Prospect {
+  tally = @tallies.get(bonus.appeal) else return :open
+  if tally.raised >= tally.appeal.target {
+    :earned
+  } else if date <= (tally.appeal.covers.closes else date) {
+    :open
+  } else {
+    :closed
+  }
+}
+
+pub spec fn Funds.prospects(self, sponsor: Sponsor, date: Date) -> [Prospect] {
+  sponsor.bonuses.map(bonus => @prospect_of(bonus, date))
+}
+
 // No account holds anything but those three.
 pub spec fn Funds.holds_nothing_else(self, gifts: [Gift], backers: [Backer]) -> Bool {
   every project: Name {

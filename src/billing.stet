@@ -18,13 +18,14 @@ pub spec fn Billing.agrees_with(self, matching: Matching, funds: Funds) -> Bool 
     if @invoices[b] is some(invoice) {
       backer.sponsor.is_invoiced and is_invoice_for(invoice, backer, funds)
     } else {
-      not backer.sponsor.is_invoiced
+      not backer.sponsor.is_invoiced and backer.kept == 0
     }
   }
 }
 
 spec fn is_invoice_for(invoice: Invoice, backer: Backer, funds: Funds) -> Bool {
   invoice.cap == backer.sponsor.cap
+    and invoice.kept == backer.kept
     and invoice.matches.dues() == backer.pool.shares.map(share => share.granted)
     and invoice.bonuses.dues() == backer.sponsor.bonuses.map(bonus => funds.earned(bonus))
 }
@@ -70,7 +71,7 @@ pub spec fn Billing.has_received(self, was: Billing, sponsor: Int, cents: Int, k
 pub spec fn Billing.has_payments_of(self, was: Billing) -> Bool { @has_received(was, 0, 0, 0) }
 
 pub fn Billing.new(matching: Matching, funds: Funds) -> Billing {
-  proved require matching.gifts.is_empty()
+  proved require matching.gifts.is_empty() and every backer in matching.backers { backer.kept == 0 }
   claim result.agrees_with(matching, funds)
   claim every invoice in result.invoices {
     (invoice?.paid else 0) == 0 and (invoice?.kept else 0) == 0
@@ -215,9 +216,11 @@ spec fn are_held(awaited: [Awaited], funds: Funds) -> Bool {
 }
 
 spec fn Billing.has_dues_of(self, was: Billing) -> Bool {
-  every matching: Matching {
-    every funds: Funds {
-      if was.agrees_with(matching, funds) { @agrees_with(matching, funds) }
+  @invoices.size == was.invoices.size and every b, invoice in @invoices {
+    if invoice is some(now) {
+      was.invoices[b] is some(before) and now.cap == before.cap and now.has_dues_of(before)
+    } else {
+      was.invoices[b] is none
     }
   }
 }

@@ -251,6 +251,8 @@ pub fn Funds.due(self, bonus: Bonus) -> Amount {
 }
 
 pub fn Funds.prospect(self, bonus: Bonus, date: Date) -> Prospect {
+  claim result == @prospect_of(bonus, date)
+
   tally = @tally_for(bonus)
   if tally.is_reached() { return :earned }
   if tally.appeal.covers.is_closed_before(date) { :closed } else { :open }

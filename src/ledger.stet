@@ -65,6 +65,9 @@ pub type Ledger {
   claim @funds.accounts.are_for(@terms.projects)
   claim @funds.appeals() == @terms.appeals
 
+  // Only keeping credit alters what a sponsor's bonuses are worth, or what it has for matching.
+  claim every method except [refund, keep_credit] { @matching.has_limits_of(old @matching) }
+
   // Only spending changes what a project has spent.
   claim every method except [spend] {
     every project: Name {
@@ -280,6 +283,7 @@ fn Ledger.enter_gift(edit self, gift: Gift, take printed_id: Text) {
     or (not gift.is_kept
       and name_key(gift.donor) returns _
       and not @sponsor_keys.has(name_key(gift.donor)))
+  claim @matching.adds_a_gift_to(old @matching)
 
   @turnover += gift.amount
   @latest_date = gift.date
@@ -510,11 +514,23 @@ pub fn Ledger.refund(edit self, refund: Transfer) fails Refusal {
   // One that's kept becomes one new gift, and the other gifts keep the matching that they have.
   claim if succeeds and refund.keep_for is some(project) and refund.gift is some(id) {
     spec gift = @matching.gifts[(old @matching).gifts.size]
-    @matching.adds_a_gift_to(old @matching)
+    @matching.has_one_more_gift(old @matching)
       and gift.is_kept
       and (gift.id, gift.donor, gift.date) == (id, refund.sponsor, refund.date)
       and (gift.project, gift.amount) == (project, refund.amount)
       and @turnover == old @turnover + refund.amount
+  }
+
+  // It uses up its own sponsor's cap, as the bonuses stood before the gift, and no other's.
+  claim if succeeds and refund.keep_for is not none {
+    every b, was in old @matching.backers {
+      if was.sponsor.name == refund.sponsor {
+        spec prospects = (old @funds).prospects(was.sponsor, refund.date)
+        @matching.backers[b].has_kept(was, refund.amount, prospects)
+      } else {
+        @matching.backers[b].has_limits_of(was)
+      }
+    }
   }
 
   // Every cent of it reaches the chosen project, once, and no other money moves but bonuses.
@@ -533,8 +549,9 @@ pub fn Ledger.refund(edit self, refund: Transfer) fails Refusal {
     // used up the cap, so it can't earn a bonus that the cap has no room for.
     printed_id = @check_gift(gift)
     @keep_credit(sponsor, gift)
+    spec lowered = @matching
     @enter_gift(gift, printed_id)
-    proof only_the_gift_arrives(@funds, @matching, old @funds, old @matching)
+    proof only_the_gift_arrives(@funds, @matching, old @funds, lowered)
   } else {
     @latest_date = refund.date
     @billing.refund(sponsor, refund.amount, is_kept: false)
@@ -544,6 +561,10 @@ pub fn Ledger.refund(edit self, refund: Transfer) fails Refusal {
 
 // Takes the amount of a gift that's about to be entered off its sponsor's credit and its cap.
 fn Ledger.keep_credit(edit self, sponsor: Size, gift: Gift) {
+  proved require sponsor < @billing.invoices.size
+  proved require @billing.invoices[sponsor] is some(invoice) and 0 < gift.amount <= invoice.credit
+
+  proof credit_is_beyond_what_is_due(@billing, @matching, @funds, sponsor)
   bonuses = @matching.backers[sponsor].sponsor.bonuses
   prospects = bonuses.map(bonus => @funds.prospect(bonus, gift.date))
   @matching.keep(sponsor, gift.amount, prospects)

@@ -20,7 +20,7 @@ spec fn worth(bonuses: [Bonus]) -> Int { bonuses.sum(bonus => bonus.amount.units
 // Returns none if the sponsor's bonuses alone are beyond its cap.
 pub fn Backer.of(take sponsor: Sponsor) -> Backer? {
   claim if result is some(backer) {
-    backer.sponsor == old sponsor and backer.pool.shares.is_empty()
+    backer.sponsor == old sponsor and backer.pool.shares.is_empty() and backer.kept == 0
   }
 
   limit = try sponsor.matching_limit()
@@ -33,8 +33,51 @@ pub fn Backer.granted(self, position: Size) -> Amount {
   @pool.shares[position].granted
 }
 
-// Uses up some of the cap for good. `prospects` has an item for each bonus.
+// Returns what isn't due of the cap, in cents. `prospects` has an item for each bonus.
+pub spec fn Backer.unused(self, prospects: [Prospect]) -> Int {
+  require prospects.size == @sponsor.bonuses.size
+
+  earned = range_list(0, prospects.size).sum(k => {
+    if prospects[k] == :earned { @sponsor.bonuses[k].amount.units } else { 0 }
+  })
+
+  @sponsor.cap.units - @kept.units - @pool.used.units - earned
+}
+
+// True if this much more is kept, and it has come off the closed bonuses, then the matching that
+// was left, and last the open bonuses. Nothing that was due is touched.
+pub spec fn Backer.has_kept(self, was: Backer, amount: Amount, prospects: [Prospect]) -> Bool {
+  bonuses = @sponsor.bonuses
+  @kept.units == was.kept.units + amount.units
+    and @sponsor.is_version_of(was.sponsor)
+    and prospects.size == bonuses.size
+    and @pool.used == was.pool.used
+    and (@pool.limit == was.pool.limit
+      or (@pool.limit < was.pool.limit and are_gone(bonuses, prospects, :closed)))
+    and every k, bonus in bonuses {
+      bonus == was.sponsor.bonuses[k]
+        or (are_gone(bonuses[..k], prospects, prospects[k]) and match prospects[k] {
+          :earned => false
+          :closed => true
+          :open => @pool.limit == @pool.used and are_gone(bonuses, prospects, :closed)
+        })
+    }
+}
+
+// True if nothing is left of the bonuses that have this prospect.
+spec fn are_gone(bonuses: [Bonus], prospects: [Prospect], prospect: Prospect) -> Bool {
+  every k, bonus in bonuses { prospects.get(k) != prospect or bonus.amount == 0 }
+}
+
+// True if the cap is divided as it was.
+pub spec fn Backer.has_limits_of(self, was: Backer) -> Bool {
+  @sponsor == was.sponsor and @pool.limit == was.pool.limit and @kept == was.kept
+}
+
 fn Backer.keep(edit self, amount: Amount, prospects: [Prospect]) {
+  proved require prospects.size == @sponsor.bonuses.size and amount.units <= @unused(prospects)
+  claim @has_kept(old self, amount, prospects) and @pool.shares == old @pool.shares
+
   var left = lower_bonuses(edit @sponsor.bonuses, prospects, :closed, amount)
   left = @pool.give_up(left)
   _ = lower_bonuses(edit @sponsor.bonuses, prospects, :open, left)
@@ -49,6 +92,16 @@ fn lower_bonuses(
   prospect: Prospect,
   amount: Amount,
 ) -> Amount {
+  require prospects.size == bonuses.size
+  spec were = old bonuses
+  claim are_lowered(bonuses, were)
+  claim worth(were) - worth(bonuses) == amount.units - result.units
+  claim result == 0 or are_gone(bonuses, prospects, prospect)
+  claim every k, bonus in bonuses {
+    bonus == were[k]
+      or (amount > 0 and prospects[k] == prospect and are_gone(bonuses[..k], prospects, prospect))
+  }
+
   var left = amount
   for k, edit bonus in bonuses {
     if prospects[k] != prospect { continue }
@@ -68,7 +121,7 @@ spec fn Backer.has_offers_for(self, gifts: [Gift]) -> Bool {
 // True if the same gifts have the same matches as before, but for the one at `position` and those
 // that got these grants.
 pub spec fn Backer.differs_only_at(self, was: Backer, position: Size, grants: [Grant]) -> Bool {
-  @sponsor == was.sponsor
+  @has_limits_of(was)
     and @pool.shares.size == was.pool.shares.size
     and (every grant in grants { grant.position < @pool.shares.size })
     and every i in 0..@pool.shares.size {
@@ -89,19 +142,32 @@ pub type Matching { pub readonly gifts: List<Gift> = [], pub readonly backers: L
     every i in 0..@gifts.size { @gifts[i].is_public or backer.pool.shares[i].granted == 0 }
   }
 
+// True if each sponsor is as agreed, except that one that has kept credit may have smaller bonuses.
 pub spec fn Matching.has_sponsors(self, sponsors: [Sponsor]) -> Bool {
-  @backers.size == sponsors.size and every b, backer in @backers { backer.sponsor == sponsors[b] }
+  @backers.size == sponsors.size and every b, backer in @backers {
+    backer.sponsor.is_version_of(sponsors[b]) and (backer.kept > 0 or backer.sponsor == sponsors[b])
+  }
+}
+
+// True if every sponsor's cap is divided as it was.
+pub spec fn Matching.has_limits_of(self, was: Matching) -> Bool {
+  @backers.size == was.backers.size
+    and every b, backer in @backers { backer.has_limits_of(was.backers[b]) }
 }
 
 // True if there's one more gift than before, and the others have the same matches.
-pub spec fn Matching.adds_a_gift_to(self, was: Matching) -> Bool {
+pub spec fn Matching.has_one_more_gift(self, was: Matching) -> Bool {
   @gifts.size == was.gifts.size + 1
     and @gifts[..was.gifts.size] == was.gifts
     and @backers.size == was.backers.size
     and every b, backer in @backers {
-      backer.sponsor == was.backers[b].sponsor
-        and backer.pool.shares[..was.gifts.size] == was.backers[b].pool.shares
+      backer.pool.shares[..was.gifts.size] == was.backers[b].pool.shares
     }
+}
+
+// True if that gift is all that's new.
+pub spec fn Matching.adds_a_gift_to(self, was: Matching) -> Bool {
+  @has_one_more_gift(was) and @has_limits_of(was)
 }
 
 // True if just one gift has changed, and the grants list each other gift whose match did.
@@ -141,6 +207,15 @@ pub fn Matching.add(edit self, take gift: Gift) {
 
 // Takes credit that the sponsor at this position has kept off what isn't due of its cap.
 pub fn Matching.keep(edit self, sponsor: Size, amount: Amount, prospects: [Prospect]) {
+  require sponsor < @backers.size
+  proved require prospects.size == @backers[sponsor].sponsor.bonuses.size
+  proved require amount.units <= @backers[sponsor].unused(prospects)
+  spec before = old @backers
+  claim @gifts == old @gifts and @backers.size == before.size
+  claim @backers[sponsor].has_kept(before[sponsor], amount, prospects)
+  claim @backers[sponsor].pool.shares == before[sponsor].pool.shares
+  claim every b, backer in @backers { b == sponsor or identical(backer, before[b]) }
+
   @backers[sponsor].keep(amount, prospects)
 }
 
