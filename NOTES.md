@@ -45,7 +45,7 @@
   come after its gifts and its spending, then its payments and last its refunds, each in the book's
   order.
 - A redirected gift keeps its match if the same sponsor offers as much for the new project.
-- A redirection moves all that's left of a gift. To move a part, reduce it and enter a new gift.
+- A redirection moves all that's left of a gift. README.md says how to move a part.
 - Each sponsor matches a gift separately. If several of one sponsor's pledges cover it, the first
   applies.
 - A match is rounded down to the cent. A gift gets a part of its match if that's all that is left.

@@ -132,6 +132,13 @@ as `2027-03-01`. Fields in brackets may be left out, and an unknown field is ref
 
 `covers` says which gifts count, by `projects`, [`opens`] and [`closes`]. Both days are included.
 
+**To move part of a gift, enter the gift as two, both under its original date, and redirect one.**
+List them together, so that they keep the gift's place in the queue for matching. Rounding, and the
+limit for one gift (`per_gift`), then apply to each part, so together they can get a little less
+matching than the whole gift would, or up to twice that limit. Don't reduce the gift and enter a new
+one. The book can't tell that from a second gift, so the part can count twice towards a target, and
+the report can refund a bonus that was never earned.
+
 Don't enter a sponsor's matching or bonus as a gift, since those are worked out for you. Set
 `is_public` to false for a sponsor's separate gift, or for matching from elsewhere, such as a
 donor's employer. It then funds its project, but isn't matched and counts towards no target.

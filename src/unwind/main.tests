@@ -891,3 +891,52 @@ test "kept credit comes off a bonus first, from the day after its appeal closes"
     }
   })
 }
+
+const moa_foods = `{"name": "Moa Foods", "cap": 500, ` + spring_bonus + "}"
+
+// A gift to Wetlands is entered as two, so that $300 of it can move to Seabirds.
+fn split_book(staying: Int, sponsor: Str = moa_foods) -> Text {
+  parts = [
+    gift_json("G1", "Aroha Ngata", "09-01", "Wetlands", staying),
+    gift_json("G2", "Aroha Ngata", "09-01", "Wetlands", 300),
+  ]
+  `
+    {"projects": ["Wetlands", "Seabirds"],
+    "appeals": [{"name": "Spring", "target": 1000,
+      "covers": {"projects": ["Wetlands", "Seabirds"]}}],
+    "sponsors": [SPONSOR],
+    "gifts": [PARTS],
+    "changes": [{"date": "2027-10-05", "gift": "G2", "redirect_to": "Seabirds"}]}
+    `
+    .replace("SPONSOR", sponsor)
+    .replace("PARTS", parts.join(","))
+}
+
+test "moving part of a gift as README.md says to neither earns nor refunds a bonus" with scenarios {
+  change = """
+    2027-10-05: Aroha Ngata redirects gift G2 from Wetlands to Seabirds
+        Wetlands  -$300.00  gift G2 from Aroha Ngata
+        Seabirds  +$300.00  gift G2 from Aroha Ngata
+
+    """
+  ending = "  Wetlands loses $300.00\n  Seabirds gains $300.00"
+  with_tool(() => {
+    for (staying, bonus) in [(500, none), (700, some("$500.00"))] {
+      expect report_sections(split_book(staying))[..2]
+        == [change + ending, "Overall, compared with no changes\n" + ending]
+      expect amount_from(split_book(staying), "bonus for Spring") == bonus
+    }
+  })
+}
+
+// As one gift of $800, these would get $114.28 and $100.
+test "rounding, and the limit for one gift, apply to each part of a gift" with scenarios {
+  bank = `{"name": "Kea Bank", "cap": 1000,`
+    + ` "pledges": [{"covers": {"projects": ["Wetlands", "Seabirds"]}, RATE}]}`
+  with_tool(() => {
+    expect report_rows(split_book(500, bank.replace("RATE", `"for_every": 7`)))
+      .has("Kea Bank $114.27 $0.00 $114.27 $1,000.00")
+    expect report_rows(split_book(500, bank.replace("RATE", `"per_gift": 100`)))
+      .has("Kea Bank $200.00 $0.00 $200.00 $1,000.00")
+  })
+}
