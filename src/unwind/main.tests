@@ -940,3 +940,29 @@ test "rounding, and the limit for one gift, apply to each part of a gift" with s
       .has("Kea Bank $200.00 $0.00 $200.00 $1,000.00")
   })
 }
+
+const first_week_pledge = `{"pays": 2, "covers": {"projects": ["Wetlands"], `
+  + `"opens": "2027-09-01", "closes": "2027-09-07"}}`
+
+fn with_pledges(first: Str, second: Str) -> Text { book_k(300, "{first}, {second}") }
+
+test "a pledge that an earlier one hides is refused" with scenarios {
+  mistake = refused(
+    "a pledge of Kea Bank can never apply, since an earlier one covers all of its projects and "
+      + "days. Remove one, or list the narrower pledge first"
+  )
+  with_tool(() => {
+    expect run_book(with_pledges(wetlands_pledge, first_week_pledge)) == mistake
+    expect run_book(with_pledges(wetlands_pledge, wetlands_pledge)) == mistake
+  })
+}
+
+test "of two pledges that can each apply, a gift gets the first that covers it" with scenarios {
+  closes_sooner = wetlands_pledge.replace("]", `], "closes": "2027-09-06"`)
+  covers_more = first_week_pledge.replace("]", `, "Seabirds"]`)
+  with_tool(() => {
+    expect amount_from(with_pledges(first_week_pledge, wetlands_pledge), "match for") == "$600.00"
+    expect amount_from(with_pledges(closes_sooner, first_week_pledge), "match for") == "$300.00"
+    expect amount_from(with_pledges(wetlands_pledge, covers_more), "match for") == "$300.00"
+  })
+}
