@@ -124,6 +124,10 @@ spec fn Ledger.can_enter(self, date: Date, project: Name, amount: Amount) -> Boo
 pub fn Ledger.new(terms: Terms) -> Ledger fails Refusal {
   claim if succeeds { result.terms == terms and result.matching.gifts.is_empty() }
   claim if succeeds {
+    every sponsor in terms.sponsors { not sponsor.hides_a_pledge() }
+  }
+
+  claim if succeeds {
     result.latest_date is none and result.turnover == terms.sponsors.sum(sponsor => sponsor.cap)
   }
 

@@ -69,6 +69,14 @@ pub fn Scope.covers(self, gift: Gift) -> Bool {
   gift.is_public and @includes(gift)
 }
 
+spec fn Scope.has_day(self, day: Date) -> Bool { (@opens else day) <= day <= (@closes else day) }
+
+// True if the other has every project and every day that this one does.
+spec fn Scope.is_within(self, other: Scope) -> Bool {
+  (every project in @projects { other.projects.has(project) })
+    and every day: Date { not @has_day(day) or other.has_day(day) }
+}
+
 pub fn Scope.is_closed_before(self, date: Date) -> Bool { @closes is some(last) and last < date }
 
 // True if the gift is for one of these projects on one of these days, whoever gave it.
@@ -115,6 +123,13 @@ pub data Sponsor {
 
 pub spec fn Sponsor.has_distinct_bonuses(self) -> Bool {
   @bonuses.all_distinct(bonus => (bonus.appeal, bonus.project))
+}
+
+// True if some pledge can never apply, since one that's listed before it covers all that it does.
+pub spec fn Sponsor.hides_a_pledge(self) -> Bool {
+  any later in 0..@pledges.size {
+    any earlier in 0..later { @pledges[later].covers.is_within(@pledges[earlier].covers) }
+  }
 }
 
 // True if the two are the same, except that this one's bonuses may be worth less.
