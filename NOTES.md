@@ -46,8 +46,9 @@
   order.
 - A redirected gift keeps its match if the same sponsor offers as much for the new project.
 - A redirection moves all that's left of a gift. README.md says how to move a part.
-- Each sponsor matches a gift separately. If several of one sponsor's pledges cover it, the first
-  applies.
+- Each sponsor matches a gift separately.
+- A pledge is refused for being hidden by one earlier pledge, whatever their rates. One that's
+  hidden only by several together is accepted, and never applies.
 - A match is rounded down to the cent. A gift gets a part of its match if that's all that is left.
 - Spending is never refused for lack of funds. It makes the project overspent.
 - A change is refused if it raises the gift, leaves it as it is, comes before it, or is to a gift

@@ -132,6 +132,10 @@ as `2027-03-01`. Fields in brackets may be left out, and an unknown field is ref
 
 `covers` says which gifts count, by `projects`, [`opens`] and [`closes`]. Both days are included.
 
+If several of one sponsor's pledges cover a gift, **the first that's listed applies,** even if a
+later one pays more. So list the narrower pledge first. The book is refused if one earlier pledge of
+the same sponsor covers every project and day of a later one.
+
 **To move part of a gift, enter the gift as two, both under its original date, and redirect one.**
 List them together, so that they keep the gift's place in the queue for matching. Rounding, and the
 limit for one gift (`per_gift`), then apply to each part, so together they can get a little less
@@ -186,6 +190,8 @@ Sponsors and matching:
   does the same, and covers kept gifts too.
 - Each sponsor offers a gift the full rate of its first pledge that covers it, rounded down, up to
   the limit for one gift and the cap.
+- No terms are accepted in which one pledge covers every project and day of a later one from the
+  same sponsor.
 - Matching is worked out from the gifts alone, and one that's marked as not public gets none. No
   public gift's donor has a name that counts as a sponsor's.
 - A sponsor's money for matching is its cap, less its kept credit and what's left of all its
@@ -270,7 +276,7 @@ The proofs stop at the ledger and the sorting. These are only tested:
 - On generated books of up to 14 entries: that acting on each Refund and Collect line leaves the
   charity with just what's due from a sponsor that isn't invoiced.
 - On generated spellings of one name: which of them count as the same name or id.
-- By examples alone: that mistaken terms are refused, which reason a refusal gives and the most that
+- By examples alone: that other mistaken terms are refused, which reason a refusal gives and the most that
   it says was allowed, the order of a change's movements, reading a book, the rest of the printed
   text and the exit codes.
 

@@ -167,6 +167,9 @@ pub fn Ledger.new(terms: Terms) -> Ledger fails Refusal {
 
 fn check_terms(terms: Terms) {
   claim if succeeds { terms.is_consistent() }
+  claim if succeeds {
+    every sponsor in terms.sponsors { not sponsor.hides_a_pledge() }
+  }
 
   check_distinct(terms.projects)
   check_distinct(terms.sponsors.map(sponsor => sponsor.name))
@@ -175,6 +178,18 @@ fn check_terms(terms: Terms) {
   for sponsor in terms.sponsors {
     for pledge in sponsor.pledges { check_projects(terms, pledge.covers.projects) }
     check_bonuses(terms, sponsor)
+    check_pledge_order(sponsor)
+  }
+}
+
+// A gift gets the first pledge that covers it, so a hidden one would silently pay nothing.
+fn check_pledge_order(sponsor: Sponsor) {
+  claim fails == sponsor.hides_a_pledge()
+
+  for later, pledge in sponsor.pledges {
+    if sponsor.pledges[..later].any(earlier => earlier.covers.hides(pledge.covers)) {
+      fail Refusal.hidden_pledge(sponsor.name)
+    }
   }
 }
 

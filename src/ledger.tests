@@ -1,5 +1,5 @@
 import ./samples { gift, march, sponsor }
-import ./terms { Appeal, Bonus, Scope }
+import ./terms { Appeal, Bonus, Pledge, Scope }
 
 fn bank() -> Sponsor { sponsor("Kea Bank", 1000, ["wetlands"]) }
 
@@ -71,6 +71,23 @@ test "mistaken terms are refused" {
   expect Ledger.new(Terms { projects: ["kauri", "Kauri"] }) fails :repeated_name("Kauri")
   expect Ledger.new(terms_of([bank(), bank()])) fails :repeated_name("Kea Bank")
   expect Ledger.new(terms_of([sponsor("Kea Bank", 1, ["kauri"])])) fails :unknown_project("kauri")
+}
+
+fn with_pledges(scopes: [Scope]) -> Ledger {
+  Ledger.new(terms_of([Sponsor { ..bank(), pledges: scopes.map(covers => Pledge { covers }) }]))
+}
+
+test "a pledge is refused if any one before it covers all that it does" {
+  wetlands = Scope { projects: ["wetlands"] }
+  seabirds = Scope { projects: ["seabirds"] }
+  both = Scope { projects: ["seabirds", "wetlands"] }
+  expect with_pledges([wetlands, seabirds, wetlands]) fails :hidden_pledge("Kea Bank")
+  expect with_pledges([both, wetlands]) fails :hidden_pledge("Kea Bank")
+  _ = with_pledges([wetlands, seabirds, both])
+
+  // No day comes after this one.
+  forever = Scope { ..wetlands, closes: Date.of(9999, 12, 31) }
+  expect with_pledges([forever, wetlands]) fails :hidden_pledge("Kea Bank")
 }
 
 test "mistaken entries are refused" {

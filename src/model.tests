@@ -68,11 +68,30 @@ fn Purse.paid(self) -> Int { @in_matches.sum() + @in_prizes.sum() + @credit }
 
 fn Reach.last_day(self) -> Int? { max(try @closes, @opens) }
 
-fn Reach.includes(self, gift: Donation) -> Bool {
-  @without != gift.place and @opens <= gift.day <= (@last_day() else 31)
+fn Reach.has(self, place: Place, day: Int) -> Bool {
+  @without != place and @opens <= day <= (@last_day() else 31)
 }
 
-fn Patron.all_offers(self) -> List<Offer> { [@offers.0, @offers.1].filter_map(offer => offer) }
+fn Reach.includes(self, gift: Donation) -> Bool { @has(gift.place, gift.day) }
+
+fn Patron.drawn_offers(self) -> List<Offer> { [@offers.0, @offers.1].filter_map(offer => offer) }
+
+// True if the first offer covers every gift that the second does. Day 5 stands for all later ones.
+fn Patron.hides_an_offer(self) -> Bool {
+  (some(first), some(second)) = @offers else return false
+  for place in Place.all {
+    for day in 1..=5 {
+      if second.reach.has(place, day) and not first.reach.has(place, day) { return false }
+    }
+  }
+
+  true
+}
+
+// A ledger refuses a hidden pledge.
+fn Patron.all_offers(self) -> List<Offer> {
+  if @hides_an_offer() { copy @drawn_offers()[..1] } else { @drawn_offers() }
+}
 
 // A ledger refuses two bonuses from one sponsor for the same appeal and project.
 fn Patron.all_prizes(self) -> List<Prize> {
@@ -545,6 +564,17 @@ test "the ledger agrees with the model after every step" (
     }
 
     expect_same(ledger, model)
+  }
+}
+
+test "terms are refused exactly when the model finds a hidden pledge" (patron: Patron) {
+  pledges = patron.drawn_offers().map(offer => Pledge { covers: offer.reach.scope() })
+  sponsors: List<Sponsor> = [Sponsor { name: "S0", cap: 1, pledges }]
+  terms = Terms { projects: Place.all.map(place => place.project()), sponsors }
+  if patron.hides_an_offer() {
+    expect Ledger.new(terms) fails :hidden_pledge("S0")
+  } else {
+    _ = Ledger.new(terms)
   }
 }
 

@@ -7,6 +7,7 @@ pub type Refusal =
   | repeated_name(Name)
   | unknown_project(Name)
   | unknown_appeal(Name)
+  | hidden_pledge(sponsor: Name)
   | repeated_bonus(sponsor: Name, appeal: Name)
   | bonuses_beyond_cap(sponsor: Name)
   | repeated_gift(id: Name)
@@ -31,6 +32,8 @@ Refusal is Shown {
       :repeated_name(name) => "{name} is listed twice"
       :unknown_project(name) => "there's no project named {name}"
       :unknown_appeal(name) => "there's no appeal named {name}"
+      :hidden_pledge(sponsor) => "a pledge of {sponsor} can never apply, since an earlier one "
+        + "covers all of its projects and days. Remove one, or list the narrower pledge first"
       :repeated_bonus(sponsor, appeal) =>
         "{sponsor} has two bonuses for {appeal} that go to one project"
       :bonuses_beyond_cap(sponsor) => "the bonuses of {sponsor} add up to more than its cap"

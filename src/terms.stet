@@ -77,7 +77,23 @@ spec fn Scope.is_within(self, other: Scope) -> Bool {
     and every day: Date { not @has_day(day) or other.has_day(day) }
 }
 
-pub fn Scope.is_closed_before(self, date: Date) -> Bool { @closes is some(last) and last < date }
+// A scope that has no first or last day reaches as far as dates go.
+fn Scope.first_day(self) -> Date { @opens else Date { year: 0, month: 1, day: 1 } }
+
+fn Scope.last_day(self) -> Date { @closes else Date { year: 9999, month: 12, day: 31 } }
+
+internal fn Scope.hides(self, later: Scope) -> Bool {
+  claim result == later.is_within(self)
+
+  prove later.has_day(later.first_day()) and later.has_day(later.last_day())
+  @first_day() <= later.first_day()
+    and later.last_day() <= @last_day()
+    and later.projects.all(project => @projects.has(project))
+}
+
+internal fn Scope.is_closed_before(self, date: Date) -> Bool {
+  @closes is some(last) and last < date
+}
 
 // True if the gift is for one of these projects on one of these days, whoever gave it.
 fn Scope.includes(self, gift: Gift) -> Bool {
