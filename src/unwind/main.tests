@@ -966,3 +966,23 @@ test "of two pledges that can each apply, a gift gets the first that covers it" 
     expect amount_from(with_pledges(wetlands_pledge, covers_more), "match for") == "$300.00"
   })
 }
+
+test "Overall doesn't put kept credit down to the changes" with scenarios {
+  overall = """
+    Overall, compared with no changes or kept credit
+      Spring meets its target of $1,000.00, with $1,000.00
+      Wetlands gains $800.00, and avoids being overspent by $600.00
+      Seabirds loses $1.00
+      Moa Foods pays $500.00 more
+    """
+  book = with_item(book_c(), "gifts", gift_json("G2", "Ben", "09-02", "Seabirds", 10))
+    .replace(`"amount": 1000}],` + "\n\"payments\"", `"amount": 700}],` + "\n\"payments\"")
+  change = `{"date": "2027-10-05", "gift": "G1", "reduce_to": 700}`
+  with_tool(() => {
+    small_change = change.replace("G1", "G2").replace("700", "9")
+    expect report_sections(book.replace(change, small_change))[1] == overall
+
+    // With no changes there's no such section, though the book keeps credit.
+    expect report_sections(book.replace(change, ""))[0].starts_with("Project")
+  })
+}
