@@ -663,7 +663,14 @@ test "a book's replay agrees with the model" (
   steps = events.filter(event => event.is_change)
   expect replay.outcomes.size == steps.size
   for i, step in steps { expect_outcome(replay.outcomes[i], step.before, step.after) }
-  expect_only_what_happened(report.changes(replay), events)
+  printed = report.changes(replay)
+  expect_only_what_happened(printed, events)
+
+  // The heading has to name all that the unchanged model left out, and nothing else.
+  keeps_credit = model.gifts.any(gift => gift.kept_by is not none)
+  left_out = if keeps_credit { "changes or kept credit" } else { "changes" }
+  expect printed.lines().filter(line => line.starts_with("Overall")).join("\n")
+    == if steps.is_empty() { "" } else { "Overall, compared with no {left_out}" }
 }
 
 // A treasurer acts on these lines, so each has to tell of something that really happened, and none
