@@ -114,4 +114,4 @@ Kept credit:
 - Only a refund can make a kept gift. So to split one between projects, enter two refunds.
 - A statement says "kept as gift K1, for Wetlands" in place of "refund", ahead of any bonus that the
   gift earns. That line stays as it is if the gift is changed.
-- The overall section compares with a book that has neither changes nor kept credit.
+- The overall section's heading names kept credit even if that gift was later reduced to nothing.

@@ -38,9 +38,10 @@ That's the rise in what's due from the sponsor, up to what's still out. A Refund
 out, and any Collect line lowers it, as far as zero.
 
 The "Overall" section after them compares the whole book with the same book without its changes or
-its kept credit. So it also counts released matching that later gifts took up, and a bonus that
-later gifts would have earned. It says how much more or less each sponsor pays, and that isn't a
-refund or a payment. A book with no changes has no such section.
+its kept credit, and its heading names kept credit if there is any. So it also counts released
+matching that later gifts took up, and a bonus that later gifts would have earned. It says how much
+more or less each sponsor pays, and that isn't a refund or a payment. A book with no changes has no
+such section.
 
 ### Invoiced sponsors
 

@@ -14,10 +14,11 @@ import ./terms { Name }
 
 // Reports each change, what they come to together, and where everything now stands.
 pub fn changes(replay: Replay) -> Text {
+  position = replay.ledger.position()
   var sections = describe_events(replay.outcomes, replay.gift_outcomes)
-  if not replay.outcomes.is_empty() { sections.push(describe_overall(replay.overall)) }
+  if not replay.outcomes.is_empty() { sections.push(describe_overall(replay.overall, position)) }
 
-  (sections + position_tables(replay.ledger.position()) + invoice_tables(replay.ledger)).join("\n")
+  (sections + position_tables(position) + invoice_tables(replay.ledger)).join("\n")
 }
 
 // Lists every project's funds by source.
@@ -193,11 +194,13 @@ fn describe_gain(project: ProjectEffect) -> Text {
 }
 
 // This compares with a book that never happened, so it can't use the words for a change's effects.
-fn describe_overall(overall: Overall) -> Text {
+fn describe_overall(overall: Overall, actual: Position) -> Text {
   var lines = overall.appeals.filter_map(appeal => compare_appeal(appeal))
   lines += overall.projects.filter_map(project => compare_project(project))
   lines += overall.sponsors.filter_map(sponsor => compare_sponsor(sponsor))
-  "Overall, compared with no changes\n" + summary(lines)
+  keeps_credit = actual.sponsors.any(sponsor => sponsor.kept > 0)
+  left_out = if keeps_credit { "changes or kept credit" } else { "changes" }
+  "Overall, compared with no {left_out}\n" + summary(lines)
 }
 
 fn compare_appeal(appeal: AppealEffect) -> Text? {

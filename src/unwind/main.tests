@@ -536,7 +536,7 @@ const kept_statement = """
 
 test "kept credit funds its project, reaches a target and settles the sponsor" with scenarios {
   overall = """
-    Overall, compared with no changes
+    Overall, compared with no changes or kept credit
       Wetlands loses $300.00
       Kea Bank pays $300.00 less
     """
@@ -766,6 +766,7 @@ test "a bonus that a kept gift earns back is collected before it's refunded agai
     expect sections[0].ends_with("  Refund $500.00 to Moa Foods")
     expect sections[1] == kept_gift_collects
     expect sections[2].ends_with("  Refund $500.00 to Moa Foods")
+    expect sections[3].starts_with("Overall, compared with no changes or kept credit\n")
   })
 }
 
