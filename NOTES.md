@@ -1,17 +1,16 @@
 # Notes
 
 ## Open questions
-- **Should kept credit ever be matched?** The ticket doesn't say, and its cases all come after the
-  pledge has closed. Credit is money that was paid for matches and bonuses, so by rule 2 no sponsor
-  matches it, even if it was paid ahead.
-- **Should a book that keeps credit, but has no changes, have an Overall section?** It has none, as
-  for any book with no changes. The library's `overall` still has the comparison.
+- **Should a book record which Refund lines were acted on?** Rule 13 holds within one report. A gift
+  that's entered late, under a date up to a change's, can shrink or erase that change's Refund line.
+  If the refund was already made, nothing says to collect it, since the book has no record of it.
+  README.md says to compare the two reports.
 
 ## Rules that must always hold
 1. What's due from a sponsor, in matching and bonuses together, never exceeds its cap less its kept
    credit.
 2. Matching money never attracts a match itself. So a kept gift is never matched, by any sponsor,
-   even after it's redirected.
+   even after it's redirected, and even if the credit was paid ahead.
 3. Released matching goes to the earliest eligible gift still lacking it, and only what no gift
    lacks goes back to the sponsor.
 4. A change to one gift never takes matching away from another.
@@ -62,6 +61,8 @@
 - A name or an id is refused if it has a control character, or only spaces and invisible characters.
 - A sponsor is refused if its bonuses add up to more than its cap, or if two of them are for the
   same appeal and the same project.
+- A book with no changes has no overall section, even if it keeps credit. The library's `overall`
+  still has the comparison.
 - One mistake refuses the whole book, and only the first is named.
 
 Sponsors' payments:

@@ -37,6 +37,10 @@ or kept, makes refunded money due again, it has a section too, in the order that
 That's the rise in what's due from the sponsor, up to what's still out. A Refund line adds to what's
 out, and any Collect line lowers it, as far as zero.
 
+Each report is worked out afresh. **A gift that's entered late can shrink or erase a Refund line
+that you've already acted on,** and nothing then says to collect that money. So after entering one,
+compare the report with the last.
+
 The "Overall" section after them compares the whole book with the same book without its changes or
 its kept credit, and its heading names kept credit if there is any. So it also counts released
 matching that later gifts took up, and a bonus that later gifts would have earned. It says how much
