@@ -138,3 +138,28 @@ test "$(tail -n 1 out)" = 'S0 is settled'
 sed 's/"cap": 400000/"cap": 200000/' kept.json | "$PROGRAM" - > out
 test "$(grep -c 'falls below' out)" = 1
 test "$(grep -c 'bonus for\| pays ' out)" = 0
+
+# Five sponsors that aren't invoiced match 10,000 gifts of $10, which are all refunded. Then come
+# 100,000 gifts of $2, of which the first half take up that money, and the rest take new money.
+awk 'BEGIN {
+  printf "{\"projects\": [\"Wetlands\"], \"sponsors\": ["
+  for (i = 0; i < 5; i++) {
+    printf "%s{\"name\": \"S%d\", \"cap\": 1000000, ", i ? "," : "", i
+    print "\"pledges\": [{\"covers\": {\"projects\": [\"Wetlands\"]}}]}"
+  }
+  printf "], \"gifts\": ["
+  for (i = 0; i < 110000; i++) {
+    printf "%s{\"id\": \"G%d\", \"donor\": \"D%d\", \"project\": \"Wetlands\", ", i ? "," : "", i, i
+    printf "\"date\": \"2027-03-0%d\", \"amount\": %d}\n", i < 10000 ? 1 : 3, i < 10000 ? 10 : 2
+  }
+  printf "], \"changes\": ["
+  for (i = 0; i < 10000; i++) {
+    printf "%s{\"date\": \"2027-03-02\", \"gift\": \"G%d\", \"reduce_to\": 0}\n", i ? "," : "", i
+  }
+  print "]}"
+}' > refunded.json
+"$PROGRAM" refunded.json > out
+test "$(grep -cF 'Refund $10.00 to S' out)" = 50000
+test "$(grep -cF 'Collect $2.00 again from S' out)" = 250000
+test "$(grep -c ' gives ' out)" = 50000
+grep -qxF '2027-03-03: D59999 gives $2.00 to Wetlands, as gift G59999' out
