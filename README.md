@@ -28,8 +28,9 @@ Here is part of [the first report](examples/autumn.txt):
       Collect $3,000.00 more from Tūī Trust
       Refund $5,000.00 to Moa Foods
 
-Each change is reported as of its own date, with the refunds that it calls for. If a new gift, public
-or kept, makes refunded money due again, it has a section too, in the order that things happened:
+Each change is reported as of its own date, with the refunds that it calls for. If a new gift,
+public or kept, makes refunded money due again, it has a section too, in the order that things
+happened:
 
     2027-10-08: Ben Carter gives $200.00 to Wetlands, as gift G2
       Collect $200.00 again from Kea Bank
@@ -267,7 +268,7 @@ Entries and results:
 
 The ledger's claims are in src/ledger.stet. src/agreement.stet defines what they say of the accounts
 and appeals, and src/proofs/ has their lemmas. src/billing.stet and src/invoice.stet define what
-they say of invoiced sponsors.
+they say of invoiced sponsors, and src/matching.stet how kept credit uses up a cap.
 
 The proofs stop at the ledger and the sorting. These are only tested:
 
@@ -281,9 +282,9 @@ The proofs stop at the ledger and the sorting. These are only tested:
 - On generated books of up to 14 entries: that acting on each Refund and Collect line leaves the
   charity with just what's due from a sponsor that isn't invoiced.
 - On generated spellings of one name: which of them count as the same name or id.
-- By examples alone: that other mistaken terms are refused, which reason a refusal gives and the most that
-  it says was allowed, the order of a change's movements, reading a book, the rest of the printed
-  text and the exit codes.
+- By examples alone: that other mistaken terms are refused, which reason a refusal gives and the most
+  that it says was allowed, the order of a change's movements, reading a book, the rest of the
+  printed text and the exit codes.
 
 Checked at run time: that the amounts aren't too large to add up, which is refused as a mistake.
 That no total then overflows is only tested. Indexes and arithmetic that aren't proved safe are

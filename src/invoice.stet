@@ -77,7 +77,7 @@ pub fn Invoice.pay(edit self, amount: Amount) {
 }
 
 // A refund comes out of the credit alone.
-pub fn Invoice.refund(edit self, amount: Amount, is_kept: Bool = false) {
+pub fn Invoice.refund(edit self, amount: Amount, is_kept: Bool) {
   require amount <= @credit
   claim @paid == old @paid - amount
   claim @kept == old @kept + if is_kept { amount } else { 0 }

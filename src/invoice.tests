@@ -52,6 +52,6 @@ test "a refund comes out of the credit, and makes room under the cap" {
   var invoice = part_paid()
   invoice.pay(600)
   expect invoice.room() == 0
-  invoice.refund(300)
+  invoice.refund(300, is_kept: false)
   expect invoice.money() == ([300, 150], [200], 50) and invoice.room() == 300
 }

@@ -85,7 +85,6 @@ fn Scope.last_day(self) -> Date { @closes else Date { year: 9999, month: 12, day
 internal fn Scope.hides(self, later: Scope) -> Bool {
   claim result == later.is_within(self)
 
-  prove later.has_day(later.first_day()) and later.has_day(later.last_day())
   @first_day() <= later.first_day()
     and later.last_day() <= @last_day()
     and later.projects.all(project => @projects.has(project))

@@ -97,8 +97,8 @@ grep -qxF '  $10.00  match for G60000 from S0 ($10.00 awaited)' out
 test "$(wc -l < out)" -eq 112002
 test "$(tail -n 1 out)" = 'S0 owes $400,000.00'
 
-# Five invoiced sponsors pay half their caps ahead, and keep all of it, as 100,000 gifts of $10. Each
-# offers to match them. The last gift meets the target, until the first 10,000 are redirected.
+# Five invoiced sponsors pay half their caps ahead, and keep all of it, as 100,000 gifts of $10.
+# Each offers to match them. The last gift meets the target, until the first 10,000 are redirected.
 awk 'BEGIN {
   printf "{\"projects\": [\"Wetlands\", \"Seabirds\"], \"appeals\": [{\"name\": \"Spring\", "
   printf "\"target\": 1000000, \"covers\": {\"projects\": [\"Wetlands\"]}}], \"sponsors\": ["

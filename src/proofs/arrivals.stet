@@ -64,6 +64,7 @@ proof fn gain_from_source(
           prove gain == 0
         }
       } else {
+        // There's no such match, so no account holds it now, and none did before.
         prove funds.accounts.held(holder, source) == 0
         prove had.accounts.held(holder, source) == 0
       }
