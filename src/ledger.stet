@@ -303,7 +303,7 @@ fn Ledger.enter_gift(edit self, gift: Gift, take printed_id: Text) {
       and name_key(gift.donor) returns _
       and not @sponsor_keys.has(name_key(gift.donor)))
   claim @matching.adds_a_gift_to(old @matching)
-  claim @matching.gifts[(old @matching).gifts.size] == gift
+  claim @matching.gifts[(old @matching).gifts.size] == gift and @latest_date == gift.date
 
   @turnover += gift.amount
   @latest_date = gift.date
