@@ -1,32 +1,22 @@
 # Notes
 
-## Open questions
-- **Should a book record which Refund lines were acted on?** Rule 13 holds within one report. A gift
-  that's entered late, under a date up to a change's, can shrink or erase that change's Refund line.
-  If the refund was already made, nothing says to collect it, since the book has no record of it.
-  README.md says to compare the two reports.
-
 ## Rules that must always hold
-1. What's due from a sponsor, in matching and bonuses together, never exceeds its cap less its kept
-   credit.
+1. Neither what's due from a sponsor, in matching and bonuses together, nor what an invoiced one has
+   paid, less its refunds, kept or not, ever exceeds its cap less its kept credit.
 2. Matching money never attracts a match itself. So a kept gift is never matched, by any sponsor,
    even after it's redirected, and even if the credit was paid ahead.
-3. Released matching goes to the earliest eligible gift still lacking it, and only what no gift
-   lacks goes back to the sponsor.
-4. A change to one gift never takes matching away from another.
-5. A bonus, less any kept credit that came off it, is due exactly while its appeal is at or above
+3. A change to one gift never takes matching away from another. What it releases goes to the
+   earliest eligible gift still lacking it, and only what no gift lacks goes back to the sponsor.
+4. A bonus, less any kept credit that came off it, is due exactly while its appeal is at or above
    its target.
-6. Money restricted to one project never covers another's shortfall.
-7. Every cent keeps a named source.
-8. An invoiced sponsor is never refunded money that it hasn't paid, or that's still due.
-9. Every cent that an invoiced sponsor has paid is in exactly one place: a named match or bonus, its
-   credit, a refund or a kept gift. It never has credit while anything of its own is unpaid.
-10. What an invoiced sponsor has paid, less its refunds, kept or not, never exceeds its cap less its
-    kept credit.
-11. Every cent that's kept leaves the sponsor's credit and reaches the chosen project, exactly once.
-12. The rules for kept credit alter nothing in a book that keeps none, neither its report nor its
-    speed.
-13. When money that the report said to refund falls due again, it says to collect it, exactly once.
+5. Money restricted to one project never covers another's shortfall.
+6. Every cent keeps a named source.
+7. Every cent that an invoiced sponsor has paid is in exactly one place: a named match or bonus, its
+   credit, a refund, or a kept gift to the project that it chose.
+8. An invoiced sponsor has no credit while anything of its own is unpaid, and only credit is
+   refunded or kept. So it's never refunded money that it hasn't paid, or that's still due.
+9. When money that a report says to refund falls due again, that report says to collect it, exactly
+   once. A book doesn't record which Refund lines were acted on, so this holds within one report.
 
 ## Other rules
 - A sponsor's bonuses are set aside from its cap first, and the rest is for matching. A bonus that
