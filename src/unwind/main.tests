@@ -1,185 +1,85 @@
-// These tests run the real main on a simulated machine.
-import tasks
+// Runs the real main on a simulated machine. These tests are of reading a book, the options and the
+// exit codes. The other files here test what it prints, a subject to a file.
 import server/scenarios { CommandResult, run_command }
+import ./books { autumn_book, autumn_json, autumn_report, terms_of }
+import ./running { refused, run_report }
 
-const example_bytes: [u8] = embed "../../examples/autumn.json"
-const expected_report: [u8] = embed "../../examples/autumn.txt"
+with scenarios
 
-fn example() -> Text { example_bytes.utf8_lossy() }
-
-fn with_tool(scene: fn()) {
-  scenarios.run(main, autostart: false, files: [("book", example())], scene)
-}
-
-fn run_edited(from: Str, to: Str) -> CommandResult {
-  run_command("-", input: example().replace(from, to))
-}
-
-fn refused(message: Str) -> CommandResult {
-  CommandResult { exit_code: 1, stderr: "unwind: {message}\n" }
-}
-
-test "the example's report, from a file and from standard input" with scenarios {
-  with_tool(() => {
-    expect run_command("book") == CommandResult { stdout: expected_report.utf8_lossy() }
-    expect run_command("-", input: example()) == run_command("book")
+// Runs the command once, on a machine whose only file is autumn.json.
+pub fn unwind(arguments: Str, input: Str = "") -> CommandResult {
+  var ended = CommandResult {}
+  scenarios.run(main, autostart: false, files: [("autumn.json", autumn_json())], () => {
+    ended = run_command(arguments, input)
   })
+
+  ended
 }
 
-test "--sources names where each project's money came from" with scenarios {
-  expected = """
-    Wetlands has received $2,501.00
-      $1,250.50  gift G3 from Mei Chen
-      $1,250.50  match for G3 from Kea Bank
-
-    Seabirds has received $11,000.00
-      $8,000.00  gift G1 from Aroha Ngata
-      $3,000.00  match for G1 from Tūī Trust
-
-    Kauri has received $3,000.00
-      $1,500.00  gift G2 from Ben Carter
-      $1,500.00  match for G2 from Kea Bank
-
-    """
-  with_tool(() => {
-    expect run_command("book --sources") == CommandResult { stdout: expected }
-  })
+test "the example's report, from a file and from standard input" {
+  expect unwind("autumn.json") == CommandResult { stdout: autumn_report() }
+  expect unwind("-", autumn_json()) == CommandResult { stdout: autumn_report() }
 }
 
-test "a book with no entries still has a report" with scenarios {
+test "a book with no entries still has a report" {
+  book = `{"projects":["Kauri"]}`
   expected = """
     Project  Received  Spent   Left  Overspent
     Kauri       $0.00  $0.00  $0.00          -
 
     """
-  with_tool(() => {
-    expect run_command("-", input: `{"projects":["Kauri"]}`) == CommandResult { stdout: expected }
-    expect run_command("- --sources", input: `{"projects":["Kauri"]}`)
-      == CommandResult { stdout: "Kauri has received $0.00\n" }
-  })
+  expect unwind("-", book) == CommandResult { stdout: expected }
+  expect unwind("- --sources", book) == CommandResult { stdout: "Kauri has received $0.00\n" }
 }
 
-test "the report says when a shortfall remains or clears, and when a target is regained"
-    with scenarios {
-  later = `
-    "Seabirds"},
-    {"date": "2027-03-28", "gift": "G3", "reduce_to": 1000},
-    {"date": "2027-03-29", "gift": "G1", "redirect_to": "Wetlands"},
-    {"date": "2027-03-30", "gift": "G2", "redirect_to": "Seabirds", "reduce_to": 100}
-    `
-  with_tool(() => {
-    lines = run_edited(`"Seabirds"}`, later).stdout.lines().map(line => Text(line.trim()))
-    expect lines.has("Wetlands loses $501.00, and is still overspent, by $10,000.00")
-    expect lines.has("Autumn Appeal reaches its target of $9,000.00, with $9,000.00")
-    expect lines.has("Wetlands gains $20,500.00, and is no longer overspent")
-    expect lines.has(
-      "2027-03-30: Ben Carter reduces gift G2 from $1,500.00 to $100.00, and redirects it from "
-        + "Kauri to Seabirds"
-    )
-  })
+// A Book can't hold these slips, so they're made in the example's text.
+fn mistyped(right: Str, wrong: Str) -> Text {
+  expect autumn_json().count(right) == 1
+  autumn_json().replace(right, wrong)
 }
 
-test "changes that undo each other come to nothing overall" with scenarios {
-  book = `
-    {"projects": ["Kauri", "Dunes"],
-    "gifts": [{"id": "G1", "donor": "Mei", "date": "2027-03-01", "project": "Kauri", "amount": 5}],
-    "changes": [{"date": "2027-03-03", "gift": "G1", "redirect_to": "Kauri"},
-      {"date": "2027-03-02", "gift": "G1", "redirect_to": "Dunes"}]}
-    `
-  with_tool(() => {
-    expect run_command("-", input: book).stdout.contains(
-      "Overall, compared with no changes\n"
-        + "  No project gains or loses, and no sponsor's total changes\n\n"
-    )
-  })
+test "a slip in the JSON is named with its line, and nothing is reported" {
+  expect unwind("-", mistyped(`"amount": 1250.50`, `"amount": -1`))
+    == refused(`line 14: "gifts[2].amount": can't be negative`)
+  expect unwind("-", mistyped(`"appeals"`, `"appeal"`))
+    == refused("line 3: appeal isn't allowed here. Did you mean appeals?")
 }
 
-// Without the change, G2 would have earned the bonus, and Dunes would have been overspent.
-test "the report doesn't refund a bonus that was never paid" with scenarios {
-  book = `
-    {"projects": ["Kauri", "Dunes"],
-    "appeals": [{"name": "Autumn", "target": 1000, "covers": {"projects": ["Kauri"]}}],
-    "sponsors": [{"name": "Moa Foods", "cap": 5000,
-      "bonuses": [{"appeal": "Autumn", "project": "Kauri", "amount": 5000}]}],
-    "gifts": [{"id": "G1", "donor": "Mei", "date": "2027-03-01", "project": "Kauri", "amount": 800},
-      {"id": "G2", "donor": "Ben", "date": "2027-03-03", "project": "Kauri", "amount": 300}],
-    "spending": [{"date": "2027-03-04", "project": "Dunes", "amount": 500}],
-    "changes": [{"date": "2027-03-02", "gift": "G1", "redirect_to": "Dunes"}]}
-    `
-  overall = """
-    Overall, compared with no changes
-      Autumn misses its target of $1,000.00, with $300.00
-      Kauri loses $5,800.00
-      Dunes gains $800.00, and avoids being overspent by $500.00
-      Moa Foods pays $5,000.00 less
-
-    """
-  with_tool(() => {
-    printed = run_command("-", input: book).stdout
-    expect not printed.contains("Refund")
-    expect printed.contains(overall)
-  })
+fn run_autumn_with(mistake: fn(edit Book)) -> CommandResult {
+  var book = autumn_book()
+  mistake(edit book)
+  run_report(book)
 }
 
-test "the overall section shows a target that a change meets, and a shortfall that it lessens"
-    with scenarios {
-  book = `
-    {"projects": ["Kauri", "Dunes"],
-    "appeals": [{"name": "Spring", "target": 5, "covers": {"projects": ["Dunes"]}}],
-    "gifts": [{"id": "G1", "donor": "Mei", "date": "2027-03-01", "project": "Kauri", "amount": 5}],
-    "spending": [{"date": "2027-03-04", "project": "Dunes", "amount": 7}],
-    "changes": [{"date": "2027-03-02", "gift": "G1", "redirect_to": "Dunes"}]}
-    `
-  overall = """
-    Overall, compared with no changes
-      Spring meets its target of $5.00, with $5.00
-      Kauri loses $5.00
-      Dunes gains $5.00, and ends overspent by $2.00 instead of $7.00
-
-    """
-  with_tool(() => {
-    expect run_command("-", input: book).stdout.contains(overall)
-  })
+test "a mistake in the book is named, and nothing is reported" {
+  expect run_autumn_with(book => terms_of(edit book, "Moa Foods").cap = 4999)
+    == refused("the bonuses of Moa Foods add up to more than its cap")
+  expect run_autumn_with(book => book.gifts[2].id = "G1")
+    == refused("gift G1 on 2027-03-08: another gift has the id G1")
+  expect run_autumn_with(book => book.spending[1].project = "Dunes")
+    == refused("spending of $2,500.00 on 2027-03-18: there's no project named Dunes")
+  expect run_autumn_with(book => book.gifts[2].donor = "kea bank") == refused(
+    "gift G3 on 2027-03-08: kea bank is a sponsor, whose matching and bonuses are already "
+      + "counted. If this is a separate gift, set is_public to false"
+  )
+  expect run_autumn_with(book => book.changes[0].reduce_to = 15_000) == refused(
+    "the change to G2 on 2027-03-20: gift G2 is only $4,000.00. Enter any more as a new gift"
+  )
 }
 
-test "a mistake in the book is named, and nothing is reported" with scenarios {
-  with_tool(() => {
-    expect run_edited("1250.50", "-1") == refused(`line 14: "gifts[2].amount": can't be negative`)
-    expect run_edited(`"appeals"`, `"appeal"`)
-      == refused("line 3: appeal isn't allowed here. Did you mean appeals?")
-    expect run_edited(`"cap": 5000`, `"cap": 4999`)
-      == refused("the bonuses of Moa Foods add up to more than its cap")
-    expect run_edited(`"G3"`, `"G1"`)
-      == refused("gift G1 on 2027-03-08: another gift has the id G1")
-    expect run_edited(`"Kauri", "amount": 2500`, `"Dunes", "amount": 2500`)
-      == refused("spending of $2,500.00 on 2027-03-18: there's no project named Dunes")
-    expect run_edited("Mei Chen", "kea bank") == refused(
-      "gift G3 on 2027-03-08: kea bank is a sponsor, whose matching and bonuses are already "
-        + "counted. If this is a separate gift, set is_public to false"
-    )
-    expect run_edited(": 1500", ": 15000") == refused(
-      "the change to G2 on 2027-03-20: gift G2 is only $4,000.00. Enter any more as a new gift"
-    )
-  })
+test "a missing file exits with 2" {
+  expect unwind("x")
+    == CommandResult { exit_code: 2, stderr: "unwind: \"x\": no such file or folder\n" }
 }
 
-test "a missing file exits with 2" with scenarios {
-  with_tool(() => {
-    expect run_command("x")
-      == CommandResult { exit_code: 2, stderr: "unwind: \"x\": no such file or folder\n" }
-  })
-}
-
-test "a wrong option exits with 2" with scenarios {
-  with_tool(() => {
-    ended = run_command("book --sauces")
-    expect ended.exit_code == 2 and ended.stdout == "" and ended.stderr.contains("--sauces")
-  })
+test "a wrong option exits with 2" {
+  ended = unwind("autumn.json --sauces")
+  expect ended.exit_code == 2 and ended.stdout == "" and ended.stderr.contains("--sauces")
 }
 
 // Changes one byte of the example, or cuts it off there.
 test "a damaged book is reported or refused, with no panic" (position: u16, new_byte: u8?) {
-  var source = copy example_bytes
+  var source = autumn_json().into_bytes()
   index = Int(position) % source.size
   if new_byte is some(byte) { source[index] = byte } else { source.truncate(index) }
   book = Book.from_json(source) catch _ { return }
@@ -187,6 +87,8 @@ test "a damaged book is reported or refused, with no panic" (position: u16, new_
   expect report_changes(replay).contains("Overspent")
   expect report_sources(replay.ledger).contains("has received")
 }
+
+fn with_tool(scene: fn()) { scenarios.run(main, autostart: false, scene) }
 
 fn transfer(sponsor: Str, day: Str, amount: Str) -> Text {
   `{"date": "2027-` + day + `", "sponsor": "` + sponsor + `", "amount": ` + amount + "}"
@@ -196,7 +98,7 @@ fn transfer(sponsor: Str, day: Str, amount: Str) -> Text {
 fn book_a(more_payments: List<Text> = [], refunds: List<Text> = []) -> Text {
   payments = [transfer("Kea Bank", "03-10", "5000")] + more_payments
   lists = `"payments": [` + payments.join(",") + `], "refunds": [` + refunds.join(",") + "], "
-  example()
+  autumn_json()
     .replace(`"cap": 10000`, `"is_invoiced": true, "cap": 10000`)
     .replace(`"cap": 5000`, `"is_invoiced": true, "cap": 5000`)
     .replace(`"changes"`, lists + `"changes"`)
@@ -208,20 +110,18 @@ fn run_book(book: Str) -> CommandResult { run_command("-", input: book) }
 
 // Returns the overall section and the three tables after it.
 fn example_ending() -> Text {
-  report = expected_report.utf8_lossy()
+  report = autumn_report()
   "Overall" + (report.cut_text("Overall").1 else panic("the example has changes"))
 }
 
-test "payments and refunds alter neither the overall section nor the first three tables"
-    with scenarios {
+test "payments and refunds alter neither the overall section nor the first three tables" {
   with_tool(() => {
     expect run_book(book_a()).stdout.contains(example_ending())
     expect run_book(book_a(refunds: full_refund())).stdout.contains(example_ending())
   })
 }
 
-test "a refund beyond the credit is a mistake, which gives the most that was allowed"
-    with scenarios {
+test "a refund beyond the credit is a mistake, which gives the most that was allowed" {
   with_tool(() => {
     expect run_book(book_a(refunds: [transfer("Kea Bank", "03-27", "2249.51")])) == refused(
       "the refund of $2,249.51 to Kea Bank on 2027-03-27: Kea Bank can be refunded at most "
@@ -238,7 +138,7 @@ test "a refund beyond the credit is a mistake, which gives the most that was all
   })
 }
 
-test "a payment beyond the cap is a mistake, which gives the most that was allowed" with scenarios {
+test "a payment beyond the cap is a mistake, which gives the most that was allowed" {
   with_tool(() => {
     expect run_book(book_a([transfer("Kea Bank", "03-28", "7249.50")], full_refund())).exit_code
       == 0
@@ -249,7 +149,7 @@ test "a payment beyond the cap is a mistake, which gives the most that was allow
   })
 }
 
-test "a payment has to be of something, from an invoiced sponsor" with scenarios {
+test "a payment has to be of something, from an invoiced sponsor" {
   with_tool(() => {
     expect run_book(book_a([transfer("Tūī Trust", "03-28", "1")])) == refused(
       "the payment of $1.00 from Tūī Trust on 2027-03-28: Tūī Trust isn't invoiced, so it pays as "
@@ -282,9 +182,9 @@ fn book_b(change: Str = "") -> Text {
 const reduced = `"reduce_to": 200`
 const redirected = `"redirect_to": "Seabirds"`
 
-test "a change gives an invoiced sponsor's standing, in place of a refund" with scenarios {
+test "a change gives an invoiced sponsor's standing, in place of a refund" {
   with_tool(() => {
-    expected = expected_report.utf8_lossy()
+    expected = autumn_report()
       .replace(
         "Refund $7,249.50 to Kea Bank",
         "Kea Bank pays $7,249.50 less, and can be refunded $2,249.50",
@@ -299,16 +199,15 @@ test "a change gives an invoiced sponsor's standing, in place of a refund" with 
   })
 }
 
-test "a change gives an invoiced sponsor's standing, in place of collecting from it"
-    with scenarios {
+test "a change gives an invoiced sponsor's standing, in place of collecting from it" {
   with_tool(() => {
-    printed = run_edited(`"cap": 3000`, `"is_invoiced": true, "cap": 3000`).stdout
+    printed = run_book(mistyped(`"cap": 3000`, `"is_invoiced": true, "cap": 3000`)).stdout
     expect printed.contains("  Tūī Trust pays $3,000.00 more, and owes $3,000.00\n")
     expect not printed.contains("Collect")
   })
 }
 
-test "two tables end the report if a sponsor is invoiced" with scenarios {
+test "two tables end the report if a sponsor is invoiced" {
   tables = """
 
     Account          Due       Paid   Owes     Credit
@@ -334,7 +233,7 @@ fn last_rows(book: Str) -> List<Text> {
     .map(line => line.words().list().join(" "))
 }
 
-test "a project that isn't overspent can still be short of cash" with scenarios {
+test "a project that isn't overspent can still be short of cash" {
   book = book_a()
     .replace(",\n    " + `{"date": "2027-03-27", "gift": "G1", "redirect_to": "Seabirds"}`, "")
   sources = """
@@ -372,7 +271,7 @@ fn with_later_gift(book: Str) -> Text {
   book.replace(`"gifts": [`, `"gifts": [` + gift + ",")
 }
 
-test "credit pays part of a later match, unless it was refunded" with scenarios {
+test "credit pays part of a later match, unless it was refunded" {
   with_tool(() => {
     kept = last_rows(with_later_gift(book_a()))
     expect kept[0] == "Kea Bank $5,750.50 $5,000.00 $750.50 $0.00"
@@ -384,7 +283,7 @@ test "credit pays part of a later match, unless it was refunded" with scenarios 
   })
 }
 
-test "a payment ahead is all credit, which belongs to no project" with scenarios {
+test "a payment ahead is all credit, which belongs to no project" {
   with_tool(() => {
     rows = last_rows(book_a([transfer("Kea Bank", "03-28", "7249.50")], full_refund()))
     expect rows[0] == "Kea Bank $2,750.50 $10,000.00 $0.00 $7,249.50"
@@ -392,8 +291,7 @@ test "a payment ahead is all credit, which belongs to no project" with scenarios
   })
 }
 
-test "money stays with its match or bonus until that falls, and follows a redirected match"
-    with scenarios {
+test "money stays with its match or bonus until that falls, and follows a redirected match" {
   with_tool(() => {
     expect last_rows(book_b())[1..] == ["Wetlands $100.00 $700.00", "Seabirds $150.00 $150.00"]
     expect last_rows(book_b(reduced))[1..]
@@ -410,8 +308,7 @@ fn run_statement(book: Str, name: Str) -> CommandResult {
   run_command("- --statement '{name}'", input: book)
 }
 
-test "a statement lists each payment and refund, and each rise or fall in what's due"
-    with scenarios {
+test "a statement lists each payment and refund, and each rise or fall in what's due" {
   expected = """
     Statement for Kea Bank
       2027-03-01  +$8,000.00   $8,000.00  match for G1, to Wetlands
@@ -433,8 +330,7 @@ test "a statement lists each payment and refund, and each rise or fall in what's
   })
 }
 
-test "a statement has a match before its bonus, and both sides of a redirected match"
-    with scenarios {
+test "a statement has a match before its bonus, and both sides of a redirected match" {
   expected = """
     Statement for Kea Bank
       2027-09-01  +$300.00  $300.00  match for G1, to Wetlands
@@ -452,8 +348,7 @@ test "a statement has a match before its bonus, and both sides of a redirected m
   })
 }
 
-test "a statement begins with a bonus that's due from the start, and may have no lines"
-    with scenarios {
+test "a statement begins with a bonus that's due from the start, and may have no lines" {
   expected = """
     Statement for Kea Bank
       start       +$200.00  $200.00  bonus for Spring, to Wetlands
@@ -468,7 +363,7 @@ test "a statement begins with a bonus that's due from the start, and may have no
   })
 }
 
-test "a statement for any but an invoiced sponsor, or with --sources, exits with 2" with scenarios {
+test "a statement for any but an invoiced sponsor, or with --sources, exits with 2" {
   with_tool(() => {
     for name in ["Tūī Trust", "kea bank", "Aroha Ngata", ""] {
       stderr = "unwind: --statement: there's no invoiced sponsor named {name}\n"
@@ -534,7 +429,7 @@ const kept_statement = """
 
   """
 
-test "kept credit funds its project, reaches a target and settles the sponsor" with scenarios {
+test "kept credit funds its project, reaches a target and settles the sponsor" {
   overall = """
     Overall, compared with no changes or kept credit
       Wetlands loses $300.00
@@ -554,7 +449,7 @@ test "kept credit funds its project, reaches a target and settles the sponsor" w
   })
 }
 
-test "kept credit that's a cent short of the target earns no bonus" with scenarios {
+test "kept credit that's a cent short of the target earns no bonus" {
   book = book_c(entry.replace("300", "299.99"))
   with_tool(() => {
     expect report_rows(book).has("Spring $999.99 $1,000.00 no")
@@ -563,7 +458,7 @@ test "kept credit that's a cent short of the target earns no bonus" with scenari
   })
 }
 
-test "credit that's kept after an appeal has closed only funds its project" with scenarios {
+test "credit that's kept after an appeal has closed only funds its project" {
   with_tool(() => {
     rows = report_rows(book_c(entry.replace("10-06", "11-01")))
     expect rows.has("Spring $700.00 $1,000.00 no")
@@ -571,7 +466,7 @@ test "credit that's kept after an appeal has closed only funds its project" with
   })
 }
 
-test "part of a credit can be kept for another project, and the rest refunded" with scenarios {
+test "part of a credit can be kept for another project, and the rest refunded" {
   part = entry.replace("300", "100").replace("Wetlands", "Seabirds")
   book = book_c(part + "," + transfer("Kea Bank", "10-06", "200"))
   ending = """
@@ -592,7 +487,7 @@ fn with_redirection(day: Str) -> Text {
   with_item(book_c(), "changes", change)
 }
 
-test "a kept gift is redirected like any other, which leaves the statement alone" with scenarios {
+test "a kept gift is redirected like any other, which leaves the statement alone" {
   section = """
     2027-10-10: Kea Bank redirects gift K1 from Wetlands to Seabirds
         Wetlands  -$300.00  gift K1 from Kea Bank
@@ -616,7 +511,7 @@ fn one_sponsor_book(refunds: Str = entry) -> Text {
     .replace(`"Kea Bank", "amount": 1000`, `"Kea Bank", "amount": 1500`)
 }
 
-test "the rest of a sponsor's credit pays the bonus that its kept gift earns" with scenarios {
+test "the rest of a sponsor's credit pays the bonus that its kept gift earns" {
   book = one_sponsor_book()
   ending = """
       2027-10-06    +$300.00   -$500.00  kept as gift K1, for Wetlands
@@ -630,7 +525,7 @@ test "the rest of a sponsor's credit pays the bonus that its kept gift earns" wi
   })
 }
 
-test "a mistake in a refund that's kept is named" with scenarios {
+test "a mistake in a refund that's kept is named" {
   subject = "the refund of $300.00 to Kea Bank on 2027-10-06"
   with_tool(() => {
     expect run_book(book_c(entry.replace("300", "300.01"))) == refused(
@@ -661,7 +556,7 @@ fn with_gift(id: Str, day: Str) -> Text {
   with_item(book_c(), "gifts", gift.replace("ID", id).replace("DAY", day))
 }
 
-test "a kept gift's id can't be used again, nor changed on its own day" with scenarios {
+test "a kept gift's id can't be used again, nor changed on its own day" {
   with_tool(() => {
     expect run_book(with_gift("K1", "10-07"))
       == refused("gift K1 on 2027-10-07: another gift has the id K1")
@@ -670,7 +565,7 @@ test "a kept gift's id can't be used again, nor changed on its own day" with sce
   })
 }
 
-test "a payment can't be kept" with scenarios {
+test "a payment can't be kept" {
   with_tool(() => {
     for field in [`"keep_for": "Wetlands"`, `"gift": "K1"`] {
       payment = transfer("Kea Bank", "10-07", "1, {field}")
@@ -681,8 +576,7 @@ test "a payment can't be kept" with scenarios {
   })
 }
 
-test "a late gift that would use up kept credit has to be dated after the refund's day"
-    with scenarios {
+test "a late gift that would use up kept credit has to be dated after the refund's day" {
   with_tool(() => {
     expect run_book(with_gift("G2", "10-06").replace("09-30", "10-31")) == refused(
       "the refund of $300.00 to Kea Bank on 2027-10-06: Kea Bank can be refunded at most $299.00, "
@@ -730,7 +624,7 @@ fn refunded_book(cap: Int) -> Text {
 
 const ben_gives = "2027-10-08: Ben Carter gives $200.00 to Wetlands, as gift G2\n"
 
-test "refunded matching is collected again as later gifts take it up" with scenarios {
+test "refunded matching is collected again as later gifts take it up" {
   with_tool(() => {
     for cap in [1000, 5000] {
       sections = report_sections(refunded_book(cap))
@@ -744,7 +638,7 @@ test "refunded matching is collected again as later gifts take it up" with scena
   })
 }
 
-test "what a change has collected isn't collected again" with scenarios {
+test "what a change has collected isn't collected again" {
   book = with_item(refunded_book(5000), "gifts", gift_json("G5", "Tama", "09-02", "Seabirds", 250))
   change = `{"date": "2027-10-06", "gift": "G5", "redirect_to": "Wetlands"}`
   with_tool(() => {
@@ -760,7 +654,7 @@ const kept_gift_collects = """
     Collect $500.00 again from Moa Foods
   """
 
-test "a bonus that a kept gift earns back is collected before it's refunded again" with scenarios {
+test "a bonus that a kept gift earns back is collected before it's refunded again" {
   with_tool(() => {
     sections = report_sections(with_redirection("10-10"))
     expect sections[0].ends_with("  Refund $500.00 to Moa Foods")
@@ -789,7 +683,7 @@ fn amount_from(book: Str, source: Str) -> Text? {
   Text(row.cut(' ').0)
 }
 
-test "kept credit leaves no matching for a later gift, and no room for a payment" with scenarios {
+test "kept credit leaves no matching for a later gift, and no room for a payment" {
   book = open_pledge_book()
   with_tool(() => {
     expect amount_from(book, "match for G2") is none
@@ -808,8 +702,7 @@ fn with_reduction(book: Str, id: Str, day: Str, to: Int) -> Text {
   with_item(book, "changes", change)
 }
 
-test "reducing a kept gift frees none of the cap, though released matching still passes on"
-    with scenarios {
+test "reducing a kept gift frees none of the cap, though released matching still passes on" {
   book = open_pledge_book()
   with_tool(() => {
     expect amount_from(with_reduction(book, "K1", "10-08", 0), "match for G2") is none
@@ -817,7 +710,7 @@ test "reducing a kept gift frees none of the cap, though released matching still
   })
 }
 
-test "credit that isn't kept is still there for matching" with scenarios {
+test "credit that isn't kept is still there for matching" {
   book = open_pledge_book(entry.replace("300", "100"))
   with_tool(() => {
     expect amount_from(book, "match for G2") == "$200.00"
@@ -837,7 +730,7 @@ fn moa_keeps(amount: Str) -> Text {
   with_item(book, "payments", transfer("Moa Foods", "09-10", "500"))
 }
 
-test "a sponsor that keeps its whole cap doesn't owe the bonus that this earns" with scenarios {
+test "a sponsor that keeps its whole cap doesn't owe the bonus that this earns" {
   statement = """
     Statement for Moa Foods
       2027-09-01  +$500.00   $500.00  bonus for Spring, to Wetlands
@@ -859,7 +752,7 @@ fn is_settled(book: Str, name: Str) -> Bool {
   run_statement(book, name).stdout.ends_with("{name} is settled\n")
 }
 
-test "a bonus is worth less by the credit that was kept out of it" with scenarios {
+test "a bonus is worth less by the credit that was kept out of it" {
   book = moa_keeps("300")
   with_tool(() => {
     expect amount_from(book, "bonus for Spring") == "$200.00" and is_settled(book, "Moa Foods")
@@ -867,7 +760,7 @@ test "a bonus is worth less by the credit that was kept out of it" with scenario
   })
 }
 
-test "kept credit comes off matching before a bonus that's still open" with scenarios {
+test "kept credit comes off matching before a bonus that's still open" {
   with_tool(() => {
     for (amount, bonus) in [("300", some("$500.00")), ("600", some("$200.00")), ("800", none)] {
       book = one_sponsor_book(entry.replace("300", amount))
@@ -877,7 +770,7 @@ test "kept credit comes off matching before a bonus that's still open" with scen
   })
 }
 
-test "kept credit comes off a bonus first, from the day after its appeal closes" with scenarios {
+test "kept credit comes off a bonus first, from the day after its appeal closes" {
   with_tool(() => {
     for (day, bonus, matched) in [
       ("10-31", some("$200.00"), none),
@@ -913,7 +806,7 @@ fn split_book(staying: Int, sponsor: Str = moa_foods) -> Text {
     .replace("PARTS", parts.join(","))
 }
 
-test "moving part of a gift as README.md says to neither earns nor refunds a bonus" with scenarios {
+test "moving part of a gift as README.md says to neither earns nor refunds a bonus" {
   change = """
     2027-10-05: Aroha Ngata redirects gift G2 from Wetlands to Seabirds
         Wetlands  -$300.00  gift G2 from Aroha Ngata
@@ -931,7 +824,7 @@ test "moving part of a gift as README.md says to neither earns nor refunds a bon
 }
 
 // As one gift of $800, these would get $114.28 and $100.
-test "rounding, and the limit for one gift, apply to each part of a gift" with scenarios {
+test "rounding, and the limit for one gift, apply to each part of a gift" {
   bank = `{"name": "Kea Bank", "cap": 1000,`
     + ` "pledges": [{"covers": {"projects": ["Wetlands", "Seabirds"]}, RATE}]}`
   with_tool(() => {
@@ -947,7 +840,7 @@ const first_week_pledge = `{"pays": 2, "covers": {"projects": ["Wetlands"], `
 
 fn with_pledges(first: Str, second: Str) -> Text { book_k(300, "{first}, {second}") }
 
-test "a pledge that an earlier one hides is refused" with scenarios {
+test "a pledge that an earlier one hides is refused" {
   mistake = refused(
     "a pledge of Kea Bank can never apply, since an earlier one covers all of its projects and "
       + "days. Remove one, or list the narrower pledge first"
@@ -958,7 +851,7 @@ test "a pledge that an earlier one hides is refused" with scenarios {
   })
 }
 
-test "of two pledges that can each apply, a gift gets the first that covers it" with scenarios {
+test "of two pledges that can each apply, a gift gets the first that covers it" {
   closes_sooner = wetlands_pledge.replace("]", `], "closes": "2027-09-06"`)
   covers_more = first_week_pledge.replace("]", `, "Seabirds"]`)
   with_tool(() => {
@@ -968,7 +861,7 @@ test "of two pledges that can each apply, a gift gets the first that covers it" 
   })
 }
 
-test "Overall doesn't put kept credit down to the changes" with scenarios {
+test "Overall doesn't put kept credit down to the changes" {
   overall = """
     Overall, compared with no changes or kept credit
       Spring meets its target of $1,000.00, with $1,000.00
