@@ -1,9 +1,16 @@
 // The books that the command's tests share, and short ways to write their entries. A test varies a
 // book by setting its fields.
-import matched_gifts { Amount, Book, Change, Gift, Name, Sponsor }
+import format
+import matched_gifts {
+  Amount, Appeal, Bonus, Book, Change, Gift, Name, Pledge, Scope, Sponsor, Terms, Transfer,
+}
 import time { Date }
 
 pub fn march(day: Int) -> Date { in_2027(3, day) }
+
+pub fn april(day: Int) -> Date { in_2027(4, day) }
+
+pub fn september(day: Int) -> Date { in_2027(9, day) }
 
 fn in_2027(month: Int, day: Int) -> Date { Date.of(2027, month, day) else panic("no such day") }
 
@@ -17,6 +24,10 @@ pub fn reduction(id: Name, date: Date, to: Amount) -> Change {
 
 pub fn redirection(id: Name, date: Date, to: Name) -> Change {
   Change { date, gift: id, redirect_to: to }
+}
+
+pub fn transfer(sponsor: Name, date: Date, amount: Amount) -> Transfer {
+  Transfer { date, sponsor, amount }
 }
 
 // Finds a sponsor's terms in a book, to read or to set.
@@ -33,3 +44,40 @@ pub fn autumn_json() -> Text { autumn_bytes.utf8_lossy() }
 pub fn autumn_report() -> Text { autumn_report_bytes.utf8_lossy() }
 
 pub fn autumn_book() -> Book { Book.from_json(autumn_bytes) }
+
+// Kea Bank and Moa Foods are invoiced. Kea Bank pays $5,000, and ends with a credit of $2,249.50.
+pub fn invoiced_autumn_book() -> Book {
+  var book = autumn_book()
+  terms_of(edit book, "Kea Bank").is_invoiced = true
+  terms_of(edit book, "Moa Foods").is_invoiced = true
+  book.payments = [transfer("Kea Bank", march(10), 5000)]
+  book
+}
+
+// That credit is then refunded in full.
+pub fn settled_autumn_book() -> Book {
+  Book { ..invoiced_autumn_book(), refunds: [transfer("Kea Bank", march(27), 2249.50)] }
+}
+
+// Kea Bank's $400 pays G1's match and half of the bonus, before G2's match falls due.
+pub fn part_paid_book(changes: List<Change> = []) -> Book {
+  bank = Sponsor {
+    name: "Kea Bank",
+    cap: 1000,
+    pledges: [Pledge { covers: Scope { projects: ["Wetlands", "Seabirds"] } }],
+    bonuses: [Bonus { appeal: "Spring", project: "Wetlands", amount: 200 }],
+    is_invoiced: true,
+  }
+
+  spring = Appeal { name: "Spring", target: 100, covers: Scope { projects: ["Wetlands"] } }
+  terms = Terms { projects: ["Wetlands", "Seabirds"], sponsors: [bank], appeals: [spring] }
+  Book {
+    terms: format.Flat(terms),
+    gifts: [
+      gift("G1", "Mei", september(1), "Wetlands", 300),
+      gift("G2", "Ben", september(3), "Seabirds", 150),
+    ],
+    payments: [transfer("Kea Bank", september(2), 400)],
+    changes,
+  }
+}

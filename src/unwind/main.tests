@@ -94,136 +94,7 @@ fn transfer(sponsor: Str, day: Str, amount: Str) -> Text {
   `{"date": "2027-` + day + `", "sponsor": "` + sponsor + `", "amount": ` + amount + "}"
 }
 
-// The example, with Kea Bank and Moa Foods invoiced, and a payment of $5,000 from Kea Bank.
-fn book_a(more_payments: List<Text> = [], refunds: List<Text> = []) -> Text {
-  payments = [transfer("Kea Bank", "03-10", "5000")] + more_payments
-  lists = `"payments": [` + payments.join(",") + `], "refunds": [` + refunds.join(",") + "], "
-  autumn_json()
-    .replace(`"cap": 10000`, `"is_invoiced": true, "cap": 10000`)
-    .replace(`"cap": 5000`, `"is_invoiced": true, "cap": 5000`)
-    .replace(`"changes"`, lists + `"changes"`)
-}
-
-fn full_refund() -> List<Text> { [transfer("Kea Bank", "03-27", "2249.50")] }
-
 fn run_book(book: Str) -> CommandResult { run_command("-", input: book) }
-
-// Returns the overall section and the three tables after it.
-fn example_ending() -> Text {
-  report = autumn_report()
-  "Overall" + (report.cut_text("Overall").1 else panic("the example has changes"))
-}
-
-test "payments and refunds alter neither the overall section nor the first three tables" {
-  with_tool(() => {
-    expect run_book(book_a()).stdout.contains(example_ending())
-    expect run_book(book_a(refunds: full_refund())).stdout.contains(example_ending())
-  })
-}
-
-test "a refund beyond the credit is a mistake, which gives the most that was allowed" {
-  with_tool(() => {
-    expect run_book(book_a(refunds: [transfer("Kea Bank", "03-27", "2249.51")])) == refused(
-      "the refund of $2,249.51 to Kea Bank on 2027-03-27: Kea Bank can be refunded at most "
-        + "$2,249.50, which is its credit"
-    )
-    expect run_book(book_a(refunds: [transfer("Kea Bank", "03-26", "1")])) == refused(
-      "the refund of $1.00 to Kea Bank on 2027-03-26: Kea Bank can be refunded at most $0.00, "
-        + "which is its credit"
-    )
-    expect run_book(book_a(refunds: [transfer("Moa Foods", "03-27", "5000")])) == refused(
-      "the refund of $5,000.00 to Moa Foods on 2027-03-27: Moa Foods can be refunded at most "
-        + "$0.00, which is its credit"
-    )
-  })
-}
-
-test "a payment beyond the cap is a mistake, which gives the most that was allowed" {
-  with_tool(() => {
-    expect run_book(book_a([transfer("Kea Bank", "03-28", "7249.50")], full_refund())).exit_code
-      == 0
-    expect run_book(book_a([transfer("Kea Bank", "03-28", "7249.51")], full_refund())) == refused(
-      "the payment of $7,249.51 from Kea Bank on 2027-03-28: Kea Bank can pay at most $7,249.50 "
-        + "more within its cap"
-    )
-  })
-}
-
-test "a payment has to be of something, from an invoiced sponsor" {
-  with_tool(() => {
-    expect run_book(book_a([transfer("Tūī Trust", "03-28", "1")])) == refused(
-      "the payment of $1.00 from Tūī Trust on 2027-03-28: Tūī Trust isn't invoiced, so it pays as "
-        + "amounts fall due"
-    )
-    expect run_book(book_a([transfer("Kea", "03-28", "1")]))
-      == refused("the payment of $1.00 from Kea on 2027-03-28: there's no sponsor named Kea")
-    expect run_book(book_a([transfer("Kea Bank", "03-28", "0")]))
-      == refused("the payment of $0.00 from Kea Bank on 2027-03-28: the amount can't be zero")
-  })
-}
-
-// Kea Bank's $400 pays G1's match and half of the bonus, before G2's match falls due.
-fn book_b(change: Str = "") -> Text {
-  changes = if change == "" { "" } else { `{"date": "2027-09-04", "gift": "G1", ` + change + "}" }
-  `
-    {"projects": ["Wetlands", "Seabirds"],
-    "appeals": [{"name": "Spring", "target": 100, "covers": {"projects": ["Wetlands"]}}],
-    "sponsors": [{"name": "Kea Bank", "is_invoiced": true, "cap": 1000,
-      "pledges": [{"covers": {"projects": ["Wetlands", "Seabirds"]}}],
-      "bonuses": [{"appeal": "Spring", "project": "Wetlands", "amount": 200}]}],
-    "gifts": [
-      {"id": "G1", "donor": "Mei", "date": "2027-09-01", "project": "Wetlands", "amount": 300},
-      {"id": "G2", "donor": "Ben", "date": "2027-09-03", "project": "Seabirds", "amount": 150}],
-    "payments": [{"date": "2027-09-02", "sponsor": "Kea Bank", "amount": 400}],
-    "changes": [CHANGES]}
-    `.replace("CHANGES", changes)
-}
-
-const reduced = `"reduce_to": 200`
-const redirected = `"redirect_to": "Seabirds"`
-
-test "a change gives an invoiced sponsor's standing, in place of a refund" {
-  with_tool(() => {
-    expected = autumn_report()
-      .replace(
-        "Refund $7,249.50 to Kea Bank",
-        "Kea Bank pays $7,249.50 less, and can be refunded $2,249.50",
-      )
-      .replace("Refund $5,000.00 to Moa Foods", "Moa Foods pays $5,000.00 less, and is settled")
-    expect run_book(book_a()).stdout.starts_with(expected)
-    expect run_book(book_a(refunds: full_refund())).stdout.starts_with(expected)
-    expect run_book(book_b(reduced)).stdout
-      .contains("  Kea Bank pays $100.00 less, and owes $150.00\n")
-    expect run_book(book_b(redirected)).stdout
-      .contains("  Kea Bank pays $200.00 less, and owes $50.00\n")
-  })
-}
-
-test "a change gives an invoiced sponsor's standing, in place of collecting from it" {
-  with_tool(() => {
-    printed = run_book(mistyped(`"cap": 3000`, `"is_invoiced": true, "cap": 3000`)).stdout
-    expect printed.contains("  Tūī Trust pays $3,000.00 more, and owes $3,000.00\n")
-    expect not printed.contains("Collect")
-  })
-}
-
-test "two tables end the report if a sponsor is invoiced" {
-  tables = """
-
-    Account          Due       Paid   Owes     Credit
-    Kea Bank   $2,750.50  $5,000.00  $0.00  $2,249.50
-    Moa Foods      $0.00      $0.00  $0.00      $0.00
-
-    Project   Awaited        Cash
-    Wetlands    $0.00  -$9,499.00
-    Seabirds    $0.00  $11,000.00
-    Kauri       $0.00     $500.00
-
-    """
-  with_tool(() => {
-    expect run_book(book_a()).stdout.ends_with(example_ending() + tables)
-  })
-}
 
 // Returns the rows of the report's last two tables, with one space between words.
 fn last_rows(book: Str) -> List<Text> {
@@ -233,147 +104,8 @@ fn last_rows(book: Str) -> List<Text> {
     .map(line => line.words().list().join(" "))
 }
 
-test "a project that isn't overspent can still be short of cash" {
-  book = book_a()
-    .replace(",\n    " + `{"date": "2027-03-27", "gift": "G1", "redirect_to": "Seabirds"}`, "")
-  sources = """
-    Wetlands has received $22,750.50
-      $8,000.00  gift G1 from Aroha Ngata
-      $8,000.00  match for G1 from Kea Bank ($3,000.00 awaited)
-      $1,250.50  gift G3 from Mei Chen
-      $5,000.00  bonus for Autumn Appeal from Moa Foods ($5,000.00 awaited)
-        $500.00  match for G3 from Kea Bank ($500.00 awaited)
-
-    Seabirds has received $0.00
-
-    Kauri has received $3,000.00
-      $1,500.00  gift G2 from Ben Carter
-      $1,500.00  match for G2 from Kea Bank ($1,500.00 awaited)
-
-    """
-  with_tool(() => {
-    expect last_rows(book) == [
-      "Kea Bank $10,000.00 $5,000.00 $5,000.00 $0.00",
-      "Moa Foods $5,000.00 $0.00 $5,000.00 $0.00",
-      "Wetlands $8,500.00 $2,250.50",
-      "Seabirds $0.00 $0.00",
-      "Kauri $1,500.00 -$1,000.00",
-    ]
-    expect run_book(book).stdout
-      .contains("Kauri      $3,000.00   $2,500.00     $500.00          -\n")
-    expect run_command("- --sources", input: book) == CommandResult { stdout: sources }
-  })
-}
-
-fn with_later_gift(book: Str) -> Text {
-  gift =
-    `{"id": "G4", "donor": "Sam Reid", "date": "2027-04-02", "project": "Kauri", "amount": 3000}`
-  book.replace(`"gifts": [`, `"gifts": [` + gift + ",")
-}
-
-test "credit pays part of a later match, unless it was refunded" {
-  with_tool(() => {
-    kept = last_rows(with_later_gift(book_a()))
-    expect kept[0] == "Kea Bank $5,750.50 $5,000.00 $750.50 $0.00"
-    expect kept[4] == "Kauri $750.50 $5,749.50"
-
-    refunded = last_rows(with_later_gift(book_a(refunds: full_refund())))
-    expect refunded[0] == "Kea Bank $5,750.50 $2,750.50 $3,000.00 $0.00"
-    expect refunded[4] == "Kauri $3,000.00 $3,500.00"
-  })
-}
-
-test "a payment ahead is all credit, which belongs to no project" {
-  with_tool(() => {
-    rows = last_rows(book_a([transfer("Kea Bank", "03-28", "7249.50")], full_refund()))
-    expect rows[0] == "Kea Bank $2,750.50 $10,000.00 $0.00 $7,249.50"
-    expect rows[2..] == last_rows(book_a())[2..]
-  })
-}
-
-test "money stays with its match or bonus until that falls, and follows a redirected match" {
-  with_tool(() => {
-    expect last_rows(book_b())[1..] == ["Wetlands $100.00 $700.00", "Seabirds $150.00 $150.00"]
-    expect last_rows(book_b(reduced))[1..]
-      == ["Wetlands $100.00 $500.00", "Seabirds $50.00 $250.00"]
-    expect last_rows(book_b(redirected))[1..] == ["Wetlands $0.00 $0.00", "Seabirds $50.00 $850.00"]
-
-    sources = run_command("- --sources", input: book_b(redirected)).stdout
-    expect sources.contains("match for G1 from Kea Bank\n")
-    expect sources.contains("match for G2 from Kea Bank ($50.00 awaited)\n")
-  })
-}
-
 fn run_statement(book: Str, name: Str) -> CommandResult {
   run_command("- --statement '{name}'", input: book)
-}
-
-test "a statement lists each payment and refund, and each rise or fall in what's due" {
-  expected = """
-    Statement for Kea Bank
-      2027-03-01  +$8,000.00   $8,000.00  match for G1, to Wetlands
-      2027-03-03  +$2,000.00  $10,000.00  match for G2, to Kauri
-      2027-03-10  -$5,000.00   $5,000.00  payment
-      2027-03-20    -$500.00   $4,500.00  match for G2, to Kauri
-      2027-03-20    +$500.00   $5,000.00  match for G3, to Wetlands
-      2027-03-27  -$8,000.00  -$3,000.00  match for G1, to Wetlands
-      2027-03-27    +$750.50  -$2,249.50  match for G3, to Wetlands
-      2027-03-27  +$2,249.50       $0.00  refund
-    Kea Bank is settled
-
-    """
-  with_tool(() => {
-    expect run_statement(book_a(refunds: full_refund()), "Kea Bank")
-      == CommandResult { stdout: expected }
-    expect run_statement(book_a(), "Kea Bank").stdout
-      .ends_with("Kea Bank can be refunded $2,249.50\n")
-  })
-}
-
-test "a statement has a match before its bonus, and both sides of a redirected match" {
-  expected = """
-    Statement for Kea Bank
-      2027-09-01  +$300.00  $300.00  match for G1, to Wetlands
-      2027-09-01  +$200.00  $500.00  bonus for Spring, to Wetlands
-      2027-09-02  -$400.00  $100.00  payment
-      2027-09-03  +$150.00  $250.00  match for G2, to Seabirds
-      2027-09-04  -$300.00  -$50.00  match for G1, to Wetlands
-      2027-09-04  +$300.00  $250.00  match for G1, to Seabirds
-      2027-09-04  -$200.00   $50.00  bonus for Spring, to Wetlands
-    Kea Bank owes $50.00
-
-    """
-  with_tool(() => {
-    expect run_statement(book_b(redirected), "Kea Bank") == CommandResult { stdout: expected }
-  })
-}
-
-test "a statement begins with a bonus that's due from the start, and may have no lines" {
-  expected = """
-    Statement for Kea Bank
-      start       +$200.00  $200.00  bonus for Spring, to Wetlands
-      2027-09-01  +$300.00  $500.00  match for G1, to Wetlands
-
-    """
-  with_tool(() => {
-    expect run_statement(book_b().replace(`"target": 100`, `"target": 0`), "Kea Bank").stdout
-      .starts_with(expected)
-    expect run_statement(book_a().replace(`"target": 9000`, `"target": 90000`), "Moa Foods")
-      == CommandResult { stdout: "Statement for Moa Foods\nMoa Foods is settled\n" }
-  })
-}
-
-test "a statement for any but an invoiced sponsor, or with --sources, exits with 2" {
-  with_tool(() => {
-    for name in ["Tūī Trust", "kea bank", "Aroha Ngata", ""] {
-      stderr = "unwind: --statement: there's no invoiced sponsor named {name}\n"
-      expect run_statement(book_a(), name) == CommandResult { exit_code: 2, stderr }
-    }
-
-    both = run_command("- --sources --statement 'Kea Bank'", input: book_a())
-    expect both.exit_code == 2 and both.stdout == "" and both.stderr.contains("--sources")
-    expect run_statement(book_a([transfer("Kea", "03-28", "1")]), "Kea").exit_code == 1
-  })
 }
 
 const entry = `{"date": "2027-10-06", "sponsor": "Kea Bank", "amount": 300`

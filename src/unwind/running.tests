@@ -8,7 +8,27 @@ pub fn run_report(book: Book) -> CommandResult { unwind("-", json.encode(book)) 
 
 pub fn run_sources(book: Book) -> CommandResult { unwind("- --sources", json.encode(book)) }
 
+pub fn run_statement(book: Book, name: Str) -> CommandResult {
+  unwind("- --statement '{name}'", json.encode(book))
+}
+
 // Returns how the command ends when the book has a mistake.
 pub fn refused(message: Str) -> CommandResult {
   CommandResult { exit_code: 1, stderr: "unwind: {message}\n" }
 }
+
+// Returns each line that isn't blank, with one space between words.
+fn rows_of(printed: Str) -> List<Text> {
+  printed.lines().filter(line => line != "").map(line => line.words().list().join(" "))
+}
+
+// Returns the rows under a table's headings.
+fn table_rows(book: Book, headings: Str) -> List<Text> {
+  tables = run_report(book).stdout.split_text("\n\n").map(section => rows_of(section))
+  rows = tables.first_where(rows => rows.has(headings)) else panic("the report has no such table")
+  copy rows[1..]
+}
+
+pub fn account_rows(book: Book) -> List<Text> { table_rows(book, "Account Due Paid Owes Credit") }
+
+pub fn cash_rows(book: Book) -> List<Text> { table_rows(book, "Project Awaited Cash") }
