@@ -2,7 +2,8 @@
 // book by setting its fields.
 import format
 import matched_gifts {
-  Amount, Appeal, Bonus, Book, Change, Gift, Name, Pledge, Scope, Sponsor, Terms, Transfer,
+  Amount, Appeal, Bonus, Book, Change, Gift, Name, Pledge, Scope, Spending, Sponsor, Terms,
+  Transfer,
 }
 import time { Date }
 
@@ -11,6 +12,10 @@ pub fn march(day: Int) -> Date { in_2027(3, day) }
 pub fn april(day: Int) -> Date { in_2027(4, day) }
 
 pub fn september(day: Int) -> Date { in_2027(9, day) }
+
+pub fn october(day: Int) -> Date { in_2027(10, day) }
+
+pub fn november(day: Int) -> Date { in_2027(11, day) }
 
 fn in_2027(month: Int, day: Int) -> Date { Date.of(2027, month, day) else panic("no such day") }
 
@@ -80,4 +85,42 @@ pub fn part_paid_book(changes: List<Change> = []) -> Book {
     payments: [transfer("Kea Bank", september(2), 400)],
     changes,
   }
+}
+
+pub fn spring_bonus() -> Bonus { Bonus { appeal: "Spring", project: "Wetlands", amount: 500 } }
+
+// Reducing G1 leaves Kea Bank with a credit of $300, loses Moa Foods' bonus, and leaves Wetlands
+// overspent by $600.
+pub fn spring_book() -> Book {
+  pledge = Pledge { covers: Scope { projects: ["Wetlands"], closes: september(30) } }
+  covers = Scope { projects: ["Wetlands"], closes: october(31) }
+  terms = Terms {
+    projects: ["Wetlands", "Seabirds"],
+    sponsors: [
+      Sponsor { name: "Kea Bank", cap: 1000, pledges: [pledge], is_invoiced: true },
+      Sponsor { name: "Moa Foods", cap: 500, bonuses: [spring_bonus()] },
+    ],
+    appeals: [Appeal { name: "Spring", target: 1000, covers }],
+  }
+
+  Book {
+    terms: format.Flat(terms),
+    gifts: [gift("G1", "Aroha Ngata", september(1), "Wetlands", 1000)],
+    payments: [transfer("Kea Bank", september(10), 1000)],
+    spending: [Spending { date: september(20), project: "Wetlands", amount: 2000 }],
+    changes: [reduction("G1", october(5), to: 700)],
+  }
+}
+
+// The refund that keeps all of that credit.
+pub const kept_credit = Transfer {
+  date: october(6),
+  sponsor: "Kea Bank",
+  amount: 300,
+  keep_for: "Wetlands",
+  gift: "K1",
+}
+
+pub fn keeping_book(refund: Transfer = kept_credit) -> Book {
+  Book { ..spring_book(), refunds: [refund] }
 }

@@ -151,90 +151,9 @@ fn report_rows(book: Str) -> List<Text> {
   run_book(book).stdout.lines().map(line => line.words().list().join(" "))
 }
 
-const kept_statement = """
-  Statement for Kea Bank
-    2027-09-01  +$1,000.00  $1,000.00  match for G1, to Wetlands
-    2027-09-10  -$1,000.00      $0.00  payment
-    2027-10-05    -$300.00   -$300.00  match for G1, to Wetlands
-    2027-10-06    +$300.00      $0.00  kept as gift K1, for Wetlands
-  Kea Bank is settled
-
-  """
-
-test "kept credit funds its project, reaches a target and settles the sponsor" {
-  overall = """
-    Overall, compared with no changes or kept credit
-      Wetlands loses $300.00
-      Kea Bank pays $300.00 less
-    """
-  with_tool(() => {
-    expect report_sections(book_c())[..3]
-      == [report_sections(book_c(""))[0], kept_gift_collects, overall]
-
-    rows = report_rows(book_c())
-    expect rows.has("Spring $1,000.00 $1,000.00 yes")
-    expect rows.has("Wetlands $2,200.00 $2,000.00 $200.00 -")
-    expect rows.has("Kea Bank $700.00 $700.00 $0.00 $0.00")
-    expect run_command("- --sources", input: book_c()).stdout
-      .contains("  $300.00  gift K1 from Kea Bank\n")
-    expect run_statement(book_c(), "Kea Bank") == CommandResult { stdout: kept_statement }
-  })
-}
-
-test "kept credit that's a cent short of the target earns no bonus" {
-  book = book_c(entry.replace("300", "299.99"))
-  with_tool(() => {
-    expect report_rows(book).has("Spring $999.99 $1,000.00 no")
-    expect report_rows(book).has("Wetlands $1,699.99 $2,000.00 $0.00 $300.01")
-    expect run_statement(book, "Kea Bank").stdout.ends_with("Kea Bank can be refunded $0.01\n")
-  })
-}
-
-test "credit that's kept after an appeal has closed only funds its project" {
-  with_tool(() => {
-    rows = report_rows(book_c(entry.replace("10-06", "11-01")))
-    expect rows.has("Spring $700.00 $1,000.00 no")
-    expect rows.has("Wetlands $1,700.00 $2,000.00 $0.00 $300.00")
-  })
-}
-
-test "part of a credit can be kept for another project, and the rest refunded" {
-  part = entry.replace("300", "100").replace("Wetlands", "Seabirds")
-  book = book_c(part + "," + transfer("Kea Bank", "10-06", "200"))
-  ending = """
-      2027-10-06    +$100.00   -$200.00  kept as gift K1, for Seabirds
-      2027-10-06    +$200.00      $0.00  refund
-    Kea Bank is settled
-
-    """
-  with_tool(() => {
-    expect report_rows(book).has("Seabirds $100.00 $0.00 $100.00 -")
-    expect report_sections(book)[1].lines().has("  Seabirds gains $100.00")
-    expect run_statement(book, "Kea Bank").stdout.ends_with(ending)
-  })
-}
-
 fn with_redirection(day: Str) -> Text {
   change = `{"date": "2027-` + day + `", "gift": "K1", "redirect_to": "Seabirds"}`
   with_item(book_c(), "changes", change)
-}
-
-test "a kept gift is redirected like any other, which leaves the statement alone" {
-  section = """
-    2027-10-10: Kea Bank redirects gift K1 from Wetlands to Seabirds
-        Wetlands  -$300.00  gift K1 from Kea Bank
-        Seabirds  +$300.00  gift K1 from Kea Bank
-        Wetlands  -$500.00  bonus for Spring from Moa Foods
-      Spring falls below its target of $1,000.00, with $700.00
-      Wetlands loses $800.00, and is now overspent by $600.00
-      Seabirds gains $300.00
-      Refund $500.00 to Moa Foods
-    """
-  with_tool(() => {
-    book = with_redirection("10-10")
-    expect report_sections(book)[2] == section
-    expect run_statement(book, "Kea Bank") == CommandResult { stdout: kept_statement }
-  })
 }
 
 // Kea Bank gives the bonus itself, and has paid its whole cap of $1,500.
@@ -257,55 +176,9 @@ test "the rest of a sponsor's credit pays the bonus that its kept gift earns" {
   })
 }
 
-test "a mistake in a refund that's kept is named" {
-  subject = "the refund of $300.00 to Kea Bank on 2027-10-06"
-  with_tool(() => {
-    expect run_book(book_c(entry.replace("300", "300.01"))) == refused(
-      "the refund of $300.01 to Kea Bank on 2027-10-06: Kea Bank can be refunded at most $300.00, "
-        + "which is its credit"
-    )
-    expect run_book(book_c(entry.replace("10-06", "10-04"))) == refused(
-      "the refund of $300.00 to Kea Bank on 2027-10-04: Kea Bank can be refunded at most $0.00, "
-        + "which is its credit"
-    )
-    expect run_book(book_c(entry.replace("Kea Bank", "Moa Foods"))) == refused(
-      "the refund of $300.00 to Moa Foods on 2027-10-06: Moa Foods isn't invoiced, so it pays as "
-        + "amounts fall due"
-    )
-    expect run_book(book_c(entry.replace("Wetlands", "Kauri")))
-      == refused("{subject}: there's no project named Kauri")
-    expect run_book(book_c(entry.replace("K1", "G1")))
-      == refused("{subject}: another gift has the id G1")
-    for field in [`, "gift": "K1"`, `, "keep_for": "Wetlands"`] {
-      expect run_book(book_c(entry.replace(field, "")))
-        == refused("{subject}: to keep credit, give both keep_for and gift")
-    }
-  })
-}
-
 fn with_gift(id: Str, day: Str) -> Text {
   gift = `{"id": "ID", "donor": "Mei", "date": "2027-DAY", "project": "Wetlands", "amount": 1}`
   with_item(book_c(), "gifts", gift.replace("ID", id).replace("DAY", day))
-}
-
-test "a kept gift's id can't be used again, nor changed on its own day" {
-  with_tool(() => {
-    expect run_book(with_gift("K1", "10-07"))
-      == refused("gift K1 on 2027-10-07: another gift has the id K1")
-    expect run_book(with_redirection("10-06"))
-      == refused("the change to K1 on 2027-10-06: no gift with the id K1 had been made by then")
-  })
-}
-
-test "a payment can't be kept" {
-  with_tool(() => {
-    for field in [`"keep_for": "Wetlands"`, `"gift": "K1"`] {
-      payment = transfer("Kea Bank", "10-07", "1, {field}")
-      expect run_book(with_item(book_c(), "payments", payment)) == refused(
-        "the payment of $1.00 from Kea Bank on 2027-10-07: only a refund can be kept as a gift"
-      )
-    }
-  })
 }
 
 test "a late gift that would use up kept credit has to be dated after the refund's day" {
@@ -590,25 +463,5 @@ test "of two pledges that can each apply, a gift gets the first that covers it" 
     expect amount_from(with_pledges(first_week_pledge, wetlands_pledge), "match for") == "$600.00"
     expect amount_from(with_pledges(closes_sooner, first_week_pledge), "match for") == "$300.00"
     expect amount_from(with_pledges(wetlands_pledge, covers_more), "match for") == "$300.00"
-  })
-}
-
-test "Overall doesn't put kept credit down to the changes" {
-  overall = """
-    Overall, compared with no changes or kept credit
-      Spring meets its target of $1,000.00, with $1,000.00
-      Wetlands gains $800.00, and avoids being overspent by $600.00
-      Seabirds loses $1.00
-      Moa Foods pays $500.00 more
-    """
-  book = with_item(book_c(), "gifts", gift_json("G2", "Ben", "09-02", "Seabirds", 10))
-    .replace(`"amount": 1000}],` + "\n\"payments\"", `"amount": 700}],` + "\n\"payments\"")
-  change = `{"date": "2027-10-05", "gift": "G1", "reduce_to": 700}`
-  with_tool(() => {
-    small_change = change.replace("G1", "G2").replace("700", "9")
-    expect report_sections(book.replace(change, small_change))[1] == overall
-
-    // With no changes there's no such section, though the book keeps credit.
-    expect report_sections(book.replace(change, ""))[0].starts_with("Project")
   })
 }

@@ -22,9 +22,15 @@ fn rows_of(printed: Str) -> List<Text> {
   printed.lines().filter(line => line != "").map(line => line.words().list().join(" "))
 }
 
+pub fn report_sections(book: Book) -> List<Text> {
+  run_report(book).stdout.split_text("\n\n").map(section => Text(section))
+}
+
+pub fn report_rows(book: Book) -> List<Text> { rows_of(run_report(book).stdout) }
+
 // Returns the rows under a table's headings.
 fn table_rows(book: Book, headings: Str) -> List<Text> {
-  tables = run_report(book).stdout.split_text("\n\n").map(section => rows_of(section))
+  tables = report_sections(book).map(section => rows_of(section))
   rows = tables.first_where(rows => rows.has(headings)) else panic("the report has no such table")
   copy rows[1..]
 }
