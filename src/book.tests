@@ -1,4 +1,5 @@
-import ./samples { gift, march, sponsor, transfer }
+import ./samples { gift, kept, march, sponsor, transfer }
+import ./terms { Appeal, Bonus, Pledge, Scope, Sponsor }
 
 fn book_of(gifts: List<Gift>, changes: List<Change>) -> Book {
   terms = Terms { projects: ["wetlands"], sponsors: [sponsor("Kea Bank", 100, ["wetlands"])] }
@@ -82,6 +83,46 @@ const small_book = `{"projects":["wetlands"],"sponsors":[{"name":"Kea Bank","cap
 
 test "a book is read from JSON" {
   expect Book.from_json(small_book) == book_of([gift("G1", 1, "wetlands", 19.99)], [])
+}
+
+// The command's tests write their books from values, so they wouldn't notice a field's new name.
+test "each field that may be left out is read under its name in README.md" {
+  book = Book.from_json(`
+    {"projects": ["wetlands"],
+     "appeals": [{"name": "Autumn", "target": 9, "counts_matching": true,
+       "covers": {"projects": ["wetlands"], "opens": "2027-03-01", "closes": "2027-03-02"}}],
+     "sponsors": [{"name": "Kea Bank", "cap": 100, "is_invoiced": true,
+       "pledges": [{"covers": {"projects": ["wetlands"]},
+         "pays": 2, "for_every": 3, "per_gift": 4}],
+       "bonuses": [{"appeal": "Autumn", "project": "wetlands", "amount": 5}]}],
+     "gifts": [{"id": "G1", "donor": "Aroha", "date": "2027-03-01", "project": "wetlands",
+       "amount": 6, "is_public": false}],
+     "spending": [{"date": "2027-03-02", "project": "wetlands", "amount": 7}],
+     "changes": [{"date": "2027-03-03", "gift": "G1", "reduce_to": 1, "redirect_to": "kauri"}],
+     "payments": [{"date": "2027-03-04", "sponsor": "Kea Bank", "amount": 8}],
+     "refunds": [{"date": "2027-03-05", "sponsor": "Kea Bank", "amount": 2,
+       "keep_for": "wetlands", "gift": "K1"}]}
+    `)
+
+  wetlands = Scope { projects: ["wetlands"] }
+  covers = Scope { ..wetlands, opens: march(1), closes: march(2) }
+  autumn = Appeal { name: "Autumn", covers, target: 9, counts_matching: true }
+  bank = Sponsor {
+    name: "Kea Bank",
+    cap: 100,
+    pledges: [Pledge { covers: wetlands, pays: 2, for_every: 3, per_gift: 4 }],
+    bonuses: [Bonus { appeal: "Autumn", project: "wetlands", amount: 5 }],
+    is_invoiced: true,
+  }
+
+  expect book == Book {
+    terms: format.Flat(Terms { projects: ["wetlands"], sponsors: [bank], appeals: [autumn] }),
+    gifts: [Gift { ..gift("G1", 1, "wetlands", 6), is_public: false }],
+    spending: [Spending { date: march(2), project: "wetlands", amount: 7 }],
+    changes: [Change { date: march(3), gift: "G1", reduce_to: 1, redirect_to: "kauri" }],
+    payments: [transfer("Kea Bank", 4, 8)],
+    refunds: [kept("Kea Bank", 5, 2, "wetlands", "K1")],
+  }
 }
 
 table Slip          | right: Str      | wrong: Str {

@@ -2,7 +2,7 @@ import ./samples { march }
 
 fn message(refusal: Refusal) -> Text { "{refusal}" }
 
-// main.tests has the other messages.
+// The command's tests, in unwind/, have the other messages.
 test message {
   :repeated_name("Kauri")           => "Kauri is listed twice"
   :unknown_appeal("Spring")         => "there's no appeal named Spring"

@@ -124,3 +124,13 @@ pub const kept_credit = Transfer {
 pub fn keeping_book(refund: Transfer = kept_credit) -> Book {
   Book { ..spring_book(), refunds: [refund] }
 }
+
+// Kea Bank isn't invoiced, and matches Wetlands dollar for dollar, up to $1,000.
+pub fn one_gift_book(given: Amount) -> Book {
+  pledge = Pledge { covers: Scope { projects: ["Wetlands"] } }
+  bank = Sponsor { name: "Kea Bank", cap: 1000, pledges: [pledge] }
+  Book {
+    terms: format.Flat(Terms { projects: ["Wetlands", "Seabirds"], sponsors: [bank] }),
+    gifts: [gift("G1", "Aroha Ngata", september(1), "Wetlands", given)],
+  }
+}

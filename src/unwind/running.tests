@@ -38,3 +38,13 @@ fn table_rows(book: Book, headings: Str) -> List<Text> {
 pub fn account_rows(book: Book) -> List<Text> { table_rows(book, "Account Due Paid Owes Credit") }
 
 pub fn cash_rows(book: Book) -> List<Text> { table_rows(book, "Project Awaited Cash") }
+
+pub fn source_rows(book: Book) -> List<Text> { rows_of(run_sources(book).stdout) }
+
+// Returns the amount that --sources gives for one source, or none if it isn't listed.
+pub fn amount_from(book: Book, source: Str) -> Text? {
+  rows = source_rows(book)
+  expect not rows.is_empty()
+  row = try rows.first_where(row => row.contains(source))
+  Text(row.cut(' ').0)
+}
