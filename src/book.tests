@@ -125,6 +125,16 @@ test "each field that may be left out is read under its name in README.md" {
   }
 }
 
+test "a refund whose keep_for and gift are null isn't kept" {
+  book = Book.from_json(`
+    {"projects": ["wetlands"],
+     "refunds": [{"date": "2027-03-06", "sponsor": "Kea Bank", "amount": 200,
+       "keep_for": null, "gift": null}]}
+    `)
+
+  expect book.refunds == [transfer("Kea Bank", 6, 200)]
+}
+
 table Slip          | right: Str      | wrong: Str {
   misspelled_list   | `"gifts"`       | `"gift"`
   misspelled_terms  | `"sponsors"`    | `"sponsor"`

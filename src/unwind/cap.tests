@@ -35,6 +35,22 @@ test "kept credit leaves no matching for a later gift, and no room for a payment
   )
 }
 
+// On one day, Kea Bank keeps $100 and is refunded $200. It then makes this payment.
+fn pays_again(amount: Amount) -> Book {
+  var book = keeping_book(Transfer { ..kept_credit, amount: 100 })
+  book.refunds.push(transfer("Kea Bank", october(6), 200))
+  book.payments.push(transfer("Kea Bank", october(7), amount))
+  book
+}
+
+test "a refund makes room for a payment, but credit that's kept doesn't" {
+  expect account_rows(pays_again(200)) == ["Kea Bank $700.00 $900.00 $0.00 $200.00"]
+  expect run_report(pays_again(200.01)) == refused(
+    "the payment of $200.01 from Kea Bank on 2027-10-07: Kea Bank can pay at most $200.00 more "
+      + "within its cap"
+  )
+}
+
 test "reducing a kept gift frees none of the cap" {
   var book = open_pledge_book()
   book.changes.push(reduction("K1", october(8), to: 0))

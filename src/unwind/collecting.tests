@@ -1,10 +1,11 @@
 // Money that's refunded to a sponsor that isn't invoiced, and is collected when it falls due again.
-import matched_gifts { Amount, Book }
+import matched_gifts { Amount, Appeal, Book, Pledge, Scope, Sponsor }
 import server/scenarios
 import ./books {
-  gift, keeping_book, october, one_gift_book, redirection, reduction, september, terms_of,
+  gift, keeping_book, october, one_gift_book, redirection, reduction, september, spring_bonus,
+  terms_of,
 }
-import ./running { report_sections }
+import ./running { report_rows, report_sections, run_report }
 
 with scenarios
 
@@ -57,4 +58,46 @@ test "a bonus that a kept gift earns back is collected before it's refunded agai
       + "  Collect $500.00 again from Moa Foods"
   expect sections[2].ends_with("  Refund $500.00 to Moa Foods")
   expect sections[3].starts_with("Overall, compared with no changes or kept credit\n")
+}
+
+test "a public gift collects again from each sponsor as they're listed, and another gift doesn't" {
+  var book = refunded_book()
+  half = Pledge { covers: Scope { projects: ["Wetlands"] }, for_every: 2 }
+  book.terms.value.sponsors.insert(0, Sponsor { name: "Tūī Trust", cap: 2000, pledges: [half] })
+  book.gifts.push(gift("G2", "Ben Carter", october(8), "Wetlands", 400))
+  section = """
+    2027-10-08: Ben Carter gives $400.00 to Wetlands, as gift G2
+      Collect $150.00 again from Tūī Trust
+      Collect $300.00 again from Kea Bank
+    """
+  expect report_sections(book)[1] == section
+
+  book.gifts[1].is_public = false
+  expect report_sections(book)[1].starts_with("Overall")
+}
+
+test "a refunded bonus is collected again as a match" {
+  var book = one_gift_book(1000)
+  spring = Appeal { name: "Spring", target: 1000, covers: Scope { projects: ["Wetlands"] } }
+  book.terms.value.appeals = [spring]
+  edit bank = terms_of(edit book, "Kea Bank")
+  bank.cap = 2500
+  bank.pledges[0].covers.projects = ["Wetlands", "Seabirds"]
+  bank.bonuses = [spring_bonus()]
+  book.changes = [redirection("G1", october(5), to: "Seabirds")]
+  book.gifts.push(gift("G2", "Ben Carter", october(8), "Seabirds", 600))
+
+  sections = report_sections(book)
+  expect sections[0].ends_with("  Refund $500.00 to Kea Bank")
+  expect sections[1]
+    == "2027-10-08: Ben Carter gives $600.00 to Seabirds, as gift G2\n"
+      + "  Collect $500.00 again from Kea Bank"
+  expect report_rows(book).has("Kea Bank $1,600.00 $0.00 $1,600.00 $2,500.00")
+}
+
+test "a gift that's entered late shrinks a refund, and nothing says to collect the rest" {
+  var book = refunded_book()
+  book.gifts.push(gift("G2", "Ben Carter", september(25), "Wetlands", 200))
+  expect report_sections(book)[0].ends_with("  Refund $100.00 to Kea Bank")
+  expect not run_report(book).stdout.contains("Collect")
 }

@@ -1,11 +1,12 @@
 // Payments from invoiced sponsors and refunds to them, and how the report shows their money.
 import matched_gifts { Book, Transfer }
+import time { Date }
 import server/scenarios { CommandResult }
 import ./books {
   april, autumn_book, autumn_report, gift, invoiced_autumn_book, march, part_paid_book, redirection,
-  reduction, september, settled_autumn_book, terms_of, transfer,
+  reduction, september, settled_autumn_book, spring_book, terms_of, transfer,
 }
-import ./running { account_rows, cash_rows, refused, run_report, run_sources }
+import ./running { account_rows, cash_rows, refused, report_sections, run_report, run_sources }
 
 with scenarios
 
@@ -92,6 +93,16 @@ test "a change gives an invoiced sponsor's standing, in place of collecting from
   printed = run_report(book).stdout
   expect printed.contains("  Tūī Trust pays $3,000.00 more, and owes $3,000.00\n")
   expect not printed.contains("Collect")
+}
+
+test "a gift that's redirected years later is matched and counted by its own date" {
+  var book = spring_book()
+  book.gifts.push(gift("G2", "Ben Carter", september(25), "Seabirds", 300))
+  book.changes.push(redirection("G2", Date { year: 2030, month: 3, day: 1 }, to: "Wetlands"))
+  lines = report_sections(book)[1].lines().map(line => Text(line))
+  expect lines.has("  Spring reaches its target of $1,000.00, with $1,000.00")
+  expect lines.has("  Kea Bank pays $300.00 more, and is settled")
+  expect lines.has("  Collect $500.00 more from Moa Foods")
 }
 
 test "two tables end the report if a sponsor is invoiced" {

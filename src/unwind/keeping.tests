@@ -85,6 +85,15 @@ test "a kept gift is redirected like any other, which leaves the statement alone
   expect run_statement(book, "Kea Bank") == CommandResult { stdout: kept_statement }
 }
 
+test "a kept gift that's reduced to nothing stays in its section, the heading and the statement" {
+  var book = keeping_book()
+  book.changes.push(reduction("K1", october(10), to: 0))
+  sections = report_sections(book)
+  expect sections[1] == kept_section
+  expect sections[3].starts_with("Overall, compared with no changes or kept credit\n")
+  expect run_statement(book, "Kea Bank") == CommandResult { stdout: kept_statement }
+}
+
 test "Overall doesn't put kept credit down to the changes" {
   var book = keeping_book()
   book.gifts[0].amount = 700
@@ -101,6 +110,19 @@ test "Overall doesn't put kept credit down to the changes" {
 
   // With no changes there's no such section, though the book keeps credit.
   expect report_sections(Book { ..book, changes: [] })[0].starts_with("Project")
+}
+
+test "with no changes the report has only its tables, though the library has the comparison" {
+  var book = Book { ..keeping_book(), changes: [] }
+  book.gifts[0].amount = 700
+  expect report_sections(book).map(section => Text(section.cut(' ').0))
+    == ["Project", "Sponsor", "Appeal", "Account", "Project"]
+
+  overall = book.replay().overall
+  expect overall.projects.map(project => (project.name, project.gain))
+    == [("Wetlands", 800), ("Seabirds", 0)]
+  expect overall.sponsors.map(sponsor => (sponsor.name, sponsor.difference))
+    == [("Kea Bank", 0), ("Moa Foods", 500)]
 }
 
 fn run_keeping(refund: Transfer) -> CommandResult { run_report(keeping_book(refund)) }

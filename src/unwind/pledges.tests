@@ -38,3 +38,16 @@ test "of two pledges that can each apply, a gift gets the first that covers it" 
   covers_more.covers.projects = ["Wetlands", "Seabirds"]
   expect amount_from(pledging([any_day, covers_more]), "match for") == "$300.00"
 }
+
+test "a pledge that's hidden only by two together is accepted, and never applies" {
+  book = pledging([
+    Pledge { covers: Scope { projects: ["Wetlands"], closes: september(15) } },
+    Pledge { covers: Scope { projects: ["Wetlands"], opens: september(16) } },
+    Pledge {
+      covers: Scope { projects: ["Wetlands"], opens: september(1), closes: september(30) },
+      pays: 2,
+    },
+  ])
+
+  expect amount_from(book, "match for G1") == "$300.00"
+}
