@@ -1,5 +1,5 @@
 #!/bin/sh
-# Runs the built program, $PROGRAM, on a small book and on a large one.
+# Runs the built program, $PROGRAM, on a small book and on four large ones.
 set -eu
 
 # A library's scripts start in the project's own folder.
@@ -31,26 +31,37 @@ if test -w /dev/full; then
   grep -qF 'unwind: the output is incomplete' err
 fi
 
+# items FROM TO FIELDS prints a JSON object for each number from FROM up to but not including TO,
+# with commas between them. In FIELDS, <n> is that number, and <n%5> is its remainder by five.
+items() {
+  FIELDS=$3 awk -v from="$1" -v to="$2" 'BEGIN {
+    # The text is split once, since some awks take minutes to gsub this many different numbers.
+    count = split(ENVIRON["FIELDS"], parts, /[<>]/)
+    for (n = from; n < to; n++) {
+      value["n"] = n
+      value["n%5"] = n % 5
+      printf "%s{", (n > from ? "," : "")
+      for (i = 1; i <= count; i++) printf "%s", (i % 2 ? parts[i] : value[parts[i]])
+      print "}"
+    }
+  }'
+}
+
+# wetlands_gifts FROM TO DATE AMOUNT prints gifts to the wetlands, each from a donor of its own.
+wetlands_gifts() {
+  items "$1" "$2" '"id": "G<n>", "donor": "D<n>", "project": "Wetlands",
+    "date": "'"$3"'", "amount": '"$4"
+}
+
 # There are 200,000 gifts of $10 to the wetlands, and five sponsors that each match the first half.
 # The first 20,000 are then redirected, so their matches pass on to the next 20,000 in the queue.
-awk 'BEGIN {
-  printf "{\"projects\": [\"Wetlands\", \"Seabirds\"], \"sponsors\": ["
-  for (i = 0; i < 5; i++) {
-    printf "%s{\"name\": \"S%d\", \"cap\": 1000000, ", i ? "," : "", i
-    print "\"pledges\": [{\"covers\": {\"projects\": [\"Wetlands\"]}}]}"
-  }
-  printf "], \"gifts\": ["
-  for (i = 0; i < 200000; i++) {
-    printf "%s{\"id\": \"G%d\", \"donor\": \"D%d\", \"date\": \"2027-03-01\", ", i ? "," : "", i, i
-    print "\"project\": \"Wetlands\", \"amount\": 10}"
-  }
-  printf "], \"changes\": ["
-  for (i = 0; i < 20000; i++) {
-    printf "%s{\"date\": \"2027-03-02\", \"gift\": \"G%d\", ", i ? "," : "", i
-    print "\"redirect_to\": \"Seabirds\"}"
-  }
-  print "]}"
-}' > large.json
+cat > large.json <<END
+{"projects": ["Wetlands", "Seabirds"],
+ "sponsors": [$(items 0 5 '"name": "S<n>", "cap": 1000000,
+   "pledges": [{"covers": {"projects": ["Wetlands"]}}]')],
+ "gifts": [$(wetlands_gifts 0 200000 2027-03-01 10)],
+ "changes": [$(items 0 20000 '"date": "2027-03-02", "gift": "G<n>", "redirect_to": "Seabirds"')]}
+END
 "$PROGRAM" large.json > out
 grep -qxF '  Wetlands loses $200,000.00' out
 grep -qxF '  Seabirds gains $200,000.00' out
@@ -63,28 +74,14 @@ test "$(grep -c 'match for G120000 ' out)" = 0
 # There are 100,000 gifts of $10, and five invoiced sponsors that match them all. Each pays for the
 # first half, in 2,000 payments. The first 10,000 gifts are then refunded, so that their money
 # passes on to the next 10,000 unpaid matches.
-awk 'BEGIN {
-  printf "{\"projects\": [\"Wetlands\"], \"sponsors\": ["
-  for (i = 0; i < 5; i++) {
-    printf "%s{\"name\": \"S%d\", \"cap\": 1000000, \"is_invoiced\": true, ", i ? "," : "", i
-    print "\"pledges\": [{\"covers\": {\"projects\": [\"Wetlands\"]}}]}"
-  }
-  printf "], \"gifts\": ["
-  for (i = 0; i < 100000; i++) {
-    printf "%s{\"id\": \"G%d\", \"donor\": \"D%d\", \"date\": \"2027-03-01\", ", i ? "," : "", i, i
-    print "\"project\": \"Wetlands\", \"amount\": 10}"
-  }
-  printf "], \"payments\": ["
-  for (i = 0; i < 10000; i++) {
-    printf "%s{\"date\": \"2027-03-02\", \"sponsor\": \"S%d\", ", i ? "," : "", i % 5
-    print "\"amount\": 250}"
-  }
-  printf "], \"changes\": ["
-  for (i = 0; i < 10000; i++) {
-    printf "%s{\"date\": \"2027-03-03\", \"gift\": \"G%d\", \"reduce_to\": 0}\n", i ? "," : "", i
-  }
-  print "]}"
-}' > invoiced.json
+cat > invoiced.json <<END
+{"projects": ["Wetlands"],
+ "sponsors": [$(items 0 5 '"name": "S<n>", "cap": 1000000, "is_invoiced": true,
+   "pledges": [{"covers": {"projects": ["Wetlands"]}}]')],
+ "gifts": [$(wetlands_gifts 0 100000 2027-03-01 10)],
+ "payments": [$(items 0 10000 '"date": "2027-03-02", "sponsor": "S<n%5>", "amount": 250')],
+ "changes": [$(items 0 10000 '"date": "2027-03-03", "gift": "G<n>", "reduce_to": 0')]}
+END
 "$PROGRAM" invoiced.json > out
 test "$(grep -c 'pays $10.00 less, and owes' out)" = 50000
 grep -qxF 'S4       $900,000.00  $500,000.00  $400,000.00   $0.00' out
@@ -99,30 +96,22 @@ test "$(tail -n 1 out)" = 'S0 owes $400,000.00'
 
 # Five invoiced sponsors pay half their caps ahead, and keep all of it, as 100,000 gifts of $10.
 # Each offers to match them. The last gift meets the target, until the first 10,000 are redirected.
-awk 'BEGIN {
-  printf "{\"projects\": [\"Wetlands\", \"Seabirds\"], \"appeals\": [{\"name\": \"Spring\", "
-  printf "\"target\": 1000000, \"covers\": {\"projects\": [\"Wetlands\"]}}], \"sponsors\": ["
-  for (i = 0; i < 5; i++) {
-    printf "%s{\"name\": \"S%d\", \"cap\": 400000, \"is_invoiced\": true, ", i ? "," : "", i
-    printf "\"bonuses\": [{\"appeal\": \"Spring\", \"project\": \"Wetlands\", \"amount\": 500}], "
-    print "\"pledges\": [{\"covers\": {\"projects\": [\"Wetlands\", \"Seabirds\"]}}]}"
-  }
-  printf "], \"payments\": ["
-  for (i = 0; i < 5; i++) {
-    printf "%s{\"date\": \"2027-03-01\", \"sponsor\": \"S%d\", \"amount\": 200000}", i ? "," : "", i
-  }
-  printf "], \"refunds\": ["
-  for (i = 0; i < 100000; i++) {
-    printf "%s{\"date\": \"2027-03-02\", \"sponsor\": \"S%d\", ", i ? "," : "", i % 5
-    printf "\"amount\": 10, \"keep_for\": \"Wetlands\", \"gift\": \"K%d\"}\n", i
-  }
-  printf "], \"changes\": ["
-  for (i = 0; i < 10000; i++) {
-    printf "%s{\"date\": \"2027-03-03\", \"gift\": \"K%d\", ", i ? "," : "", i
-    print "\"redirect_to\": \"Seabirds\"}"
-  }
-  print "]}"
-}' > kept.json
+kept_book() {
+  cap=$1
+  cat <<END
+{"projects": ["Wetlands", "Seabirds"],
+ "appeals": [{"name": "Spring", "target": 1000000, "covers": {"projects": ["Wetlands"]}}],
+ "sponsors": [$(items 0 5 '"name": "S<n>", "cap": '"$cap"', "is_invoiced": true,
+   "bonuses": [{"appeal": "Spring", "project": "Wetlands", "amount": 500}],
+   "pledges": [{"covers": {"projects": ["Wetlands", "Seabirds"]}}]')],
+ "payments": [$(items 0 5 '"date": "2027-03-01", "sponsor": "S<n>", "amount": 200000')],
+ "refunds": [$(items 0 100000 '"date": "2027-03-02", "sponsor": "S<n%5>", "amount": 10,
+   "keep_for": "Wetlands", "gift": "K<n>"')],
+ "changes": [$(items 0 10000 '"date": "2027-03-03", "gift": "K<n>", "redirect_to": "Seabirds"')]}
+END
+}
+
+kept_book 400000 > kept.json
 "$PROGRAM" kept.json > out
 test "$(grep -c 'pays $500.00 less, and is settled' out)" = 5
 grep -qxF '  Wetlands gains $900,000.00' out
@@ -135,29 +124,19 @@ test "$(grep -c 'kept as gift' out)" = 20000
 test "$(tail -n 1 out)" = 'S0 is settled'
 
 # If that was their whole caps, nothing is left of the bonuses.
-sed 's/"cap": 400000/"cap": 200000/' kept.json | "$PROGRAM" - > out
+kept_book 200000 | "$PROGRAM" - > out
 test "$(grep -c 'falls below' out)" = 1
 test "$(grep -c 'bonus for\| pays ' out)" = 0
 
 # Five sponsors that aren't invoiced match 10,000 gifts of $10, which are all refunded. Then come
 # 100,000 gifts of $2, of which the first half take up that money, and the rest take new money.
-awk 'BEGIN {
-  printf "{\"projects\": [\"Wetlands\"], \"sponsors\": ["
-  for (i = 0; i < 5; i++) {
-    printf "%s{\"name\": \"S%d\", \"cap\": 1000000, ", i ? "," : "", i
-    print "\"pledges\": [{\"covers\": {\"projects\": [\"Wetlands\"]}}]}"
-  }
-  printf "], \"gifts\": ["
-  for (i = 0; i < 110000; i++) {
-    printf "%s{\"id\": \"G%d\", \"donor\": \"D%d\", \"project\": \"Wetlands\", ", i ? "," : "", i, i
-    printf "\"date\": \"2027-03-0%d\", \"amount\": %d}\n", i < 10000 ? 1 : 3, i < 10000 ? 10 : 2
-  }
-  printf "], \"changes\": ["
-  for (i = 0; i < 10000; i++) {
-    printf "%s{\"date\": \"2027-03-02\", \"gift\": \"G%d\", \"reduce_to\": 0}\n", i ? "," : "", i
-  }
-  print "]}"
-}' > refunded.json
+cat > refunded.json <<END
+{"projects": ["Wetlands"],
+ "sponsors": [$(items 0 5 '"name": "S<n>", "cap": 1000000,
+   "pledges": [{"covers": {"projects": ["Wetlands"]}}]')],
+ "gifts": [$(wetlands_gifts 0 10000 2027-03-01 10), $(wetlands_gifts 10000 110000 2027-03-03 2)],
+ "changes": [$(items 0 10000 '"date": "2027-03-02", "gift": "G<n>", "reduce_to": 0')]}
+END
 "$PROGRAM" refunded.json > out
 test "$(grep -cF 'Refund $10.00 to S' out)" = 50000
 test "$(grep -cF 'Collect $2.00 again from S' out)" = 250000
