@@ -14,8 +14,10 @@ import ./src/position
 import ./src/refunded
 import ./src/refusal
 import ./src/report
+import ./src/spending
 import ./src/statement
 import ./src/terms
+import ./src/transfers
 
 // What's agreed before the first gift.
 pub type Terms = terms.Terms
@@ -28,9 +30,9 @@ pub type Scope = terms.Scope
 // A ledger, and the entries that it takes in order of date.
 pub type Ledger = ledger.Ledger
 pub type Gift = terms.Gift
-pub type Spending = ledger.Spending
+pub type Spending = spending.Spending
 pub type Change = change.Change
-pub type Transfer = ledger.Transfer
+pub type Transfer = transfers.Transfer
 pub type Refusal = refusal.Refusal
 
 // What a change did.

@@ -3,12 +3,14 @@ import format
 import json { Json }
 import time { Date }
 import ./change { Change, Outcome }
-import ./ledger { Ledger, Spending, Transfer }
+import ./ledger { Ledger }
 import ./money { show }
 import ./overall { Overall, compare }
 import ./refunded { GiftOutcome, Refunded }
 import ./refusal { Refusal }
+import ./spending { Spending }
 import ./terms { Gift, Terms }
+import ./transfers { Transfer }
 
 pub data Book {
   terms: format.Flat<Terms>,

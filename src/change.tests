@@ -1,7 +1,8 @@
 import ./effects { SponsorEffect }
-import ./ledger { Ledger, Spending }
+import ./ledger { Ledger }
 import ./money { Dollars }
 import ./samples { gift, march, sponsor }
+import ./spending { Spending }
 import ./terms { Appeal, Bonus, Scope, Sponsor, Terms }
 
 // Kea Bank's $1,000 is used up by G1 and part of G2. The wetlands have just reached their target.

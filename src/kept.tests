@@ -1,10 +1,11 @@
 // Credit that a sponsor leaves with a project.
 import ./accounts { Holding }
 import ./change { Change }
-import ./ledger { Ledger, Transfer }
+import ./ledger { Ledger }
 import ./money { Amount }
 import ./samples { gift, kept, march, sponsor, transfer }
 import ./terms { Appeal, Bonus, Gift, Name, Scope, Sponsor, Terms }
+import ./transfers { Transfer }
 
 // Both sponsors match any gift to the wetlands, and have plenty left. Kea Bank is invoiced, and has
 // paid for a match that then fell by $300.

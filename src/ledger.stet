@@ -12,38 +12,11 @@ import ./matching { Backer, Matching }
 import ./money { Amount }
 import ./position { AppealPosition, Position, ProjectPosition, SponsorPosition }
 import ./refusal { Refusal }
+import ./spending { Spending }
 import ./statement { History, Statement }
-import ./terms { Gift, Name, Sponsor, Terms, as_printed, name_key }
-
-pub data Spending { date: Date, project: Name, amount: Amount }
-
-// A payment from an invoiced sponsor, or a refund to one.
-pub data Transfer {
-  date: Date,
-  sponsor: Name,
-  amount: Amount,
-  // A refund with both of these isn't paid out. It's kept for that project, as a new gift with that
-  // id. A payment can have neither.
-  keep_for: Name? = none,
-  gift: Name? = none,
-}
-
-fn Transfer.is_plain(self) -> Bool { @keep_for is none and @gift is none }
-
-// Returns the gift that a refund becomes, or none if it's paid out.
-internal fn Transfer.kept_gift(self) -> Gift? fails Refusal {
-  if @is_plain() { return none }
-  (some(project), some(id)) = (@keep_for, @gift) else fail Refusal.half_kept
-  Gift {
-    id,
-    donor: @sponsor,
-    date: @date,
-    project,
-    amount: @amount,
-    is_public: false,
-    is_kept: true,
-  }
-}
+import ./terms { Gift, Name, Terms, as_printed, name_key }
+import ./terms_check { check_terms }
+import ./transfers { Transfer }
 
 pub type Ledger {
   pub readonly terms: ProofOnly<Terms>,
@@ -162,69 +135,6 @@ pub fn Ledger.new(terms: Terms) -> Ledger fails Refusal {
     history,
     sponsor_keys: Set.of(terms.sponsors.map(sponsor => name_key(sponsor.name))),
     turnover,
-  }
-}
-
-fn check_terms(terms: Terms) {
-  claim if succeeds { terms.is_consistent() }
-  claim if succeeds {
-    every sponsor in terms.sponsors { not sponsor.hides_a_pledge() }
-  }
-
-  check_distinct(terms.projects)
-  check_distinct(terms.sponsors.map(sponsor => sponsor.name))
-  check_distinct(terms.appeals.map(appeal => appeal.name))
-  for appeal in terms.appeals { check_projects(terms, appeal.covers.projects) }
-  for sponsor in terms.sponsors {
-    for pledge in sponsor.pledges { check_projects(terms, pledge.covers.projects) }
-    check_bonuses(terms, sponsor)
-    check_pledge_order(sponsor)
-  }
-}
-
-// A gift gets the first pledge that covers it, so a hidden one would silently pay nothing.
-fn check_pledge_order(sponsor: Sponsor) {
-  claim fails == sponsor.hides_a_pledge()
-
-  for later, pledge in sponsor.pledges {
-    if sponsor.pledges[..later].any(earlier => earlier.covers.hides(pledge.covers)) {
-      fail Refusal.hidden_pledge(sponsor.name)
-    }
-  }
-}
-
-fn check_bonuses(terms: Terms, sponsor: Sponsor) {
-  claim if succeeds { terms.allows_bonuses_of(sponsor) }
-
-  var seen = Set<(Name, Name)>()
-  for bonus in sponsor.bonuses {
-    check_projects(terms, [bonus.project])
-    if not terms.appeals.any(appeal => appeal.name == bonus.appeal) {
-      fail Refusal.unknown_appeal(bonus.appeal)
-    }
-
-    // The two would share one source in the project's account.
-    if not seen.add((bonus.appeal, bonus.project)) {
-      fail Refusal.repeated_bonus(sponsor.name, bonus.appeal)
-    }
-  }
-}
-
-// Names that differ only in case, spacing or invisible characters would look like one in a report.
-fn check_distinct(names: [Name]) {
-  claim if succeeds { names.all_distinct(name => name) }
-
-  var keys = Set<Text>()
-  for name in names {
-    if not keys.add(name_key(name)) { fail Refusal.repeated_name(name) }
-  }
-}
-
-fn check_projects(terms: Terms, projects: [Name]) {
-  claim succeeds == every project in projects { terms.projects.has(project) }
-
-  for project in projects {
-    if not terms.projects.has(project) { fail Refusal.unknown_project(project) }
   }
 }
 

@@ -1,5 +1,5 @@
 import ./samples { gift, march, sponsor }
-import ./terms { Appeal, Bonus, Pledge, Scope }
+import ./terms { Appeal, Bonus, Pledge, Scope, Sponsor }
 
 fn bank() -> Sponsor { sponsor("Kea Bank", 1000, ["wetlands"]) }
 

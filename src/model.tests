@@ -6,13 +6,15 @@ import ./accounts { Source }
 import ./book { Book }
 import ./change { Change, Outcome }
 import ./effects { AppealEffect, Effects, ProjectEffect }
-import ./ledger { Ledger, Spending, Transfer }
+import ./ledger { Ledger }
 import ./money { Amount, Dollars, show }
 import ./overall { Overall }
 import ./report
 import ./samples { march }
+import ./spending { Spending }
 import ./statement { Reason, StatementLine }
 import ./terms { Appeal, Bonus, Gift, Name, Pledge, Scope, Sponsor, Terms }
+import ./transfers { Transfer }
 
 type Cents = Int where 0 <= it <= 12
 type Total = Int where 0 <= it <= 30

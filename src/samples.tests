@@ -1,8 +1,8 @@
 // Short ways to write gifts and sponsors in tests.
 import time { Date }
-import ./ledger { Transfer }
 import ./money { Amount }
 import ./terms { Gift, Name, Pledge, Projects, Scope, Sponsor }
+import ./transfers { Transfer }
 
 pub fn march(day: Int) -> Date { Date.of(2027, 3, day) else panic("not a day in March") }
 

@@ -1,0 +1,32 @@
+// A payment from an invoiced sponsor, or a refund to one.
+import time { Date }
+import ./money { Amount }
+import ./refusal { Refusal }
+import ./terms { Gift, Name }
+
+pub data Transfer {
+  date: Date,
+  sponsor: Name,
+  amount: Amount,
+  // A refund with both of these isn't paid out. It's kept for that project, as a new gift with that
+  // id. A payment can have neither.
+  keep_for: Name? = none,
+  gift: Name? = none,
+}
+
+internal fn Transfer.is_plain(self) -> Bool { @keep_for is none and @gift is none }
+
+// Returns the gift that a refund becomes, or none if it's paid out.
+internal fn Transfer.kept_gift(self) -> Gift? fails Refusal {
+  if @is_plain() { return none }
+  (some(project), some(id)) = (@keep_for, @gift) else fail Refusal.half_kept
+  Gift {
+    id,
+    donor: @sponsor,
+    date: @date,
+    project,
+    amount: @amount,
+    is_public: false,
+    is_kept: true,
+  }
+}
