@@ -1,5 +1,8 @@
 // The library's main type. A Ledger starts from the terms, and takes entries in order of date. An
-// entry that it refuses changes nothing.
+// entry that it refuses changes nothing. This file has its rules, and takes gifts, spending and
+// changes. Its parts take payments and refunds, and say where things stand.
+part ledger/payments, ledger/queries
+
 import time { Date }
 import ./accounts { Holding }
 import ./billing { Billing, credit_is_beyond_what_is_due, unpaid_on }
@@ -364,289 +367,4 @@ pub fn Ledger.change(edit self, change: Change) -> Outcome fails Refusal {
 
   effects = Effects.between(before, @position())
   Outcome { date: change.date, original, changed, movements, effects }
-}
-
-// Records a payment from an invoiced sponsor. It goes to its unpaid matches, then to its unpaid
-// bonuses, and the rest is credit.
-pub fn Ledger.pay(edit self, payment: Transfer) fails Refusal {
-  claim if fails { identical(self, old self) }
-  claim if succeeds { @latest_date == payment.date and @turnover == old @turnover }
-  claim identical(@matching, old @matching) and identical(@funds, old @funds)
-
-  // It's accepted as long as the sponsor stays within its cap, counting the credit that it has
-  // kept.
-  claim if succeeds {
-    @terms.sponsors.any(sponsor => sponsor.name == payment.sponsor)
-  }
-
-  claim every b, sponsor in @terms.sponsors {
-    if sponsor.name == payment.sponsor {
-      succeeds
-        == ((old self).can_transfer(payment)
-          and payment.keep_for is none
-          and payment.gift is none
-          and (old @billing).invoices[b] is some(invoice)
-          and invoice.paid + payment.amount <= sponsor.cap - invoice.kept)
-    }
-  }
-
-  claim every b, sponsor in @terms.sponsors {
-    if succeeds and sponsor.name == payment.sponsor {
-      @billing.follows(old @billing)
-        and @billing.has_received(old @billing, b, payment.amount.units, 0)
-    }
-  }
-
-  if not payment.is_plain() { fail Refusal.kept_without_refund }
-  (sponsor, invoice) = @check_transfer(payment)
-  most = invoice.room()
-  if payment.amount > most { fail Refusal.payment_beyond_cap(payment.sponsor, most) }
-  @latest_date = payment.date
-  @billing.pay(sponsor, payment.amount)
-  @history.add(payment.sponsor, payment.date, -payment.amount, :payment)
-}
-
-// Records a refund to an invoiced sponsor, out of its credit. One that's kept then becomes a gift.
-pub fn Ledger.refund(edit self, refund: Transfer) fails Refusal {
-  claim if fails { identical(self, old self) }
-  claim if succeeds { @latest_date == refund.date }
-  claim if refund.keep_for is none {
-    identical(@matching, old @matching)
-      and identical(@funds, old @funds)
-      and @turnover == old @turnover
-  }
-
-  // It's accepted only of money that the sponsor has paid, beyond all that the projects hold from
-  // it.
-  claim if succeeds {
-    @terms.sponsors.any(sponsor => sponsor.name == refund.sponsor)
-  }
-
-  claim every b, sponsor in @terms.sponsors {
-    if sponsor.name == refund.sponsor {
-      succeeds
-        == ((old self).can_transfer(refund)
-          and ((refund.keep_for is none and refund.gift is none) or (old self).can_keep(refund))
-          and (old @billing).invoices[b] is some(invoice)
-          and invoice.paid.units - refund.amount.units
-            >= (old @funds).accounts.total_from(sponsor.name))
-    }
-  }
-
-  claim every b, sponsor in @terms.sponsors {
-    if succeeds and sponsor.name == refund.sponsor {
-      spec kept_cents = if refund.keep_for is none { 0 } else { refund.amount.units }
-      @billing.follows(old @billing)
-        and @billing.has_received(old @billing, b, -refund.amount.units, kept_cents)
-    }
-  }
-
-  // One that's kept becomes one new gift, and the other gifts keep the matching that they have.
-  claim if succeeds and refund.keep_for is some(project) and refund.gift is some(id) {
-    spec gift = @matching.gifts[(old @matching).gifts.size]
-    @matching.has_one_more_gift(old @matching)
-      and gift.is_kept
-      and (gift.id, gift.donor, gift.date) == (id, refund.sponsor, refund.date)
-      and (gift.project, gift.amount) == (project, refund.amount)
-      and @turnover == old @turnover + refund.amount
-  }
-
-  // It uses up its own sponsor's cap, as the bonuses stood before the gift, and no other's.
-  claim if succeeds and refund.keep_for is not none {
-    every b, was in old @matching.backers {
-      if was.sponsor.name == refund.sponsor {
-        spec prospects = (old @funds).prospects(was.sponsor, refund.date)
-        @matching.backers[b].has_kept(was, refund.amount, prospects)
-      } else {
-        @matching.backers[b].has_limits_of(was)
-      }
-    }
-  }
-
-  // Every cent of it reaches the chosen project, once, and no other money moves but bonuses.
-  claim if succeeds and refund.keep_for is some(project) and refund.gift is some(id) {
-    @funds.has_gained_only(old @funds, project, :gift(id, refund.sponsor), refund.amount)
-  }
-
-  kept = refund.kept_gift()
-  (sponsor, invoice) = @check_transfer(refund)
-  proof holds_what_is_paid(@funds, @matching, sponsor)
-  proof credit_is_beyond_what_is_due(@billing, @matching, @funds, sponsor)
-  most = invoice.credit
-  if refund.amount > most { fail Refusal.refund_beyond_credit(refund.sponsor, most) }
-  if kept is some(gift) {
-    // The gift is checked before the credit is touched. It's entered once that has left and has
-    // used up the cap, so it can't earn a bonus that the cap has no room for.
-    printed_id = @check_gift(gift)
-    @keep_credit(sponsor, gift)
-    spec lowered = @matching
-    @enter_gift(gift, printed_id)
-    proof only_the_gift_arrives(@funds, @matching, old @funds, lowered)
-  } else {
-    @latest_date = refund.date
-    @billing.refund(sponsor, refund.amount, is_kept: false)
-    @history.add(refund.sponsor, refund.date, refund.amount, :refund)
-  }
-}
-
-// Takes the amount of a gift that's about to be entered off its sponsor's credit and its cap.
-fn Ledger.keep_credit(edit self, sponsor: Size, gift: Gift) {
-  proved require sponsor < @billing.invoices.size
-  proved require @billing.invoices[sponsor] is some(invoice) and 0 < gift.amount <= invoice.credit
-
-  proof credit_is_beyond_what_is_due(@billing, @matching, @funds, sponsor)
-  bonuses = @matching.backers[sponsor].sponsor.bonuses
-  prospects = bonuses.map(bonus => @funds.prospect(bonus, gift.date))
-  @matching.keep(sponsor, gift.amount, prospects)
-  @billing.refund(sponsor, gift.amount, is_kept: true)
-  @history.add(gift.donor, gift.date, gift.amount, :kept(gift.id, gift.project))
-}
-
-spec fn Ledger.can_keep(self, refund: Transfer) -> Bool {
-  refund.keep_for is some(project)
-    and refund.gift is some(id)
-    and @can_enter(refund.date, project, refund.amount)
-    and every earlier in @matching.gifts { as_printed(earlier.id) != as_printed(id) }
-}
-
-spec fn Ledger.can_transfer(self, transfer: Transfer) -> Bool {
-  (@latest_date else transfer.date) <= transfer.date and transfer.amount > 0
-}
-
-// Returns the sponsor's position in the terms, and its invoice.
-fn Ledger.check_transfer(self, transfer: Transfer) -> (Size, read Invoice) {
-  @check_date(transfer.date)
-  sponsor = @matching.backers.find_where(backer => backer.sponsor.name == transfer.sponsor)
-    else fail Refusal.unknown_sponsor(transfer.sponsor)
-  invoice = @billing.invoices[sponsor] else fail Refusal.not_invoiced(transfer.sponsor)
-  if transfer.amount == 0 { fail Refusal.zero_amount }
-  (sponsor, invoice)
-}
-
-pub fn Ledger.position(self) -> Position {
-  // Neither what's due from a sponsor nor what it has paid is beyond its cap less its kept credit.
-  claim every shown in result.sponsors { shown.matching + shown.bonuses <= shown.cap - shown.kept }
-  claim every shown in result.sponsors { (shown.paid else 0) <= shown.cap - shown.kept }
-
-  // Each sponsor is shown to pay just what the projects hold from it.
-  claim result.sponsors.size == @terms.sponsors.size
-  claim every b, shown in result.sponsors {
-    shown.name == @terms.sponsors[b].name
-      and shown.cap == @terms.sponsors[b].cap
-      and shown.matching == @matching.backers[b].pool.used
-      and shown.matching.units + shown.bonuses.units == @funds.accounts.total_from(shown.name)
-  } by {
-    holds_what_is_paid(@funds, @matching, b)
-  }
-
-  // An invoiced sponsor is shown with what it has paid and kept, and with the credit that none of
-  // its matches and bonuses has.
-  claim every b, shown in result.sponsors {
-    if @billing.invoices[b] is some(invoice) {
-      shown.paid == invoice.paid and shown.kept == invoice.kept and shown.credit() == invoice.credit
-    } else {
-      shown.paid is none and shown.kept == 0
-    }
-  }
-
-  // Each project is shown with its own account's totals.
-  claim result.projects.size == @terms.projects.size
-  claim every p, shown in result.projects {
-    shown.name == @terms.projects[p]
-      and shown.funds == @funds.accounts.by_project[shown.name].funds
-      and shown.spent == @funds.accounts.spent(shown.name)
-  }
-
-  // Each appeal is shown with what the gifts now come to.
-  claim result.appeals.size == @terms.appeals.size
-  claim every a, shown in result.appeals {
-    spec appeal = @terms.appeals[a]
-    shown.name == appeal.name
-      and shown.target == appeal.target
-      and shown.raised.units == raised_for(appeal, @matching.gifts, @matching.backers)
-      and shown.is_reached == (shown.raised >= shown.target)
-  }
-
-  projects = @funds.accounts.by_project.map((name, account) => {
-    ProjectPosition { name, funds: account.funds, spent: account.spent }
-  })
-
-  appeals = @funds.tallies.map((name, tally) => {
-    AppealPosition {
-      name,
-      target: tally.appeal.target,
-      raised: tally.raised,
-      is_reached: tally.is_reached(),
-    }
-  })
-
-  sponsors = List.filled_by(@matching.backers.size, b => {
-    @position_of(@matching.backers[b], @billing.paid(b))
-  })
-
-  Position { projects, sponsors, appeals }
-}
-
-fn Ledger.position_of(self, backer: Backer, paid: Amount?) -> SponsorPosition {
-  claim result.cap == backer.sponsor.cap and result.matching + result.bonuses <= result.cap
-
-  SponsorPosition {
-    name: backer.sponsor.name,
-    cap: backer.sponsor.cap,
-    matching: backer.pool.used,
-    bonuses: @funds.bonuses_due(backer.sponsor),
-    paid,
-    kept: backer.kept,
-  }
-}
-
-// Returns what's due from the sponsor at this position in the terms.
-internal fn Ledger.due(self, sponsor: Size) -> Amount {
-  backer = @matching.backers[sponsor]
-  backer.pool.used + @funds.bonuses_due(backer.sponsor)
-}
-
-// Lists a project's funds by source, or returns none if there's no such project.
-pub fn Ledger.holdings(self, project: Name) -> List<Holding>? {
-  claim (result is not none) == @terms.projects.has(project)
-  claim if result is some(holdings) {
-    holdings.sum(holding => holding.amount) == @funds.accounts.by_project[project].funds
-      and holdings.all_distinct(holding => holding.source)
-      and every holding in holdings {
-        holding.amount == @funds.accounts.held(project, holding.source)
-      }
-  }
-
-  (try @funds.accounts.by_project.get(project)).holdings()
-}
-
-// Lists the unpaid part of each match and bonus from an invoiced sponsor.
-pub fn Ledger.awaited(self) -> List<Awaited> {
-  // A project never awaits more from a source than it's shown to have received from it.
-  claim every item in result {
-    0 < item.amount <= @funds.accounts.held(item.project, item.source)
-  }
-
-  // Together they come to all that's unpaid.
-  claim result.sum(item => item.amount.units)
-    == @billing.invoices.sum(invoice => unpaid_on(invoice))
-
-  @billing.awaited(@matching, proof_only(@funds))
-}
-
-// Gives what each project awaits, and its cash, in the order of the terms.
-pub fn Ledger.cash(self) -> List<ProjectCash> {
-  claim if @position() returns position and @awaited() returns unpaid {
-    if cash_of(position.projects, unpaid) returns shown { result == shown }
-  }
-
-  cash_of(@position().projects, @awaited())
-}
-
-// Returns a sponsor's statement, or none if no invoiced sponsor has just that name.
-pub fn Ledger.statement(self, name: Str) -> Statement? {
-  sponsors = @position().sponsors
-  sponsor = try sponsors.first_where(sponsor => sponsor.name == name)
-  lines = try @history.lines(sponsor.name)
-  Statement { sponsor: sponsor.name, lines, balance: sponsor.balance() }
 }

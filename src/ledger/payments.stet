@@ -1,0 +1,159 @@
+// Payments from invoiced sponsors, and refunds to them, which may be kept as gifts.
+part of ledger
+
+// Records a payment from an invoiced sponsor. It goes to its unpaid matches, then to its unpaid
+// bonuses, and the rest is credit.
+pub fn Ledger.pay(edit self, payment: Transfer) fails Refusal {
+  claim if fails { identical(self, old self) }
+  claim if succeeds { @latest_date == payment.date and @turnover == old @turnover }
+  claim identical(@matching, old @matching) and identical(@funds, old @funds)
+
+  // It's accepted as long as the sponsor stays within its cap, counting the credit that it has
+  // kept.
+  claim if succeeds {
+    @terms.sponsors.any(sponsor => sponsor.name == payment.sponsor)
+  }
+
+  claim every b, sponsor in @terms.sponsors {
+    if sponsor.name == payment.sponsor {
+      succeeds
+        == ((old self).can_transfer(payment)
+          and payment.keep_for is none
+          and payment.gift is none
+          and (old @billing).invoices[b] is some(invoice)
+          and invoice.paid + payment.amount <= sponsor.cap - invoice.kept)
+    }
+  }
+
+  claim every b, sponsor in @terms.sponsors {
+    if succeeds and sponsor.name == payment.sponsor {
+      @billing.follows(old @billing)
+        and @billing.has_received(old @billing, b, payment.amount.units, 0)
+    }
+  }
+
+  if not payment.is_plain() { fail Refusal.kept_without_refund }
+  (sponsor, invoice) = @check_transfer(payment)
+  most = invoice.room()
+  if payment.amount > most { fail Refusal.payment_beyond_cap(payment.sponsor, most) }
+  @latest_date = payment.date
+  @billing.pay(sponsor, payment.amount)
+  @history.add(payment.sponsor, payment.date, -payment.amount, :payment)
+}
+
+// Records a refund to an invoiced sponsor, out of its credit. One that's kept then becomes a gift.
+pub fn Ledger.refund(edit self, refund: Transfer) fails Refusal {
+  claim if fails { identical(self, old self) }
+  claim if succeeds { @latest_date == refund.date }
+  claim if refund.keep_for is none {
+    identical(@matching, old @matching)
+      and identical(@funds, old @funds)
+      and @turnover == old @turnover
+  }
+
+  // It's accepted only of money that the sponsor has paid, beyond all that the projects hold from
+  // it.
+  claim if succeeds {
+    @terms.sponsors.any(sponsor => sponsor.name == refund.sponsor)
+  }
+
+  claim every b, sponsor in @terms.sponsors {
+    if sponsor.name == refund.sponsor {
+      succeeds
+        == ((old self).can_transfer(refund)
+          and ((refund.keep_for is none and refund.gift is none) or (old self).can_keep(refund))
+          and (old @billing).invoices[b] is some(invoice)
+          and invoice.paid.units - refund.amount.units
+            >= (old @funds).accounts.total_from(sponsor.name))
+    }
+  }
+
+  claim every b, sponsor in @terms.sponsors {
+    if succeeds and sponsor.name == refund.sponsor {
+      spec kept_cents = if refund.keep_for is none { 0 } else { refund.amount.units }
+      @billing.follows(old @billing)
+        and @billing.has_received(old @billing, b, -refund.amount.units, kept_cents)
+    }
+  }
+
+  // One that's kept becomes one new gift, and the other gifts keep the matching that they have.
+  claim if succeeds and refund.keep_for is some(project) and refund.gift is some(id) {
+    spec gift = @matching.gifts[(old @matching).gifts.size]
+    @matching.has_one_more_gift(old @matching)
+      and gift.is_kept
+      and (gift.id, gift.donor, gift.date) == (id, refund.sponsor, refund.date)
+      and (gift.project, gift.amount) == (project, refund.amount)
+      and @turnover == old @turnover + refund.amount
+  }
+
+  // It uses up its own sponsor's cap, as the bonuses stood before the gift, and no other's.
+  claim if succeeds and refund.keep_for is not none {
+    every b, was in old @matching.backers {
+      if was.sponsor.name == refund.sponsor {
+        spec prospects = (old @funds).prospects(was.sponsor, refund.date)
+        @matching.backers[b].has_kept(was, refund.amount, prospects)
+      } else {
+        @matching.backers[b].has_limits_of(was)
+      }
+    }
+  }
+
+  // Every cent of it reaches the chosen project, once, and no other money moves but bonuses.
+  claim if succeeds and refund.keep_for is some(project) and refund.gift is some(id) {
+    @funds.has_gained_only(old @funds, project, :gift(id, refund.sponsor), refund.amount)
+  }
+
+  kept = refund.kept_gift()
+  (sponsor, invoice) = @check_transfer(refund)
+  proof holds_what_is_paid(@funds, @matching, sponsor)
+  proof credit_is_beyond_what_is_due(@billing, @matching, @funds, sponsor)
+  most = invoice.credit
+  if refund.amount > most { fail Refusal.refund_beyond_credit(refund.sponsor, most) }
+  if kept is some(gift) {
+    // The gift is checked before the credit is touched. It's entered once that has left and has
+    // used up the cap, so it can't earn a bonus that the cap has no room for.
+    printed_id = @check_gift(gift)
+    @keep_credit(sponsor, gift)
+    spec lowered = @matching
+    @enter_gift(gift, printed_id)
+    proof only_the_gift_arrives(@funds, @matching, old @funds, lowered)
+  } else {
+    @latest_date = refund.date
+    @billing.refund(sponsor, refund.amount, is_kept: false)
+    @history.add(refund.sponsor, refund.date, refund.amount, :refund)
+  }
+}
+
+// Takes the amount of a gift that's about to be entered off its sponsor's credit and its cap.
+fn Ledger.keep_credit(edit self, sponsor: Size, gift: Gift) {
+  proved require sponsor < @billing.invoices.size
+  proved require @billing.invoices[sponsor] is some(invoice) and 0 < gift.amount <= invoice.credit
+
+  proof credit_is_beyond_what_is_due(@billing, @matching, @funds, sponsor)
+  bonuses = @matching.backers[sponsor].sponsor.bonuses
+  prospects = bonuses.map(bonus => @funds.prospect(bonus, gift.date))
+  @matching.keep(sponsor, gift.amount, prospects)
+  @billing.refund(sponsor, gift.amount, is_kept: true)
+  @history.add(gift.donor, gift.date, gift.amount, :kept(gift.id, gift.project))
+}
+
+spec fn Ledger.can_keep(self, refund: Transfer) -> Bool {
+  refund.keep_for is some(project)
+    and refund.gift is some(id)
+    and @can_enter(refund.date, project, refund.amount)
+    and every earlier in @matching.gifts { as_printed(earlier.id) != as_printed(id) }
+}
+
+spec fn Ledger.can_transfer(self, transfer: Transfer) -> Bool {
+  (@latest_date else transfer.date) <= transfer.date and transfer.amount > 0
+}
+
+// Returns the sponsor's position in the terms, and its invoice.
+fn Ledger.check_transfer(self, transfer: Transfer) -> (Size, read Invoice) {
+  @check_date(transfer.date)
+  sponsor = @matching.backers.find_where(backer => backer.sponsor.name == transfer.sponsor)
+    else fail Refusal.unknown_sponsor(transfer.sponsor)
+  invoice = @billing.invoices[sponsor] else fail Refusal.not_invoiced(transfer.sponsor)
+  if transfer.amount == 0 { fail Refusal.zero_amount }
+  (sponsor, invoice)
+}
