@@ -66,7 +66,8 @@ pub fn Ledger.position(self) -> Position {
 }
 
 fn Ledger.position_of(self, backer: Backer, paid: Amount?) -> SponsorPosition {
-  claim result.cap == backer.sponsor.cap and result.matching + result.bonuses <= result.cap
+  claim result.cap == backer.sponsor.cap and result.kept == backer.kept
+  claim result.matching + result.bonuses <= result.cap - result.kept
 
   SponsorPosition {
     name: backer.sponsor.name,
@@ -78,8 +79,11 @@ fn Ledger.position_of(self, backer: Backer, paid: Amount?) -> SponsorPosition {
   }
 }
 
-// Returns what's due from the sponsor at this position in the terms.
+// Returns what's due from the sponsor at this position in the terms. A replay may ask this of each
+// sponsor after each gift, so it doesn't build a position, which would copy names.
 internal fn Ledger.due(self, sponsor: Size) -> Amount {
+  claim if @position() returns shown { result == shown.sponsors[sponsor].due() }
+
   backer = @matching.backers[sponsor]
   backer.pool.used + @funds.bonuses_due(backer.sponsor)
 }
