@@ -6,12 +6,12 @@ import ./src/accounts
 import ./src/book
 import ./src/cash
 import ./src/change
+import ./src/collector
 import ./src/effects
 import ./src/ledger
 import ./src/money
 import ./src/overall
 import ./src/position
-import ./src/refunded
 import ./src/refusal
 import ./src/report
 import ./src/spending
@@ -45,8 +45,8 @@ pub type InvoiceEffect = effects.InvoiceEffect
 pub type AppealEffect = effects.AppealEffect
 
 // What a later gift made due again.
-pub type GiftOutcome = refunded.GiftOutcome
-pub type Collection = refunded.Collection
+pub type GiftOutcome = collector.GiftOutcome
+pub type Collection = collector.Collection
 
 // Where things stand.
 pub type Position = position.Position

@@ -3,10 +3,10 @@ import format
 import json { Json }
 import time { Date }
 import ./change { Change, Outcome }
+import ./collector { Collector, GiftOutcome }
 import ./ledger { Ledger }
 import ./money { show }
 import ./overall { Overall, compare }
-import ./refunded { GiftOutcome, Refunded }
 import ./refusal { Refusal }
 import ./spending { Spending }
 import ./terms { Gift, Terms }
@@ -49,15 +49,6 @@ fn Entry.date(self) -> Date {
   }
 }
 
-// Returns the gift that the entry makes, if it makes one.
-fn Entry.new_gift(self) -> Gift? fails Refusal {
-  match self {
-    :gift(gift) => gift
-    :refund(refund) => refund.kept_gift()
-    :spending(_) | :change(_) | :payment(_) => none
-  }
-}
-
 // The first entry that the ledger refused, or none if it refused the terms.
 pub data Mistake { entry: Entry?, refusal: Refusal }
 
@@ -94,12 +85,12 @@ pub fn Book.replay(self) -> Replay fails Mistake {
   }
 
   entries = @entries_by_date()
-  (ledger, outcomes, gift_outcomes) = run(@terms.value, entries)
+  Progress { ledger, outcomes, gift_outcomes, .. } = take run(@terms.value, entries)
 
   // Without the changes there may be no credit to refund or to keep. Payments, and refunds that
   // aren't kept, alter nothing that's compared, so they're left out too.
-  (unchanged, _, _) = run(@terms.value, entries.filter(entry => entry is :gift(_) | :spending(_)))
-  overall = compare(unchanged.position(), ledger.position())
+  unchanged = run(@terms.value, entries.filter(entry => entry is :gift(_) | :spending(_)))
+  overall = compare(unchanged.ledger.position(), ledger.position())
   Replay { ledger, outcomes, gift_outcomes, overall }
 }
 
@@ -126,37 +117,53 @@ fn Book.entries_by_date(self) -> List<Entry> {
   entries
 }
 
-fn run(terms: Terms, entries: [Entry]) -> (Ledger, List<Outcome>, List<GiftOutcome>) {
+// A ledger, and what has followed from the entries that it has taken so far.
+data Progress {
+  ledger: Ledger,
+  collector: Collector,
+  outcomes: List<Outcome> = [],
+  gift_outcomes: List<GiftOutcome> = [],
+}
+
+fn run(terms: Terms, entries: [Entry]) -> Progress fails Mistake {
   claim if succeeds {
-    result.0.terms == terms and result.1.size == entries.count(entry => entry is :change(_))
+    result.ledger.terms == terms
+      and result.outcomes.size == entries.count(entry => entry is :change(_))
   }
 
-  var ledger = Ledger.new(terms) catch refusal { fail Mistake { entry: none, refusal } }
-  var outcomes = List<Outcome>(), gift_outcomes = List<GiftOutcome>()
-  var refunded = Refunded.new(terms.sponsors)
+  ledger = Ledger.new(terms) catch refusal { fail Mistake { entry: none, refusal } }
+  var progress = Progress { ledger, collector: Collector.new(terms.sponsors) }
   for entry in entries {
-    {
-      match entry {
-        :gift(gift) => ledger.give(gift)
-        :spending(spending) => ledger.spend(spending)
-        :change(change) => {
-          outcome = ledger.change(change)
-          refunded.follow(ledger, outcome.effects)
-          outcomes.push(outcome)
-        }
-        :payment(payment) => ledger.pay(payment)
-        :refund(refund) => ledger.refund(refund)
-      }
+    progress.enter(entry) catch refusal { fail Mistake { entry, refusal } }
+  }
 
-      if refunded.is_empty() { continue }
-      gift = entry.new_gift() else continue
-      collect_again = refunded.collect(ledger)
-      if collect_again.is_empty() { continue }
-      gift_outcomes.push(GiftOutcome { gift, changes_before: outcomes.size, collect_again })
-    } catch refusal {
-      fail Mistake { entry, refusal }
+  progress
+}
+
+fn Progress.enter(edit self, entry: Entry) fails Refusal {
+  match entry {
+    :gift(gift) => {
+      @ledger.give(gift)
+      @collect_for_latest_gift()
+    }
+    :spending(spending) => @ledger.spend(spending)
+    :change(change) => {
+      outcome = @ledger.change(change)
+      @collector.follow(@ledger, outcome.effects)
+      @outcomes.push(outcome)
+    }
+    :payment(payment) => @ledger.pay(payment)
+    :refund(refund) => {
+      @ledger.refund(refund)
+      if not refund.is_plain() { @collect_for_latest_gift() }
     }
   }
+}
 
-  (ledger, outcomes, gift_outcomes)
+// Gives the gift that was just made an outcome, if it has made refunded money due again.
+fn Progress.collect_for_latest_gift(edit self) {
+  collect_again = @collector.collect(@ledger)
+  if collect_again.is_empty() { return }
+  gift = @ledger.latest_gift() else panic("the ledger has just taken a gift")
+  @gift_outcomes.push(GiftOutcome { gift, changes_before: @outcomes.size, collect_again })
 }

@@ -3,12 +3,12 @@ import unicode
 import ./accounts { Holding, Movement, Source }
 import ./book { Replay }
 import ./change { Outcome }
+import ./collector { GiftOutcome }
 import ./effects { AppealEffect, Effects, ProjectEffect }
 import ./ledger { Ledger }
 import ./money { Amount, Dollars, show }
 import ./overall { Overall, SponsorDifference }
 import ./position { Position }
-import ./refunded { GiftOutcome }
 import ./statement { Reason, Statement }
 import ./terms { Name }
 

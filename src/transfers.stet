@@ -14,6 +14,7 @@ pub data Transfer {
   gift: Name? = none,
 }
 
+// True if it asks for nothing to be kept.
 internal fn Transfer.is_plain(self) -> Bool { @keep_for is none and @gift is none }
 
 // Returns the gift that a refund becomes, or none if it's paid out.

@@ -88,6 +88,8 @@ internal fn Ledger.due(self, sponsor: Size) -> Amount {
   backer.pool.used + @funds.bonuses_due(backer.sponsor)
 }
 
+internal fn Ledger.latest_gift(self) -> read Gift? { @matching.gifts.last() }
+
 // Lists a project's funds by source, or returns none if there's no such project.
 pub fn Ledger.holdings(self, project: Name) -> List<Holding>? {
   claim (result is not none) == @terms.projects.has(project)

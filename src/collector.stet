@@ -1,4 +1,5 @@
-// Money that a change has refunded to a sponsor that isn't invoiced, until it falls due again.
+// Works out what to collect again from sponsors that aren't invoiced, when money that a change has
+// refunded to them falls due again.
 import ./effects { Effects }
 import ./ledger { Ledger }
 import ./money { Amount }
@@ -35,16 +36,14 @@ fn Tab.collect(edit self, due: Amount) -> Amount {
 }
 
 // There's a tab for each sponsor, in the order of the terms.
-pub type Refunded { tabs: List<Tab> }
+pub type Collector { tabs: List<Tab> }
 
-pub fn Refunded.new(sponsors: [Sponsor]) -> Refunded {
-  Refunded { tabs: sponsors.map(sponsor => Tab { sponsor: sponsor.name }) }
+pub fn Collector.new(sponsors: [Sponsor]) -> Collector {
+  Collector { tabs: sponsors.map(sponsor => Tab { sponsor: sponsor.name }) }
 }
 
-pub fn Refunded.is_empty(self) -> Bool { @tabs.all(tab => tab.out == 0) }
-
 // Follows the change that the ledger has just taken, which had these effects.
-pub fn Refunded.follow(edit self, ledger: Ledger, effects: Effects) {
+pub fn Collector.follow(edit self, ledger: Ledger, effects: Effects) {
   for b, effect in effects.sponsors {
     edit tab = @tabs[b]
     tab.out = max(tab.out + effect.refund - effect.extra, 0)
@@ -53,7 +52,7 @@ pub fn Refunded.follow(edit self, ledger: Ledger, effects: Effects) {
 }
 
 // Lists what to collect again for the gift that the ledger has just taken.
-pub fn Refunded.collect(edit self, ledger: Ledger) -> List<Collection> {
+pub fn Collector.collect(edit self, ledger: Ledger) -> List<Collection> {
   var collections = List<Collection>()
   for b, edit tab in @tabs {
     if tab.out == 0 { continue }
