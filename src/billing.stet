@@ -12,7 +12,8 @@ import ./terms { Sponsor }
 // invoiced.
 pub type Billing { pub readonly invoices: List<Invoice?> }
 
-// True if each invoiced sponsor is charged just its matches and the bonuses that are earned.
+// True if each invoiced sponsor is charged just its matches and the bonuses that are earned, and
+// has paid no more than its cap less its kept credit.
 pub spec fn Billing.agrees_with(self, matching: Matching, funds: Funds) -> Bool {
   @invoices.size == matching.backers.size and every b, backer in matching.backers {
     if @invoices[b] is some(invoice) {
@@ -24,8 +25,7 @@ pub spec fn Billing.agrees_with(self, matching: Matching, funds: Funds) -> Bool 
 }
 
 spec fn is_invoice_for(invoice: Invoice, backer: Backer, funds: Funds) -> Bool {
-  invoice.cap == backer.sponsor.cap
-    and invoice.kept == backer.kept
+  invoice.paid.units + backer.kept.units <= backer.sponsor.cap.units
     and invoice.matches.dues() == backer.pool.shares.map(share => share.granted)
     and invoice.bonuses.dues() == backer.sponsor.bonuses.map(bonus => funds.earned(bonus))
 }
@@ -56,30 +56,31 @@ pub spec fn Billing.follows(self, was: Billing) -> Bool {
 // Returns a sponsor's payments less its refunds, or none if it isn't invoiced.
 pub fn Billing.paid(self, sponsor: Size) -> Amount? { @invoices[sponsor]?.paid }
 
-// True if this sponsor has paid and kept so many more cents than before, and the others just what
-// they had.
-pub spec fn Billing.has_received(self, was: Billing, sponsor: Int, cents: Int, kept: Int) -> Bool {
+// True if this sponsor has paid so many more cents than before, and the others just what they had.
+pub spec fn Billing.has_received(self, was: Billing, sponsor: Int, cents: Int) -> Bool {
   @invoices.size == was.invoices.size and every b, invoice in @invoices {
     if invoice is some(now) {
       was.invoices[b] is some(before)
         and now.paid.units - before.paid.units == (if b == sponsor { cents } else { 0 })
-        and now.kept.units - before.kept.units == (if b == sponsor { kept } else { 0 })
     }
   }
 }
 
-pub spec fn Billing.has_payments_of(self, was: Billing) -> Bool { @has_received(was, 0, 0, 0) }
+// True if every sponsor has paid just what it had before.
+pub spec fn Billing.has_payments_of(self, was: Billing) -> Bool {
+  @invoices.size == was.invoices.size and every b, invoice in @invoices {
+    if invoice is some(now) { was.invoices[b] is some(before) and now.paid == before.paid }
+  }
+}
 
 pub fn Billing.new(matching: Matching, funds: Funds) -> Billing {
   proved require matching.gifts.is_empty() and every backer in matching.backers { backer.kept == 0 }
   claim result.agrees_with(matching, funds)
-  claim every invoice in result.invoices {
-    (invoice?.paid else 0) == 0 and (invoice?.kept else 0) == 0
-  }
+  claim every invoice in result.invoices { (invoice?.paid else 0) == 0 }
 
   invoices = matching.backers.map(backer => {
     sponsor = backer.sponsor
-    if sponsor.is_invoiced { Invoice.new(sponsor.cap, bonuses_due(sponsor, funds)) } else { none }
+    if sponsor.is_invoiced { Invoice.new(bonuses_due(sponsor, funds)) } else { none }
   })
 
   Billing { invoices }
@@ -141,20 +142,19 @@ pub fn Billing.follow(
 }
 
 pub fn Billing.pay(edit self, sponsor: Size, amount: Amount) {
-  claim @follows(old self) and @has_received(old self, sponsor, amount.units, 0)
+  claim @follows(old self) and @has_received(old self, sponsor, amount.units)
   claim @has_dues_of(old self)
 
   edit invoice = @invoices[sponsor] else panic("a ledger checks that the sponsor is invoiced")
   invoice.pay(amount)
 }
 
-pub fn Billing.refund(edit self, sponsor: Size, amount: Amount, is_kept: Bool) {
-  spec kept = if is_kept { amount.units } else { 0 }
-  claim @follows(old self) and @has_received(old self, sponsor, -amount.units, kept)
+pub fn Billing.refund(edit self, sponsor: Size, amount: Amount) {
+  claim @follows(old self) and @has_received(old self, sponsor, -amount.units)
   claim @has_dues_of(old self)
 
   edit invoice = @invoices[sponsor] else panic("a ledger checks that the sponsor is invoiced")
-  invoice.refund(amount, is_kept)
+  invoice.refund(amount)
 }
 
 // Lists what's unpaid, sponsor by sponsor. A match is awaited by the project that its gift is now
@@ -218,7 +218,7 @@ spec fn are_held(awaited: [Awaited], funds: Funds) -> Bool {
 spec fn Billing.has_dues_of(self, was: Billing) -> Bool {
   @invoices.size == was.invoices.size and every b, invoice in @invoices {
     if invoice is some(now) {
-      was.invoices[b] is some(before) and now.cap == before.cap and now.has_dues_of(before)
+      was.invoices[b] is some(before) and now.has_dues_of(before)
     } else {
       was.invoices[b] is none
     }

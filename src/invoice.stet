@@ -5,21 +5,16 @@ import ./money { Amount }
 import ./pool { Share }
 
 pub type Invoice {
-  pub readonly cap: Amount,
   // Payments less refunds, kept or not.
   pub readonly paid: Amount = 0,
-  // All the credit that the sponsor has left with projects.
-  pub readonly kept: Amount = 0,
   pub readonly credit: Amount = 0,
   // There's a match for every gift, in the order of the gifts, even if nothing is due for it.
   pub readonly matches: Charges,
   pub readonly bonuses: Charges,
 }
-  claim @paid.units + @kept.units <= @cap.units
   // Every cent that hasn't been refunded is in one match, one bonus or the credit.
   claim @paid.units == @matches.total_paid() + @bonuses.total_paid() + @credit.units
   claim @credit == 0 or (@matches.are_paid() and @bonuses.are_paid())
-  claim every method { @cap == old @cap }
 
 // True if the money is where it should be, given where it was. It stays with its match or bonus as
 // far as that's still due, and any other goes to the earliest unpaid match, and then to the
@@ -55,21 +50,17 @@ pub spec fn Invoice.has_dues_of(self, was: Invoice) -> Bool {
 }
 
 // Starts with no gifts, and with what's due for each bonus.
-pub fn Invoice.new(cap: Amount, bonuses_due: [Amount]) -> Invoice {
-  claim result.cap == cap and result.paid == 0 and result.kept == 0
+pub fn Invoice.new(bonuses_due: [Amount]) -> Invoice {
+  claim result.paid == 0
   claim result.matches.items.is_empty() and result.bonuses.dues() == bonuses_due
 
   var bonuses = Charges.new()
   for due in bonuses_due { bonuses.add(due) }
-  Invoice { cap, matches: Charges.new(), bonuses }
+  Invoice { matches: Charges.new(), bonuses }
 }
 
-// Returns the largest payment that the cap allows.
-pub fn Invoice.room(self) -> Amount { @cap - @kept - @paid }
-
 pub fn Invoice.pay(edit self, amount: Amount) {
-  require amount <= @room()
-  claim @paid == old @paid + amount and @kept == old @kept
+  claim @paid == old @paid + amount
   claim @has_dues_of(old self) and @follows(old self)
 
   @paid += amount
@@ -77,15 +68,13 @@ pub fn Invoice.pay(edit self, amount: Amount) {
 }
 
 // A refund comes out of the credit alone.
-pub fn Invoice.refund(edit self, amount: Amount, is_kept: Bool) {
+pub fn Invoice.refund(edit self, amount: Amount) {
   require amount <= @credit
   claim @paid == old @paid - amount
-  claim @kept == old @kept + if is_kept { amount } else { 0 }
   claim @has_dues_of(old self) and @follows(old self)
 
   @paid -= amount
   @credit -= amount
-  if is_kept { @kept += amount }
 }
 
 // Brings what's due up to date. `shares` has the sponsor's match for every gift, including any new
@@ -98,7 +87,7 @@ pub fn Invoice.update(edit self, shares: [Share], revised: [Size], bonuses_due: 
   }
 
   claim @matches.dues() == shares.map(share => share.granted) and @bonuses.dues() == bonuses_due
-  claim @paid == old @paid and @kept == old @kept and @follows(old self)
+  claim @paid == old @paid and @follows(old self)
 
   // Nothing is paid until every fall is known, since a lost bonus may free money for a match.
   var free = @credit

@@ -9,7 +9,7 @@ fn Invoice.money(self) -> (List<Amount>, List<Amount>, Amount) {
 
 // A match of $300 is paid, and so is half of a bonus of $200. A later match of $150 is unpaid.
 fn part_paid() -> Invoice {
-  var invoice = Invoice.new(1000, [0])
+  var invoice = Invoice.new([0])
   invoice.update(shares_of([300]), [], [200])
   invoice.pay(400)
   invoice.update(shares_of([300, 150]), [], [200])
@@ -17,7 +17,7 @@ fn part_paid() -> Invoice {
 }
 
 test "a payment goes to matches, then to bonuses as listed, and then to credit" {
-  var invoice = Invoice.new(1000, [50, 20])
+  var invoice = Invoice.new([50, 20])
   invoice.update(shares_of([100]), [], [50, 20])
   invoice.pay(130)
   expect invoice.money() == ([100], [30, 0], 0)
@@ -26,7 +26,7 @@ test "a payment goes to matches, then to bonuses as listed, and then to credit" 
 }
 
 test "credit pays a new match before the bonus that falls due with it" {
-  var invoice = Invoice.new(1000, [0])
+  var invoice = Invoice.new([0])
   invoice.pay(120)
   invoice.update(shares_of([100]), [], [50])
   expect invoice.money() == ([100], [20], 0)
@@ -48,10 +48,10 @@ test "a lost bonus frees its money for a match" {
   expect invoice.money() == ([300, 100], [0], 0)
 }
 
-test "a refund comes out of the credit, and makes room under the cap" {
+test "a refund comes out of the credit, and lowers what's paid" {
   var invoice = part_paid()
   invoice.pay(600)
-  expect invoice.room() == 0
-  invoice.refund(300, is_kept: false)
-  expect invoice.money() == ([300, 150], [200], 50) and invoice.room() == 300
+  expect invoice.paid == 1000
+  invoice.refund(300)
+  expect invoice.money() == ([300, 150], [200], 50) and invoice.paid == 700
 }

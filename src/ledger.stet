@@ -55,7 +55,8 @@ pub type Ledger {
   // bonus is earned exactly while its appeal has raised its target.
   claim @funds.agrees_with(@matching)
 
-  // An invoiced sponsor is charged just its matches and its earned bonuses.
+  // An invoiced sponsor is charged just its matches and its earned bonuses, and has never paid
+  // beyond its cap less its kept credit.
   claim @billing.agrees_with(@matching, @funds)
 
   // A sponsor's own money is never taken for a public gift, which would be matched.
@@ -112,9 +113,8 @@ pub fn Ledger.new(terms: Terms) -> Ledger fails Refusal {
   }
 
   claim if succeeds {
-    every invoice in result.billing.invoices {
-      (invoice?.paid else 0) == 0 and (invoice?.kept else 0) == 0
-    }
+    (every invoice in result.billing.invoices { (invoice?.paid else 0) == 0 })
+      and every backer in result.matching.backers { backer.kept == 0 }
   }
 
   check_terms(terms)

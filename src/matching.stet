@@ -9,6 +9,7 @@ pub type Backer {
   // Each of its bonuses has what kept credit has left of it.
   pub readonly sponsor: Sponsor,
   pub readonly pool: Pool,
+  // All the credit that it has left with projects.
   pub readonly kept: Amount = 0,
 }
   // There's always room under the cap for every bonus.
@@ -26,6 +27,8 @@ pub fn Backer.of(take sponsor: Sponsor) -> Backer? {
   limit = try sponsor.matching_limit()
   Backer { sponsor, pool: Pool.new(limit) }
 }
+
+pub fn Backer.cap_less_kept(self) -> Amount { @sponsor.cap - @kept }
 
 pub fn Backer.granted(self, position: Size) -> Amount {
   require position < @pool.shares.size

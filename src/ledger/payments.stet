@@ -21,20 +21,20 @@ pub fn Ledger.pay(edit self, payment: Transfer) fails Refusal {
           and payment.keep_for is none
           and payment.gift is none
           and (old @billing).invoices[b] is some(invoice)
-          and invoice.paid + payment.amount <= sponsor.cap - invoice.kept)
+          and invoice.paid + payment.amount <= sponsor.cap - (old @matching).backers[b].kept)
     }
   }
 
   claim every b, sponsor in @terms.sponsors {
     if succeeds and sponsor.name == payment.sponsor {
       @billing.follows(old @billing)
-        and @billing.has_received(old @billing, b, payment.amount.units, 0)
+        and @billing.has_received(old @billing, b, payment.amount.units)
     }
   }
 
   if not payment.is_plain() { fail Refusal.kept_without_refund }
   (sponsor, invoice) = @check_transfer(payment)
-  most = invoice.room()
+  most = @matching.backers[sponsor].cap_less_kept() - invoice.paid
   if payment.amount > most { fail Refusal.payment_beyond_cap(payment.sponsor, most) }
   @latest_date = payment.date
   @billing.pay(sponsor, payment.amount)
@@ -70,9 +70,8 @@ pub fn Ledger.refund(edit self, refund: Transfer) fails Refusal {
 
   claim every b, sponsor in @terms.sponsors {
     if succeeds and sponsor.name == refund.sponsor {
-      spec kept_cents = if refund.keep_for is none { 0 } else { refund.amount.units }
       @billing.follows(old @billing)
-        and @billing.has_received(old @billing, b, -refund.amount.units, kept_cents)
+        and @billing.has_received(old @billing, b, -refund.amount.units)
     }
   }
 
@@ -119,7 +118,7 @@ pub fn Ledger.refund(edit self, refund: Transfer) fails Refusal {
     proof only_the_gift_arrives(@funds, @matching, old @funds, lowered)
   } else {
     @latest_date = refund.date
-    @billing.refund(sponsor, refund.amount, is_kept: false)
+    @billing.refund(sponsor, refund.amount)
     @history.add(refund.sponsor, refund.date, refund.amount, :refund)
   }
 }
@@ -133,7 +132,7 @@ fn Ledger.keep_credit(edit self, sponsor: Size, gift: Gift) {
   bonuses = @matching.backers[sponsor].sponsor.bonuses
   prospects = bonuses.map(bonus => @funds.prospect(bonus, gift.date))
   @matching.keep(sponsor, gift.amount, prospects)
-  @billing.refund(sponsor, gift.amount, is_kept: true)
+  @billing.refund(sponsor, gift.amount)
   @history.add(gift.donor, gift.date, gift.amount, :kept(gift.id, gift.project))
 }
 

@@ -21,7 +21,9 @@ pub fn Ledger.position(self) -> Position {
   // its matches and bonuses has.
   claim every b, shown in result.sponsors {
     if @billing.invoices[b] is some(invoice) {
-      shown.paid == invoice.paid and shown.kept == invoice.kept and shown.credit() == invoice.credit
+      shown.paid == invoice.paid
+        and shown.kept == @matching.backers[b].kept
+        and shown.credit() == invoice.credit
     } else {
       shown.paid is none and shown.kept == 0
     }
