@@ -73,6 +73,15 @@ pub spec fn Billing.has_payments_of(self, was: Billing) -> Bool {
   }
 }
 
+// True if every match and bonus is due and paid just as it was.
+pub spec fn Billing.has_charges_of(self, was: Billing) -> Bool {
+  @invoices.size == was.invoices.size and every b, invoice in @invoices {
+    if invoice is some(now) {
+      was.invoices[b] is some(before) and now.has_charges_of(before)
+    }
+  }
+}
+
 pub fn Billing.new(matching: Matching, funds: Funds) -> Billing {
   proved require matching.gifts.is_empty() and every backer in matching.backers { backer.kept == 0 }
   claim result.agrees_with(matching, funds)
@@ -151,7 +160,7 @@ pub fn Billing.pay(edit self, sponsor: Size, amount: Amount) {
 
 pub fn Billing.refund(edit self, sponsor: Size, amount: Amount) {
   claim @follows(old self) and @has_received(old self, sponsor, -amount.units)
-  claim @has_dues_of(old self)
+  claim @has_dues_of(old self) and @has_charges_of(old self)
 
   edit invoice = @invoices[sponsor] else panic("a ledger checks that the sponsor is invoiced")
   invoice.refund(amount)

@@ -49,6 +49,11 @@ pub spec fn Invoice.has_dues_of(self, was: Invoice) -> Bool {
   @matches.dues() == was.matches.dues() and @bonuses.dues() == was.bonuses.dues()
 }
 
+// True if, as well, each match and bonus has just the money that it had.
+pub spec fn Invoice.has_charges_of(self, was: Invoice) -> Bool {
+  @matches.items == was.matches.items and @bonuses.items == was.bonuses.items
+}
+
 // Starts with no gifts, and with what's due for each bonus.
 pub fn Invoice.new(bonuses_due: [Amount]) -> Invoice {
   claim result.paid == 0
@@ -70,7 +75,7 @@ pub fn Invoice.pay(edit self, amount: Amount) {
 // A refund comes out of the credit alone.
 pub fn Invoice.refund(edit self, amount: Amount) {
   require amount <= @credit
-  claim @paid == old @paid - amount
+  claim @paid == old @paid - amount and @has_charges_of(old self)
   claim @has_dues_of(old self) and @follows(old self)
 
   @paid -= amount

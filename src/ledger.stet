@@ -42,7 +42,9 @@ pub type Ledger {
   claim @funds.appeals() == @terms.appeals
 
   // Only keeping credit alters what a sponsor's bonuses are worth, or what it has for matching.
-  claim every method except [refund, keep_credit] { @matching.has_limits_of(old @matching) }
+  claim every method except [refund, keep_as_gift, keep_credit] {
+    @matching.has_limits_of(old @matching)
+  }
 
   // Only spending changes what a project has spent.
   claim every method except [spend] {
@@ -191,6 +193,9 @@ pub fn Ledger.give(edit self, gift: Gift) fails Refusal {
 // Returns the gift's id as it prints.
 fn Ledger.check_gift(self, gift: Gift) -> Text {
   claim if succeeds { @can_enter(gift.date, gift.project, gift.amount) }
+  claim if succeeds {
+    as_printed(gift.id) returns _ and as_printed(gift.id) == result
+  }
 
   @check_date(gift.date)
   @check_project(gift.project)
@@ -216,7 +221,9 @@ fn Ledger.enter_gift(edit self, gift: Gift, take printed_id: Text) {
       and name_key(gift.donor) returns _
       and not @sponsor_keys.has(name_key(gift.donor)))
   claim @matching.adds_a_gift_to(old @matching)
-  claim @matching.gifts[(old @matching).gifts.size] == gift and @latest_date == gift.date
+  claim @matching.gifts[(old @matching).gifts.size] == gift
+  claim @latest_date == gift.date and @turnover == old @turnover + gift.amount
+  claim @billing.follows(old @billing) and @billing.has_payments_of(old @billing)
 
   @turnover += gift.amount
   @latest_date = gift.date

@@ -17,9 +17,8 @@ pub data Transfer {
 // True if it asks for nothing to be kept.
 internal fn Transfer.is_plain(self) -> Bool { @keep_for is none and @gift is none }
 
-// Returns the gift that a refund becomes, or none if it's paid out.
-internal fn Transfer.kept_gift(self) -> Gift? fails Refusal {
-  if @is_plain() { return none }
+// Returns the gift that a refund becomes if it's kept.
+internal fn Transfer.kept_gift(self) -> Gift fails Refusal {
   (some(project), some(id)) = (@keep_for, @gift) else fail Refusal.half_kept
   Gift {
     id,
