@@ -109,7 +109,8 @@ pub fn Billing.receive(
   was: ProofOnly<Matching>,
   had: ProofOnly<Funds>,
 ) {
-  proved require @agrees_with(was, had) and matching.adds_a_gift_to(was)
+  proved require @agrees_with(was, had)
+  proved require matching.has_one_more_gift(was) and matching.has_limits_of(was)
   claim @agrees_with(matching, funds)
   claim @follows(old self) and @has_payments_of(old self)
 

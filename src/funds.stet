@@ -102,7 +102,8 @@ fn Funds.move(
 // Enters the latest gift and each sponsor's match for it, and pays any bonus that it earns. Returns
 // the movements of those bonuses.
 pub fn Funds.receive(edit self, matching: Matching, was: ProofOnly<Matching>) -> List<Movement> {
-  proved require @agrees_with(was) and matching.adds_a_gift_to(was)
+  proved require @agrees_with(was)
+  proved require matching.has_one_more_gift(was) and matching.has_limits_of(was)
   claim @agrees_with(matching)
 
   position = matching.gifts.size - 1

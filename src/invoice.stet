@@ -35,7 +35,8 @@ spec fn pays_in_order(charges: [Charge], were: [Charge]) -> Bool {
   }
 }
 
-spec fn keep_their_money(charges: [Charge], were: [Charge]) -> Bool {
+// True if each charge has just the money that it had, as far as that's still due.
+spec fn retain_their_money(charges: [Charge], were: [Charge]) -> Bool {
   every i, charge in charges { charge.paid == retained(charge, i, were) }
 }
 
@@ -97,7 +98,7 @@ pub fn Invoice.update(edit self, shares: [Share], revised: [Size], bonuses_due: 
   // Nothing is paid until every fall is known, since a lost bonus may free money for a match.
   var free = @credit
   for done, position in revised {
-    invariant keep_their_money(@matches.items, (old @matches).items)
+    invariant retain_their_money(@matches.items, (old @matches).items)
     invariant every i, charge in @matches.items {
       charge.due == shares[i].granted
         or (charge == (old @matches).items[i] and any k in done..revised.size { revised[k] == i })
@@ -108,14 +109,14 @@ pub fn Invoice.update(edit self, shares: [Share], revised: [Size], bonuses_due: 
 
   for position in @matches.items.size..shares.size {
     invariant @matches.items.size == position
-    invariant keep_their_money(@matches.items, (old @matches).items)
+    invariant retain_their_money(@matches.items, (old @matches).items)
     invariant every i, charge in @matches.items { charge.due == shares[i].granted }
 
     @matches.add(shares[position].granted)
   }
 
   for position, due in bonuses_due {
-    invariant keep_their_money(@bonuses.items, (old @bonuses).items)
+    invariant retain_their_money(@bonuses.items, (old @bonuses).items)
     invariant every k, charge in @bonuses.items {
       if k < position { charge.due == bonuses_due[k] } else { charge == (old @bonuses).items[k] }
     }

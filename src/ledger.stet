@@ -220,7 +220,7 @@ fn Ledger.enter_gift(edit self, gift: Gift, take printed_id: Text) {
     or (not gift.is_kept
       and name_key(gift.donor) returns _
       and not @sponsor_keys.has(name_key(gift.donor)))
-  claim @matching.adds_a_gift_to(old @matching)
+  claim @matching.has_one_more_gift(old @matching) and @matching.has_limits_of(old @matching)
   claim @matching.gifts[(old @matching).gifts.size] == gift
   claim @latest_date == gift.date and @turnover == old @turnover + gift.amount
   claim @billing.follows(old @billing) and @billing.has_payments_of(old @billing)

@@ -168,11 +168,6 @@ pub spec fn Matching.has_one_more_gift(self, was: Matching) -> Bool {
     }
 }
 
-// True if that gift is all that's new.
-pub spec fn Matching.adds_a_gift_to(self, was: Matching) -> Bool {
-  @has_one_more_gift(was) and @has_limits_of(was)
-}
-
 // True if just one gift has changed, and the grants list each other gift whose match did.
 pub spec fn Matching.revises(self, was: Matching, position: Size, grants: [List<Grant>]) -> Bool {
   position < @gifts.size == was.gifts.size
@@ -196,7 +191,7 @@ pub fn Matching.add(edit self, take gift: Gift) {
   spec before = old @backers
   spec position = (old @gifts).size
   claim @gifts == old @gifts + [old gift]
-  claim @adds_a_gift_to(old self)
+  claim @has_one_more_gift(old self) and @has_limits_of(old self)
 
   // The gift gets what it's offered, as far as that's left.
   claim every b, was in before {

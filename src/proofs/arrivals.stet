@@ -2,7 +2,8 @@
 part of funds
 
 pub proof fn only_the_gift_arrives(funds: Funds, matching: Matching, had: Funds, was: Matching) {
-  require funds.agrees_with(matching) and had.agrees_with(was) and matching.adds_a_gift_to(was)
+  require funds.agrees_with(matching) and had.agrees_with(was)
+  require matching.has_one_more_gift(was) and matching.has_limits_of(was)
   require not matching.gifts[was.gifts.size].is_public
 
   spec gift = matching.gifts[was.gifts.size]
@@ -31,7 +32,8 @@ proof fn gain_from_source(
   holder: Name,
   source: Source,
 ) {
-  require funds.agrees_with(matching) and had.agrees_with(was) and matching.adds_a_gift_to(was)
+  require funds.agrees_with(matching) and had.agrees_with(was)
+  require matching.has_one_more_gift(was) and matching.has_limits_of(was)
   require not matching.gifts[was.gifts.size].is_public
 
   spec gift = matching.gifts[was.gifts.size]
