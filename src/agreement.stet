@@ -5,8 +5,7 @@ part of funds
 // and each tally shows what its appeal has raised.
 pub spec fn Funds.agrees_with(self, matching: Matching) -> Bool {
   opaque
-  @agrees_but_for_bonuses(matching)
-    and every backer in matching.backers { @holds_bonuses(backer.sponsor) }
+  @agrees_but_for_bonuses(matching) and every backer in matching.backers { @holds_bonuses(backer) }
 }
 
 pub spec fn Funds.agrees_but_for_bonuses(self, matching: Matching) -> Bool {
@@ -33,9 +32,9 @@ pub spec fn Funds.holds_matches(self, backer: Backer, gifts: [Gift]) -> Bool {
 }
 
 // Each bonus is in its project's account exactly while its appeal is at or above its target.
-pub spec fn Funds.holds_bonuses(self, sponsor: Sponsor) -> Bool {
-  every bonus in sponsor.bonuses {
-    @accounts.held(bonus.project, :bonus(sponsor.name, bonus.appeal)) == @earned(bonus)
+pub spec fn Funds.holds_bonuses(self, backer: Backer) -> Bool {
+  every bonus in backer.bonuses {
+    @accounts.held(bonus.project, :bonus(backer.sponsor.name, bonus.appeal)) == @earned(bonus)
   }
 }
 
@@ -58,8 +57,8 @@ pub spec fn Funds.prospect_of(self, bonus: Bonus, date: Date) -> Prospect {
   }
 }
 
-pub spec fn Funds.prospects(self, sponsor: Sponsor, date: Date) -> [Prospect] {
-  sponsor.bonuses.map(bonus => @prospect_of(bonus, date))
+pub spec fn Funds.prospects(self, backer: Backer, date: Date) -> [Prospect] {
+  backer.bonuses.map(bonus => @prospect_of(bonus, date))
 }
 
 // No account holds anything but those three.
@@ -77,9 +76,8 @@ pub spec fn is_known(project: Name, source: Source, gifts: [Gift], backers: [Bac
     :matching(name, id) => (any backer in backers { backer.sponsor.name == name })
       and (any gift in gifts { gift.id == id })
     :bonus(name, appeal) => any backer in backers {
-      backer.sponsor.name == name and any bonus in backer.sponsor.bonuses {
-        bonus.appeal == appeal and bonus.project == project
-      }
+      backer.sponsor.name == name
+        and any bonus in backer.bonuses { bonus.appeal == appeal and bonus.project == project }
     }
   }
 }

@@ -6,7 +6,6 @@ import ./invoice { Invoice }
 import ./matching { Backer, Matching }
 import ./money { Amount }
 import ./pool { Grant }
-import ./terms { Sponsor }
 
 // There's an item for each sponsor, in the order of the terms. It's none if that one isn't
 // invoiced.
@@ -27,7 +26,7 @@ pub spec fn Billing.agrees_with(self, matching: Matching, funds: Funds) -> Bool 
 spec fn is_invoice_for(invoice: Invoice, backer: Backer, funds: Funds) -> Bool {
   invoice.paid.units + backer.kept.units <= backer.sponsor.cap.units
     and invoice.matches.dues() == backer.pool.shares.map(share => share.granted)
-    and invoice.bonuses.dues() == backer.sponsor.bonuses.map(bonus => funds.earned(bonus))
+    and invoice.bonuses.dues() == backer.bonuses.map(bonus => funds.earned(bonus))
 }
 
 // An invoice's credit is just what its sponsor has paid beyond its matches and earned bonuses.
@@ -40,7 +39,7 @@ pub proof fn credit_is_beyond_what_is_due(
   require billing.agrees_with(matching, funds) and 0 <= b < matching.backers.size
 
   spec backer = matching.backers[b]
-  spec due = backer.pool.used.units + backer.sponsor.bonuses.sum(bonus => funds.earned(bonus).units)
+  spec due = backer.pool.used.units + backer.bonuses.sum(bonus => funds.earned(bonus).units)
   claim if billing.invoices[b] is some(invoice) {
     invoice.credit.units == max(invoice.paid.units - due, 0)
   }
@@ -88,17 +87,16 @@ pub fn Billing.new(matching: Matching, funds: Funds) -> Billing {
   claim every invoice in result.invoices { (invoice?.paid else 0) == 0 }
 
   invoices = matching.backers.map(backer => {
-    sponsor = backer.sponsor
-    if sponsor.is_invoiced { Invoice.new(bonuses_due(sponsor, funds)) } else { none }
+    if backer.sponsor.is_invoiced { Invoice.new(bonuses_due(backer, funds)) } else { none }
   })
 
   Billing { invoices }
 }
 
-fn bonuses_due(sponsor: Sponsor, funds: Funds) -> List<Amount> {
-  claim result == sponsor.bonuses.map(bonus => funds.earned(bonus))
+fn bonuses_due(backer: Backer, funds: Funds) -> List<Amount> {
+  claim result == backer.bonuses.map(bonus => funds.earned(bonus))
 
-  sponsor.bonuses.map(bonus => funds.due(bonus))
+  backer.bonuses.map(bonus => funds.due(bonus))
 }
 
 // Charges each invoiced sponsor its match for the latest gift, and any bonus that the gift earned.
@@ -120,7 +118,7 @@ pub fn Billing.receive(
     }
 
     if edit @invoices[b] is some(invoice) {
-      invoice.update(backer.pool.shares, [], bonuses_due(backer.sponsor, funds))
+      invoice.update(backer.pool.shares, [], bonuses_due(backer, funds))
     }
   }
 }
@@ -146,7 +144,7 @@ pub fn Billing.follow(
 
     if edit @invoices[b] is some(invoice) {
       revised = grants[b].map(grant => grant.position) + [position]
-      invoice.update(backer.pool.shares, revised, bonuses_due(backer.sponsor, funds))
+      invoice.update(backer.pool.shares, revised, bonuses_due(backer, funds))
     }
   }
 }
@@ -181,7 +179,7 @@ pub fn Billing.awaited(self, matching: Matching, funds: ProofOnly<Funds>) -> Lis
 
     invoice = @invoices[b] else continue
     name = backer.sponsor.name
-    prove funds.holds_matches(backer, matching.gifts) and funds.holds_bonuses(backer.sponsor)
+    prove funds.holds_matches(backer, matching.gifts) and funds.holds_bonuses(backer)
     spec before_matches = total_of(awaited)
     for i, gift in matching.gifts {
       invariant are_held(awaited, funds)
@@ -194,7 +192,7 @@ pub fn Billing.awaited(self, matching: Matching, funds: ProofOnly<Funds>) -> Lis
     }
 
     spec before_bonuses = total_of(awaited)
-    for k, bonus in backer.sponsor.bonuses {
+    for k, bonus in backer.bonuses {
       invariant are_held(awaited, funds)
       invariant total_of(awaited) == before_bonuses + total_unpaid(invoice.bonuses.items[..k])
 

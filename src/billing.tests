@@ -3,7 +3,7 @@ import ./effects { InvoiceEffect, SponsorEffect }
 import ./ledger { Ledger }
 import ./money { Dollars }
 import ./samples { gift, march, sponsor, transfer }
-import ./terms { Terms }
+import ./terms { Sponsor, Terms }
 
 // Kea Bank is invoiced, and owes $300 for G1. Tūī Trust isn't invoiced.
 fn owing() -> Ledger {

@@ -6,7 +6,7 @@ import ./accounts { Accounts, Movement, Source, total_of_items }
 import ./matching { Backer, Matching }
 import ./money { Amount }
 import ./pool { Grant, Share }
-import ./terms { Appeal, Bonus, Gift, Name, Prospect, Sponsor, Terms }
+import ./terms { Appeal, Bonus, Gift, Name, Prospect, Terms }
 
 pub data Tally { appeal: Appeal, raised: Amount = 0 }
 
@@ -259,12 +259,12 @@ pub fn Funds.prospect(self, bonus: Bonus, date: Date) -> Prospect {
   if tally.appeal.covers.is_closed_before(date) { :closed } else { :open }
 }
 
-pub fn Funds.bonuses_due(self, sponsor: Sponsor) -> Amount {
-  claim result.units <= sponsor.bonuses.sum(bonus => bonus.amount.units)
-  claim result.units == sponsor.bonuses.sum(bonus => @earned(bonus).units)
+pub fn Funds.bonuses_due(self, backer: Backer) -> Amount {
+  claim result.units <= backer.bonuses.sum(bonus => bonus.amount.units)
+  claim result.units == backer.bonuses.sum(bonus => @earned(bonus).units)
 
   var total: Amount = 0
-  for bonus in sponsor.bonuses { total += @due(bonus) }
+  for bonus in backer.bonuses { total += @due(bonus) }
   total
 }
 
@@ -276,7 +276,7 @@ pub fn Funds.retest_targets(edit self, matching: Matching) -> List<Movement> {
 
   var movements = List<Movement>()
   for backer in matching.backers {
-    for bonus in backer.sponsor.bonuses {
+    for bonus in backer.bonuses {
       source = Source.bonus(backer.sponsor.name, bonus.appeal)
       if @accounts.hold(bonus.project, source, @due(bonus)) is some(movement) {
         movements.push(movement)

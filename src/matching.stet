@@ -6,15 +6,20 @@ import ./terms { Bonus, Gift, Prospect, Sponsor, are_lowered }
 
 // A sponsor, with its cap divided among its bonuses, its matching and the credit that it has kept.
 pub type Backer {
-  // Each of its bonuses has what kept credit has left of it.
+  // These are the agreed terms, which never change.
   pub readonly sponsor: Sponsor,
+  // What kept credit has left of each agreed bonus. These are the ones that can be earned.
+  pub readonly bonuses: List<Bonus>,
   pub readonly pool: Pool,
   // All the credit that it has left with projects.
   pub readonly kept: Amount = 0,
 }
+  // Only kept credit alters a bonus, and it can only lower it.
+  claim Sponsor { ..@sponsor, bonuses: @bonuses }.is_version_of(@sponsor)
+  claim @kept > 0 or @bonuses == @sponsor.bonuses
   // There's always room under the cap for every bonus.
-  claim @pool.used.units + worth(@sponsor.bonuses) <= @sponsor.cap.units - @kept.units
-  claim @pool.limit.units + worth(@sponsor.bonuses) == @sponsor.cap.units - @kept.units
+  claim @pool.used.units + worth(@bonuses) <= @sponsor.cap.units - @kept.units
+  claim @pool.limit.units + worth(@bonuses) == @sponsor.cap.units - @kept.units
 
 spec fn worth(bonuses: [Bonus]) -> Int { bonuses.sum(bonus => bonus.amount.units) }
 
@@ -25,7 +30,7 @@ pub fn Backer.of(take sponsor: Sponsor) -> Backer? {
   }
 
   limit = try sponsor.matching_limit()
-  Backer { sponsor, pool: Pool.new(limit) }
+  Backer { bonuses: sponsor.bonuses, sponsor, pool: Pool.new(limit) }
 }
 
 pub fn Backer.cap_less_kept(self) -> Amount { @sponsor.cap - @kept }
@@ -38,10 +43,10 @@ pub fn Backer.granted(self, position: Size) -> Amount {
 
 // Returns what isn't due of the cap, in cents. `prospects` has an item for each bonus.
 pub spec fn Backer.unused(self, prospects: [Prospect]) -> Int {
-  require prospects.size == @sponsor.bonuses.size
+  require prospects.size == @bonuses.size
 
   earned = range_list(0, prospects.size).sum(k => {
-    if prospects[k] == :earned { @sponsor.bonuses[k].amount.units } else { 0 }
+    if prospects[k] == :earned { @bonuses[k].amount.units } else { 0 }
   })
 
   @sponsor.cap.units - @kept.units - @pool.used.units - earned
@@ -50,19 +55,19 @@ pub spec fn Backer.unused(self, prospects: [Prospect]) -> Int {
 // True if this much more is kept, and it has come off the closed bonuses, then the matching that
 // was left, and last the open bonuses. Nothing that was due is touched.
 pub spec fn Backer.has_kept(self, was: Backer, amount: Amount, prospects: [Prospect]) -> Bool {
-  bonuses = @sponsor.bonuses
   @kept.units == was.kept.units + amount.units
-    and @sponsor.is_version_of(was.sponsor)
-    and prospects.size == bonuses.size
+    and @sponsor == was.sponsor
+    and are_lowered(@bonuses, was.bonuses)
+    and prospects.size == @bonuses.size
     and @pool.used == was.pool.used
     and (@pool.limit == was.pool.limit
-      or (@pool.limit < was.pool.limit and are_gone(bonuses, prospects, :closed)))
-    and every k, bonus in bonuses {
-      bonus == was.sponsor.bonuses[k]
-        or (are_gone(bonuses[..k], prospects, prospects[k]) and match prospects[k] {
+      or (@pool.limit < was.pool.limit and are_gone(@bonuses, prospects, :closed)))
+    and every k, bonus in @bonuses {
+      bonus == was.bonuses[k]
+        or (are_gone(@bonuses[..k], prospects, prospects[k]) and match prospects[k] {
           :earned => false
           :closed => true
-          :open => @pool.limit == @pool.used and are_gone(bonuses, prospects, :closed)
+          :open => @pool.limit == @pool.used and are_gone(@bonuses, prospects, :closed)
         })
     }
 }
@@ -74,16 +79,19 @@ spec fn are_gone(bonuses: [Bonus], prospects: [Prospect], prospect: Prospect) ->
 
 // True if the cap is divided as it was.
 pub spec fn Backer.has_limits_of(self, was: Backer) -> Bool {
-  @sponsor == was.sponsor and @pool.limit == was.pool.limit and @kept == was.kept
+  @sponsor == was.sponsor
+    and @bonuses == was.bonuses
+    and @pool.limit == was.pool.limit
+    and @kept == was.kept
 }
 
 fn Backer.keep(edit self, amount: Amount, prospects: [Prospect]) {
-  proved require prospects.size == @sponsor.bonuses.size and amount.units <= @unused(prospects)
+  proved require prospects.size == @bonuses.size and amount.units <= @unused(prospects)
   claim @has_kept(old self, amount, prospects) and @pool.shares == old @pool.shares
 
-  var left = lower_bonuses(edit @sponsor.bonuses, prospects, :closed, amount)
+  var left = lower_bonuses(edit @bonuses, prospects, :closed, amount)
   left = @pool.give_up(left)
-  _ = lower_bonuses(edit @sponsor.bonuses, prospects, :open, left)
+  _ = lower_bonuses(edit @bonuses, prospects, :open, left)
   @kept += amount
 }
 
@@ -145,11 +153,8 @@ pub type Matching { pub readonly gifts: List<Gift> = [], pub readonly backers: L
     every i in 0..@gifts.size { @gifts[i].is_public or backer.pool.shares[i].granted == 0 }
   }
 
-// True if each sponsor is as agreed, except that one that has kept credit may have smaller bonuses.
 pub spec fn Matching.has_sponsors(self, sponsors: [Sponsor]) -> Bool {
-  @backers.size == sponsors.size and every b, backer in @backers {
-    backer.sponsor.is_version_of(sponsors[b]) and (backer.kept > 0 or backer.sponsor == sponsors[b])
-  }
+  @backers.size == sponsors.size and every b, backer in @backers { backer.sponsor == sponsors[b] }
 }
 
 // True if every sponsor's cap is divided as it was.
@@ -206,7 +211,7 @@ pub fn Matching.add(edit self, take gift: Gift) {
 // Takes credit that the sponsor at this position has kept off what isn't due of its cap.
 pub fn Matching.keep(edit self, sponsor: Size, amount: Amount, prospects: [Prospect]) {
   require sponsor < @backers.size
-  proved require prospects.size == @backers[sponsor].sponsor.bonuses.size
+  proved require prospects.size == @backers[sponsor].bonuses.size
   proved require amount.units <= @backers[sponsor].unused(prospects)
   spec before = old @backers
   claim @gifts == old @gifts and @backers.size == before.size

@@ -136,7 +136,7 @@ spec fn Ledger.has_gift_of(self, was: Ledger, refund: Transfer) -> Bool {
 spec fn Ledger.has_used_up_cap(self, was: Ledger, refund: Transfer) -> Bool {
   @matching.backers.size == was.matching.backers.size and every b, before in was.matching.backers {
     if before.sponsor.name == refund.sponsor {
-      prospects = was.funds.prospects(before.sponsor, refund.date)
+      prospects = was.funds.prospects(before, refund.date)
       @matching.backers[b].has_kept(before, refund.amount, prospects)
     } else {
       @matching.backers[b].has_limits_of(before)
@@ -174,7 +174,7 @@ fn Ledger.keep_credit(edit self, sponsor: Size, gift: Gift) {
     and @matching.backers.size == old @matching.backers.size
   claim every b, was in old @matching.backers {
     if b == sponsor {
-      spec prospects = @funds.prospects(was.sponsor, gift.date)
+      spec prospects = @funds.prospects(was, gift.date)
       @matching.backers[b].has_kept(was, gift.amount, prospects)
         and @matching.backers[b].pool.shares == was.pool.shares
     } else {
@@ -183,7 +183,7 @@ fn Ledger.keep_credit(edit self, sponsor: Size, gift: Gift) {
   }
 
   proof credit_is_beyond_what_is_due(@billing, @matching, @funds, sponsor)
-  bonuses = @matching.backers[sponsor].sponsor.bonuses
+  bonuses = @matching.backers[sponsor].bonuses
   prospects = bonuses.map(bonus => @funds.prospect(bonus, gift.date))
   @matching.keep(sponsor, gift.amount, prospects)
   @billing.refund(sponsor, gift.amount)

@@ -75,7 +75,7 @@ fn Ledger.position_of(self, backer: Backer, paid: Amount?) -> SponsorPosition {
     name: backer.sponsor.name,
     cap: backer.sponsor.cap,
     matching: backer.pool.used,
-    bonuses: @funds.bonuses_due(backer.sponsor),
+    bonuses: @funds.bonuses_due(backer),
     paid,
     kept: backer.kept,
   }
@@ -87,7 +87,7 @@ internal fn Ledger.due(self, sponsor: Size) -> Amount {
   claim if @position() returns shown { result == shown.sponsors[sponsor].due() }
 
   backer = @matching.backers[sponsor]
-  backer.pool.used + @funds.bonuses_due(backer.sponsor)
+  backer.pool.used + @funds.bonuses_due(backer)
 }
 
 internal fn Ledger.latest_gift(self) -> read Gift? { @matching.gifts.last() }
