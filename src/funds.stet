@@ -1,5 +1,5 @@
 // The projects' accounts, with what each appeal has raised and the bonuses that depend on it.
-part agreement, proofs/arrivals, proofs/payments, proofs/tallies
+part agreement, proofs/arrivals, proofs/keeping, proofs/payments, proofs/tallies
 
 import time { Date }
 import ./accounts { Accounts, Movement, Source, total_of_items }

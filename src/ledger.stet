@@ -9,7 +9,7 @@ import ./billing { Billing, credit_is_beyond_what_is_due, unpaid_on }
 import ./cash { Awaited, ProjectCash, cash_of }
 import ./change { Change, Outcome }
 import ./effects { Effects }
-import ./funds { Funds, holds_what_is_paid, only_the_gift_arrives, raised_for }
+import ./funds { Funds, holds_what_is_paid, only_the_gift_arrives, raised_for, sources_stay_known }
 import ./invoice { Invoice }
 import ./matching { Backer, Matching }
 import ./money { Amount }

@@ -186,6 +186,7 @@ fn Ledger.keep_credit(edit self, sponsor: Size, gift: Gift) {
   bonuses = @matching.backers[sponsor].bonuses
   prospects = bonuses.map(bonus => @funds.prospect(bonus, gift.date))
   @matching.keep(sponsor, gift.amount, prospects)
+  proof sources_stay_known(@funds, @matching.gifts, @matching.backers, old @matching.backers)
   @billing.refund(sponsor, gift.amount)
   @history.add(gift.donor, gift.date, gift.amount, :kept(gift.id, gift.project))
 }
