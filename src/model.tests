@@ -48,7 +48,9 @@ type Step =
   | next_day
 
 data Model {
+  // The agreed terms, which never change.
   world: World,
+  allowances: List<Allowance>,
   day: Day = 1,
   gifts: List<Donation> = [],
   // For each patron, the cents of matching that each gift has.
@@ -56,6 +58,11 @@ data Model {
   spent: List<(Place, Int)> = [],
   purses: [Purse; 3] = [Purse {}, Purse {}, Purse {}],
 }
+
+// How a patron's cap is now divided, in cents. It falls as credit is kept.
+data Allowance { matching: Int, prizes: List<Prize> }
+
+fn Allowance.total(self) -> Int { @matching + @prizes.sum(prize => Int(prize.cents)) }
 
 // Where an invoiced patron's money is, in cents, and the lines of its statement.
 data Purse {
@@ -108,11 +115,14 @@ fn Patron.would_pay(self, gift: Donation) -> Int {
   if offer.per_gift is some(most) and cents > most { most } else { cents }
 }
 
-// In a model, this falls as credit is kept.
 fn Patron.cap(self) -> Int { @limit + @all_prizes().sum(prize => Int(prize.cents)) }
 
 fn Model.new(world: World) -> Model {
-  var model = Model { world }
+  allowances = world.patrons.map(patron => {
+    Allowance { matching: patron.limit, prizes: patron.all_prizes() }
+  })
+
+  var model = Model { world, allowances }
   for p, patron in world.patrons {
     for prize in patron.all_prizes() { model.add_line(p, none, model.won(prize), prize.reason()) }
   }
@@ -125,8 +135,9 @@ fn Model.rematch(edit self) {
     edit matched = @matched[p]
     matched.grow_to(@gifts.size, 0)
     for i, gift in @gifts { matched[i] = min(matched[i], patron.would_pay(gift)) }
+    limit = @allowances[p].matching
     for i, gift in @gifts {
-      while matched[i] < patron.would_pay(gift) and matched.sum() < patron.limit { matched[i] += 1 }
+      while matched[i] < patron.would_pay(gift) and matched.sum() < limit { matched[i] += 1 }
     }
   }
 }
@@ -149,7 +160,7 @@ fn Model.won(self, prize: Prize) -> Int {
   if @is_reached(@world.drives[Int(prize.drive)]) { prize.cents } else { 0 }
 }
 
-fn Model.bonuses(self, p: Size) -> Int { @world.patrons[p].all_prizes().sum(prize => @won(prize)) }
+fn Model.bonuses(self, p: Size) -> Int { @allowances[p].prizes.sum(prize => @won(prize)) }
 
 fn Model.due(self, p: Size) -> Int { @matched[p].sum() + @bonuses(p) }
 
@@ -159,8 +170,8 @@ fn Model.donor(self, i: Size) -> Name {
 
 fn Model.sources(self, place: Place) -> Map<Source, Int> {
   var sources = Map<Source, Int>()
-  for p, patron in @world.patrons {
-    for prize in patron.all_prizes() {
+  for p, allowance in @allowances {
+    for prize in allowance.prizes {
       if prize.place == place { sources[:bonus("S{p}", prize.drive.appeal())] = @won(prize) }
     }
   }
@@ -183,8 +194,8 @@ fn Model.shortfall(self, place: Place) -> Int {
 
 // Takes back each cent that's no longer due, and then hands out every free one.
 fn Model.settle(edit self) {
-  for p, patron in @world.patrons {
-    won = patron.all_prizes().map(prize => @won(prize))
+  for p, allowance in @allowances {
+    won = allowance.prizes.map(prize => @won(prize))
     var purse = copy @purses[p]
     purse.in_matches.grow_to(@gifts.size, 0)
     take_back(edit purse.in_matches, @matched[p], edit purse.credit)
@@ -222,7 +233,7 @@ fn Model.awaited(self, place: Place) -> Map<Source, Int> {
       awaited[:matching("S{p}", "G{i}")] = @matched[p][i] - @purses[p].in_matches[i]
     }
 
-    for k, prize in patron.all_prizes() {
+    for k, prize in @allowances[p].prizes {
       if prize.place != place { continue }
       awaited[:bonus("S{p}", prize.drive.appeal())] = @won(prize) - @purses[p].in_prizes[k]
     }
@@ -243,7 +254,7 @@ fn Model.add_line(edit self, p: Size, day: Day?, cents: Int, reason: Reason) {
 fn Model.follow(edit self, before: Model, which: Size) {
   @rematch()
   @settle()
-  for p, patron in before.world.patrons {
+  for p, allowance in before.allowances {
     for i in [which] + List.filled_by(@gifts.size, i => i).filter(i => i != which) {
       place = @gifts[i].place
       var had = before.matched[p].get(i) else 0
@@ -255,7 +266,7 @@ fn Model.follow(edit self, before: Model, which: Size) {
       @add_line(p, @day, @matched[p][i] - had, :matching("G{i}", place.project()))
     }
 
-    for prize in patron.all_prizes() {
+    for prize in allowance.prizes {
       @add_line(p, @day, @won(prize) - before.won(prize), prize.reason())
     }
   }
@@ -308,7 +319,7 @@ fn World.terms(self) -> Terms {
   terms
 }
 
-// Each of these five takes a step in the model, and returns the entry for a ledger to take.
+// Each of these six takes a step in the model, and returns the entry for a ledger to take.
 fn Model.give(edit self, place: Place, cents: Cents, is_public: Bool) -> Gift {
   i = @gifts.size
   before = copy self
@@ -342,28 +353,34 @@ fn Model.change(edit self, which: u8, to: Place?, by: Int) -> (Change, Bool) {
   (entry, true)
 }
 
-// Also returns false if the payment or the refund should be refused.
-fn Model.transfer(edit self, p: Who, cents: Cents, is_refund: Bool) -> (Transfer, Bool) {
-  entry = Transfer { date: march(@day), sponsor: "S{p}", amount: Amount.units(cents) }
-  patron = @world.patrons[p]
-  most = if is_refund { @purses[p].credit } else { patron.cap() - @purses[p].paid() }
-  if not patron.is_invoiced or cents == 0 or cents > most { return (entry, false) }
-  paid = if is_refund { -cents } else { cents }
-  @purses[p].credit += paid
+// Also returns false if the payment should be refused.
+fn Model.pay(edit self, p: Who, cents: Cents) -> (Transfer, Bool) {
+  entry = @transfer(p, cents)
+  room = @allowances[p].total() - @purses[p].paid()
+  if not @can_transfer(p, cents, most: room) { return (entry, false) }
+  @purses[p].credit += cents
   @settle()
-  @add_line(p, @day, -paid, if is_refund { :refund } else { :payment })
+  @add_line(p, @day, -cents, :payment)
+  (entry, true)
+}
+
+// Also returns false if the refund should be refused.
+fn Model.refund(edit self, p: Who, cents: Cents) -> (Transfer, Bool) {
+  entry = @transfer(p, cents)
+  if not @can_transfer(p, cents, most: @purses[p].credit) { return (entry, false) }
+  @purses[p].credit -= cents
+  @add_line(p, @day, cents, :refund)
   (entry, true)
 }
 
 // Also returns false if the refund should be refused.
 fn Model.keep(edit self, p: Who, cents: Cents, place: Place) -> (Transfer, Bool) {
   i = @gifts.size
-  (refund, is_valid) = @transfer(p, cents, true)
-  entry = Transfer { ..refund, keep_for: place.project(), gift: "G{i}" }
-  if not is_valid { return (entry, false) }
-  _ = @purses[p].lines.pop()
-  @add_line(p, @day, cents, :kept("G{i}", place.project()))
+  entry = Transfer { ..@transfer(p, cents), keep_for: place.project(), gift: "G{i}" }
+  if not @can_transfer(p, cents, most: @purses[p].credit) { return (entry, false) }
+  @purses[p].credit -= cents
   @purses[p].kept += cents
+  @add_line(p, @day, cents, :kept("G{i}", place.project()))
   for _ in 0..cents { @use_up_a_cent(p) }
 
   before = copy self
@@ -372,46 +389,48 @@ fn Model.keep(edit self, p: Who, cents: Cents, place: Place) -> (Transfer, Bool)
   (entry, true)
 }
 
+fn Model.transfer(self, p: Who, cents: Cents) -> Transfer {
+  Transfer { date: march(@day), sponsor: "S{p}", amount: Amount.units(cents) }
+}
+
+fn Model.can_transfer(self, p: Who, cents: Cents, most: Int) -> Bool {
+  @world.patrons[p].is_invoiced and 0 < cents <= most
+}
+
 fn Model.use_up_a_cent(edit self, p: Who) {
-  var prizes = @world.patrons[p].all_prizes()
+  prizes = @allowances[p].prizes
   unearned = prizes.find_where(prize => prize.cents > @won(prize))
   closed = prizes.find_where(prize => {
     last_day = @world.drives[Int(prize.drive)].reach.last_day() else 31
     prize.cents > @won(prize) and last_day < @day
   })
 
-  if closed is none and @matched[p].sum() < @world.patrons[p].limit {
-    @world.patrons[p].limit -= 1
+  if closed is none and @matched[p].sum() < @allowances[p].matching {
+    @allowances[p].matching -= 1
     return
   }
 
   k = closed else unearned else panic("credit is part of the cap that isn't due")
-  prizes[k].cents -= 1
-  for slot in 0..3 { @world.patrons[p].prizes[slot] = prizes.get(slot) }
+  @allowances[p].prizes[k].cents -= 1
 }
 
-fn keep(edit ledger: Ledger, edit model: Model, p: Who, cents: Cents, place: Place) {
-  (entry, is_valid) = model.keep(p, cents, place)
+// Each of these three gives the ledger an entry, and expects it to be refused just when the model
+// says so.
+fn pay(edit ledger: Ledger, step: (Transfer, Bool)) {
+  (entry, is_valid) = step
+  if is_valid {
+    ledger.pay(entry)
+  } else {
+    expect ledger.pay(entry) fails :not_invoiced(_) | :zero_amount | :payment_beyond_cap(_, _)
+  }
+}
+
+fn refund(edit ledger: Ledger, step: (Transfer, Bool)) {
+  (entry, is_valid) = step
   if is_valid {
     ledger.refund(entry)
   } else {
     expect ledger.refund(entry) fails :not_invoiced(_) | :zero_amount | :refund_beyond_credit(_, _)
-  }
-}
-
-fn transfer(edit ledger: Ledger, edit model: Model, p: Who, cents: Cents, is_refund: Bool) {
-  (entry, is_valid) = model.transfer(p, cents, is_refund)
-  match (is_refund, is_valid) {
-    (false, true) => ledger.pay(entry)
-    (true, true) => ledger.refund(entry)
-    (false, false) => {
-      expect ledger.pay(entry) fails :not_invoiced(_) | :zero_amount | :payment_beyond_cap(_, _)
-    }
-    (true, false) => {
-      expect ledger.refund(entry) fails :not_invoiced(_)
-        | :zero_amount
-        | :refund_beyond_credit(_, _)
-    }
   }
 }
 
@@ -559,9 +578,9 @@ test "the ledger agrees with the model after every step" (
       :give(place, cents) => ledger.give(model.give(place, cents, true))
       :give_privately(place, cents) => ledger.give(model.give(place, cents, false))
       :spend(place, cents) => ledger.spend(model.spend(place, cents))
-      :pay(p, cents) => transfer(edit ledger, edit model, p, cents, false)
-      :refund(p, cents) => transfer(edit ledger, edit model, p, cents, true)
-      :keep(p, cents, place) => keep(edit ledger, edit model, p, cents, place)
+      :pay(p, cents) => pay(edit ledger, model.pay(p, cents))
+      :refund(p, cents) => refund(edit ledger, model.refund(p, cents))
+      :keep(p, cents, place) => refund(edit ledger, model.keep(p, cents, place))
       :next_day => model.day = min(model.day + 1, 4)
     }
 
@@ -631,7 +650,7 @@ test "a book's replay agrees with the model" (
 
     for i, cheque in cheques_in {
       if cheque.day != day { continue }
-      if model.transfer(cheque.who, cheque.cents, false) is (entry, true) { payments[i] = entry }
+      if model.pay(cheque.who, cheque.cents) is (entry, true) { payments[i] = entry }
     }
 
     for i, (cheque, keep_for) in cheques_out {
@@ -639,7 +658,7 @@ test "a book's replay agrees with the model" (
       before = copy model
       (entry, is_valid) = match keep_for {
         some(place) => model.keep(cheque.who, cheque.cents, place)
-        none => model.transfer(cheque.who, cheque.cents, true)
+        none => model.refund(cheque.who, cheque.cents)
       }
 
       if not is_valid { continue }
