@@ -3,7 +3,7 @@
 // caps and targets are often met exactly.
 import format
 import ./accounts { Source }
-import ./book { Book }
+import ./book { Book, Replay }
 import ./change { Change, Outcome }
 import ./effects { AppealEffect, Effects, ProjectEffect }
 import ./ledger { Ledger }
@@ -606,6 +606,66 @@ data Cheque { day: Day, who: Who, cents: Cents }
 // A new gift, public or kept, or a change to an earlier one.
 data Event { before: Model, after: Model, is_change: Bool }
 
+// A book that's being written, and what the model makes of it. Each entry is kept under its
+// position in its generated list, and one that should be refused is left out.
+data Draft {
+  model: Model,
+  // This one takes only the gifts and the spending.
+  unchanged: Model,
+  events: List<Event> = [],
+  gifts: Map<Int, Gift> = Map(),
+  spending: Map<Int, Spending> = Map(),
+  changes: Map<Int, Change> = Map(),
+  payments: Map<Int, Transfer> = Map(),
+  refunds: Map<Int, Transfer> = Map(),
+}
+
+fn Draft.give(edit self, position: Int, gift: Donation) {
+  before = copy @model
+  @gifts[position] = @model.give(gift.place, gift.cents, gift.is_public)
+  @events.push(Event { before, after: @model, is_change: false })
+  _ = @unchanged.give(gift.place, gift.cents, gift.is_public)
+}
+
+fn Draft.spend(edit self, position: Int, cost: Cost) {
+  @spending[position] = @model.spend(cost.place, cost.cents)
+  _ = @unchanged.spend(cost.place, cost.cents)
+}
+
+fn Draft.change(edit self, position: Int, request: Request) {
+  if @model.gifts.is_empty() { return }
+  before = copy @model
+  (entry, true) = @model.change(request.which, request.to, request.by) else return
+  @changes[position] = entry
+  @events.push(Event { before, after: @model, is_change: true })
+}
+
+fn Draft.pay(edit self, position: Int, cheque: Cheque) {
+  if @model.pay(cheque.who, cheque.cents) is (entry, true) { @payments[position] = entry }
+}
+
+fn Draft.refund(edit self, position: Int, cheque: Cheque) {
+  if @model.refund(cheque.who, cheque.cents) is (entry, true) { @refunds[position] = entry }
+}
+
+fn Draft.keep(edit self, position: Int, cheque: Cheque, place: Place) {
+  before = copy @model
+  (entry, true) = @model.keep(cheque.who, cheque.cents, place) else return
+  @refunds[position] = entry
+  @events.push(Event { before, after: @model, is_change: false })
+}
+
+fn Draft.book(self) -> Book {
+  Book {
+    terms: format.Flat(@model.world.terms()),
+    gifts: as_listed(@gifts),
+    spending: as_listed(@spending),
+    changes: as_listed(@changes),
+    payments: as_listed(@payments),
+    refunds: as_listed(@refunds),
+  }
+}
+
 // The model goes through the days in turn, and sorts nothing. The book lists each entry wherever it
 // was generated, so its dates are in any order.
 test "a book's replay agrees with the model" (
@@ -617,104 +677,76 @@ test "a book's replay agrees with the model" (
   cheques_in: List<Cheque>,
   cheques_out: List<(Cheque, Place?)>,
 ) {
-  var gifts = Map<Int, Gift>(), spending = Map<Int, Spending>(), changes = Map<Int, Change>()
-  var payments = Map<Int, Transfer>(), refunds = Map<Int, Transfer>()
-  var model = Model.new(world), unchanged = Model.new(world)
-  var events = List<Event>()
-  donations = first_gifts.map(gift => Donation { ..gift, is_public: true }) + more_gifts
+  var draft = Draft { model: Model.new(world), unchanged: Model.new(world) }
+  gifts = first_gifts.map(gift => Donation { ..gift, is_public: true }) + more_gifts
   for day in 1..=4 {
-    model.day = day
-    unchanged.day = day
-    for i, gift in donations {
-      if gift.day != day { continue }
-      before = copy model
-      gifts[i] = model.give(gift.place, gift.cents, gift.is_public)
-      events.push(Event { before, after: model, is_change: false })
-      _ = unchanged.give(gift.place, gift.cents, gift.is_public)
+    draft.model.day = day
+    draft.unchanged.day = day
+    for i, gift in gifts {
+      if gift.day == day { draft.give(i, gift) }
     }
 
     for i, cost in costs {
-      if cost.day != day { continue }
-      spending[i] = model.spend(cost.place, cost.cents)
-      _ = unchanged.spend(cost.place, cost.cents)
+      if cost.day == day { draft.spend(i, cost) }
     }
 
     for i, request in requests {
-      if request.day != day or model.gifts.is_empty() { continue }
-      before = copy model
-      (entry, is_valid) = model.change(request.which, request.to, request.by)
-      if not is_valid { continue }
-      changes[i] = entry
-      events.push(Event { before, after: model, is_change: true })
+      if request.day == day { draft.change(i, request) }
     }
 
     for i, cheque in cheques_in {
-      if cheque.day != day { continue }
-      if model.pay(cheque.who, cheque.cents) is (entry, true) { payments[i] = entry }
+      if cheque.day == day { draft.pay(i, cheque) }
     }
 
     for i, (cheque, keep_for) in cheques_out {
       if cheque.day != day { continue }
-      before = copy model
-      (entry, is_valid) = match keep_for {
-        some(place) => model.keep(cheque.who, cheque.cents, place)
-        none => model.refund(cheque.who, cheque.cents)
-      }
-
-      if not is_valid { continue }
-      refunds[i] = entry
-      if keep_for is not none {
-        events.push(Event { before, after: model, is_change: false })
-      }
+      if keep_for is some(place) { draft.keep(i, cheque, place) } else { draft.refund(i, cheque) }
     }
   }
 
-  book = Book {
-    terms: format.Flat(world.terms()),
-    gifts: as_listed(gifts),
-    spending: as_listed(spending),
-    changes: as_listed(changes),
-    payments: as_listed(payments),
-    refunds: as_listed(refunds),
+  expect_replay(draft.book().replay(), draft)
+}
+
+fn expect_replay(replay: Replay, draft: Draft) {
+  expect_same(replay.ledger, draft.model)
+  expect_overall(replay.overall, draft.unchanged, draft.model)
+  changes = draft.events.filter(event => event.is_change)
+  expect replay.outcomes.size == changes.size
+  for i, event in changes {
+    expect_outcome(replay.outcomes[i], event.before, event.after)
   }
 
-  replay = book.replay()
-  expect_same(replay.ledger, model)
-  expect_overall(replay.overall, unchanged, model)
-  steps = events.filter(event => event.is_change)
-  expect replay.outcomes.size == steps.size
-  for i, step in steps { expect_outcome(replay.outcomes[i], step.before, step.after) }
   printed = report.changes(replay)
-  expect_only_what_happened(printed, events)
+  expect_only_what_happened(printed, draft.events)
 
   // The heading has to name all that the unchanged model left out, and nothing else.
-  keeps_credit = model.gifts.any(gift => gift.kept_by is not none)
+  keeps_credit = draft.model.gifts.any(gift => gift.kept_by is not none)
   left_out = if keeps_credit { "changes or kept credit" } else { "changes" }
   expect printed.lines().filter(line => line.starts_with("Overall")).join("\n")
-    == if steps.is_empty() { "" } else { "Overall, compared with no {left_out}" }
+    == if changes.is_empty() { "" } else { "Overall, compared with no {left_out}" }
 }
 
 // A treasurer acts on these lines, so each has to tell of something that really happened, and none
 // may be missing or repeated.
 fn expect_only_what_happened(printed: Str, events: [Event]) {
-  var payments = List<Text>(), targets_lost = 0, shortfalls_cleared = 0
+  var expected_lines = List<Text>(), targets_lost = 0, shortfalls_cleared = 0
   var still_out = [0, 0, 0]
   for event in events {
     Event { before, after, is_change } = event
     if not is_change {
-      payments += gift_section(before, after, edit still_out)
+      expected_lines += gift_section(before, after, edit still_out)
       continue
     }
 
     for p, patron in after.world.patrons {
       rise = Dollars.units(after.due(p) - before.due(p))
       if patron.is_invoiced {
-        if rise != 0 { payments.push(standing_line(p, rise, after)) }
+        if rise != 0 { expected_lines.push(standing_line(p, rise, after)) }
         continue
       }
 
-      if rise < 0 { payments.push("Refund {show(-rise)} to S{p}") }
-      if rise > 0 { payments.push("Collect {show(rise)} more from S{p}") }
+      if rise < 0 { expected_lines.push("Refund {show(-rise)} to S{p}") }
+      if rise > 0 { expected_lines.push("Collect {show(rise)} more from S{p}") }
       still_out[p] = max(0, still_out[p] - rise.units)
     }
 
@@ -727,11 +759,11 @@ fn expect_only_what_happened(printed: Str, events: [Event]) {
   }
 
   lines = printed.lines().map(line => Text(line.trim()))
-  asked = lines.filter(line => {
+  lines_to_act_on = lines.filter(line => {
     ["Refund", "Collect", " gives ", "less, and", "more, and"].any(words => line.contains(words))
   })
 
-  expect asked == payments
+  expect lines_to_act_on == expected_lines
   expect printed.count("falls below") == targets_lost
   expect printed.count("no longer overspent") == shortfalls_cleared
 }
