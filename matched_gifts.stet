@@ -81,7 +81,8 @@ pub type Ratio = terms.Ratio
 // Formats money as in "$1,234.50" or "-$0.05".
 pub fn show(dollars: Dollars) -> Text { money.show(dollars) }
 
-// Reports each change, what they come to together, and where everything now stands.
+// Reports each change, and each gift that makes refunded money due again, in the order that they
+// happened. Then come what the changes amount to together, and where everything now stands.
 pub fn report_changes(replay: Replay) -> Text { report.changes(replay) }
 
 // Lists every project's funds by source.

@@ -12,7 +12,11 @@ import ./position { Position }
 import ./statement { Reason, Statement }
 import ./terms { Name }
 
-// Reports each change, what they come to together, and where everything now stands.
+// Each row of a table is a list of its cells.
+type Rows = List<List<Text>>
+
+// Reports each change, and each gift that makes refunded money due again, in the order that they
+// happened. Then come what the changes amount to together, and where everything now stands.
 pub fn changes(replay: Replay) -> Text {
   position = replay.ledger.position()
   var sections = describe_events(replay.outcomes, replay.gift_outcomes)
@@ -41,9 +45,9 @@ pub fn sources(ledger: Ledger) -> Text {
 
 // Lists all that has changed an invoiced sponsor's balance, and says where it now stands.
 pub fn sponsor_statement(statement: Statement) -> Text {
-  rows = statement.lines.map(line => {
+  rows: Rows = statement.lines.map(line => {
     date = if line.date is some(date) { "{date}" } else { "start" }
-    row([date, signed(line.amount), show(line.balance), describe_reason(line.reason)])
+    [date, signed(line.amount), show(line.balance), describe_reason(line.reason)]
   })
 
   "Statement for {statement.sponsor}\n"
@@ -66,8 +70,6 @@ fn holding_row(holding: Holding, awaited: Amount?) -> List<Text> {
   if awaited is some(amount) { source += " ({show(amount)} awaited)" }
   [show(holding.amount), source]
 }
-
-fn row(take cells: List<Text>) -> List<Text> { cells }
 
 fn indented(text: Str) -> Text { text.lines().map(line => "  {line}\n").join("") }
 
@@ -127,8 +129,8 @@ fn describe_source(source: Source) -> Text {
 }
 
 fn describe_effects(effects: Effects) -> Text {
-  var lines = effects.appeals.filter_map(appeal => describe_appeal(appeal))
-  lines += effects.projects.filter_map(project => describe_project(project))
+  var lines = effects.appeals.filter_map(appeal => describe_appeal(appeal, :before_the_change))
+  lines += effects.projects.filter_map(project => describe_project(project, :before_the_change))
   for sponsor in effects.sponsors {
     if sponsor.refund > 0 {
       lines.push("Refund {show(sponsor.refund)} to {sponsor.name}")
@@ -170,57 +172,45 @@ fn summary(lines: [Text]) -> Text {
   indented(lines.join("\n"))
 }
 
-fn describe_appeal(appeal: AppealEffect) -> Text? {
+// What a section compares with. A change's own section has the moment before it. The overall one
+// has a book that never happened, so it can't say that anything has fallen or is no longer so.
+table Baseline      | reached: Str | missed: Str {
+  before_the_change | "reaches"    | "falls below"
+  without_changes   | "meets"      | "misses"
+}
+
+fn describe_appeal(appeal: AppealEffect, baseline: Baseline) -> Text? {
   if appeal.was_reached == appeal.is_reached { return none }
-  verb = if appeal.is_reached { "reaches" } else { "falls below" }
+  verb = if appeal.is_reached { baseline.reached } else { baseline.missed }
   "{appeal.name} {verb} its target of {show(appeal.target)}, with {show(appeal.raised)}"
 }
 
-fn describe_project(project: ProjectEffect) -> Text? {
+fn describe_project(project: ProjectEffect, baseline: Baseline) -> Text? {
   if project.gain == 0 { return none }
-  ending = match (project.shortfall_before > 0, project.shortfall > 0) {
-    (false, false) => ""
-    (false, true) => ", and is now overspent by {show(project.shortfall)}"
-    (true, true) => ", and is still overspent, by {show(project.shortfall)}"
-    (true, false) => ", and is no longer overspent"
-  }
-
-  describe_gain(project) + ending
-}
-
-fn describe_gain(project: ProjectEffect) -> Text {
   verb = if project.gain > 0 { "gains" } else { "loses" }
-  "{project.name} {verb} {show(project.gain.abs())}"
+  ending = describe_shortfall(project.shortfall_before, project.shortfall, baseline)
+  "{project.name} {verb} {show(project.gain.abs())}{ending}"
 }
 
-// This compares with a book that never happened, so it can't use the words for a change's effects.
+fn describe_shortfall(was: Amount, now: Amount, baseline: Baseline) -> Text {
+  match (baseline, was > 0, now > 0) {
+    (_, false, false) => ""
+    (:before_the_change, false, true) => ", and is now overspent by {show(now)}"
+    (:before_the_change, true, true) => ", and is still overspent, by {show(now)}"
+    (:before_the_change, true, false) => ", and is no longer overspent"
+    (:without_changes, false, true) => ", and ends overspent by {show(now)}"
+    (:without_changes, true, true) => ", and ends overspent by {show(now)} instead of {show(was)}"
+    (:without_changes, true, false) => ", and avoids being overspent by {show(was)}"
+  }
+}
+
 fn describe_overall(overall: Overall, actual: Position) -> Text {
-  var lines = overall.appeals.filter_map(appeal => compare_appeal(appeal))
-  lines += overall.projects.filter_map(project => compare_project(project))
+  var lines = overall.appeals.filter_map(appeal => describe_appeal(appeal, :without_changes))
+  lines += overall.projects.filter_map(project => describe_project(project, :without_changes))
   lines += overall.sponsors.filter_map(sponsor => compare_sponsor(sponsor))
   keeps_credit = actual.sponsors.any(sponsor => sponsor.kept > 0)
   left_out = if keeps_credit { "changes or kept credit" } else { "changes" }
   "Overall, compared with no {left_out}\n" + summary(lines)
-}
-
-fn compare_appeal(appeal: AppealEffect) -> Text? {
-  if appeal.was_reached == appeal.is_reached { return none }
-  verb = if appeal.is_reached { "meets" } else { "misses" }
-  "{appeal.name} {verb} its target of {show(appeal.target)}, with {show(appeal.raised)}"
-}
-
-fn compare_project(project: ProjectEffect) -> Text? {
-  if project.gain == 0 { return none }
-  shortfall = show(project.shortfall)
-  otherwise = show(project.shortfall_before)
-  ending = match (project.shortfall_before > 0, project.shortfall > 0) {
-    (false, false) => ""
-    (false, true) => ", and ends overspent by {shortfall}"
-    (true, true) => ", and ends overspent by {shortfall} instead of {otherwise}"
-    (true, false) => ", and avoids being overspent by {otherwise}"
-  }
-
-  describe_gain(project) + ending
 }
 
 fn compare_sponsor(sponsor: SponsorDifference) -> Text? {
@@ -229,30 +219,24 @@ fn compare_sponsor(sponsor: SponsorDifference) -> Text? {
 }
 
 fn position_tables(position: Position) -> List<Text> {
-  projects = position.projects.map(project => {
+  projects: Rows = position.projects.map(project => {
     overspent = if project.shortfall() > 0 { show(project.shortfall()) } else { "-" }
-    row([
-      project.name,
-      show(project.funds),
-      show(project.spent),
-      show(project.unspent()),
-      overspent,
-    ])
+    [project.name, show(project.funds), show(project.spent), show(project.unspent()), overspent]
   })
 
-  sponsors = position.sponsors.map(sponsor => {
-    row([
+  sponsors: Rows = position.sponsors.map(sponsor => {
+    [
       sponsor.name,
       show(sponsor.matching),
       show(sponsor.bonuses),
       show(sponsor.due()),
       show(sponsor.cap),
-    ])
+    ]
   })
 
-  appeals = position.appeals.map(appeal => {
+  appeals: Rows = position.appeals.map(appeal => {
     reached = if appeal.is_reached { "yes" } else { "no" }
-    row([appeal.name, show(appeal.raised), show(appeal.target), reached])
+    [appeal.name, show(appeal.raised), show(appeal.target), reached]
   })
 
   var tables = List<Text>()
@@ -264,27 +248,21 @@ fn position_tables(position: Position) -> List<Text> {
 
 // There are none unless a sponsor is invoiced.
 fn invoice_tables(ledger: Ledger) -> List<Text> {
-  accounts = ledger.position().sponsors.filter_map(sponsor => {
+  accounts: Rows = ledger.position().sponsors.filter_map(sponsor => {
     paid = try sponsor.paid
-    row([
-      sponsor.name,
-      show(sponsor.due()),
-      show(paid),
-      show(sponsor.owes()),
-      show(sponsor.credit()),
-    ])
+    [sponsor.name, show(sponsor.due()), show(paid), show(sponsor.owes()), show(sponsor.credit())]
   })
 
   if accounts.is_empty() { return [] }
-  cash =
-    ledger.cash().map(project => row([project.name, show(project.awaited), show(project.cash)]))
+  cash: Rows =
+    ledger.cash().map(project => [project.name, show(project.awaited), show(project.cash)])
   var tables = List<Text>()
   add_table(edit tables, ["Account", "Due", "Paid", "Owes", "Credit"], accounts)
   add_table(edit tables, ["Project", "Awaited", "Cash"], cash)
   tables
 }
 
-fn add_table(edit tables: List<Text>, headings: List<Text>, rows: List<List<Text>>) {
+fn add_table(edit tables: List<Text>, headings: List<Text>, rows: Rows) {
   if rows.is_empty() { return }
   tables.push(unicode.format_table([headings] + rows, [:left, :right, :right, :right, :right]))
 }
