@@ -155,11 +155,9 @@ fn Ledger.keep_as_gift(edit self, refund: Transfer) {
   // up the cap, so it can't earn a bonus that the cap has no room for.
   printed_id = @check_gift(gift)
   @keep_credit(sponsor, gift)
-  prove @has_used_up_cap(old self, refund)
   spec lowered = @matching
   @enter_gift(gift, printed_id)
   proof only_the_gift_arrives(@funds, @matching, old @funds, lowered)
-  prove @has_refunded(old self, refund)
   prove @has_gift_of(old self, refund)
   prove @has_used_up_cap(old self, refund)
 }

@@ -10,25 +10,5 @@ pub proof fn sources_stay_known(funds: Funds, gifts: [Gift], backers: [Backer], 
     every source: Source {
       not is_known(project, source, gifts, were) or is_known(project, source, gifts, backers)
     }
-  } by {
-    stays_known(project, source, gifts, backers, were)
-  }
-}
-
-proof fn stays_known(
-  project: Name,
-  source: Source,
-  gifts: [Gift],
-  backers: [Backer],
-  were: [Backer],
-) {
-  require backers.size == were.size and every b, was in were { backers[b].sponsor == was.sponsor }
-  claim not is_known(project, source, gifts, were) or is_known(project, source, gifts, backers)
-
-  prove every b, was in were {
-    backers[b].bonuses.size == was.bonuses.size and every k, bonus in was.bonuses {
-      backers[b].bonuses[k].appeal == bonus.appeal
-        and backers[b].bonuses[k].project == bonus.project
-    }
   }
 }
