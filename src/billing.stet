@@ -72,7 +72,7 @@ pub spec fn Billing.has_payments_of(self, was: Billing) -> Bool {
   }
 }
 
-// True if every match and bonus is due and paid just as it was.
+// True if every invoice has just the charges that it had, paid as they were.
 pub spec fn Billing.has_charges_of(self, was: Billing) -> Bool {
   @invoices.size == was.invoices.size and every b, invoice in @invoices {
     if invoice is some(now) {

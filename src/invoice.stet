@@ -50,7 +50,7 @@ pub spec fn Invoice.has_dues_of(self, was: Invoice) -> Bool {
   @matches.dues() == was.matches.dues() and @bonuses.dues() == was.bonuses.dues()
 }
 
-// True if, as well, each match and bonus has just the money that it had.
+// True if every match and bonus is due and paid just as it was.
 pub spec fn Invoice.has_charges_of(self, was: Invoice) -> Bool {
   @matches.items == was.matches.items and @bonuses.items == was.bonuses.items
 }
